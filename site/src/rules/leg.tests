@@ -1,0 +1,62 @@
+import ./order { Pace }
+import ./test_seas { add_land, add_waves, flat_sea }
+
+const here = Cell { x: 2, y: 5 }
+
+// It leaves at hour 10, is in the next cell from hour 13, and arrives at hour 16.
+const slow_east = Course { from: here, hour: 10, order: :steam(:e, :slow) }
+
+test "a leg in flat water costs only its fuel" {
+  expect judge(flat_sea(), slow_east) == Leg { course: slow_east, fuel: 48, roughness: 0 }
+}
+
+test "waves ahead count only while the ship is there" {
+  var sea = flat_sea()
+  add_waves(edit sea, 3, 5, 90, until: 12)
+  add_waves(edit sea, 3, 5, 90, from: 16)
+  add_waves(edit sea, 2, 5, 90, from: 14)
+  expect judge(sea, slow_east)?.roughness == 0
+
+  // One hour in 5 m is 9 points, and adds half to the engine's 450 kg.
+  add_waves(edit sea, 3, 5, 50, from: 15, until: 16)
+  expect judge(sea, slow_east) == Leg { course: slow_east, fuel: 50, roughness: 90 }
+}
+
+test "waves at the limit are allowed, and any higher aren't" {
+  var sea = flat_sea()
+  add_waves(edit sea, 3, 5, 60, from: 14, until: 15)
+  expect judge(sea, slow_east) is not none
+  add_waves(edit sea, 3, 5, 61, from: 14, until: 15)
+  expect judge(sea, slow_east) is none
+}
+
+test "a long leg can't hop over an island" {
+  var sea = flat_sea()
+  add_land(edit sea, 3, 6)
+  expect judge(sea, Course { from: here, hour: 0, order: :steam(:ese, :full) }) is none
+  expect judge(sea, Course { from: here, hour: 0, order: :steam(:ene, :full) }) is not none
+}
+
+test "a diagonal can't graze the corner of an island" {
+  var sea = flat_sea()
+  add_land(edit sea, 3, 5)
+  for pace in Pace.all {
+    expect judge(sea, Course { from: here, hour: 0, order: :steam(:ne, pace) }) is none
+    expect judge(sea, Course { from: here, hour: 0, order: :steam(:se, pace) }) is none
+    expect judge(sea, Course { from: here, hour: 0, order: :steam(:nw, pace) }) is not none
+  }
+}
+
+test "a leg stays on the chart and inside the forecast" {
+  sea = flat_sea()
+  expect judge(sea, Course { from: Cell { x: 0, y: 5 }, hour: 0, order: :steam(:w, :full) }) is none
+  expect judge(sea, Course { ..slow_east, hour: forecast_hours - 6 }) is not none
+  expect judge(sea, Course { ..slow_east, hour: forecast_hours - 5 }) is none
+}
+
+test "waiting is no shelter" {
+  var sea = flat_sea()
+  add_waves(edit sea, 2, 5, 70, from: 2, until: 3)
+  expect judge(sea, Course { from: here, hour: 0, order: :wait }) is none
+  expect judge(sea, Course { from: here, hour: 3, order: :wait })?.fuel == 11
+}
