@@ -1,0 +1,74 @@
+// A route is a run of legs from port to port. Only `sail` makes one, so every route on the page has
+// been judged here, whether it was searched for, plotted by hand or read from storage.
+import ./leg { Course, Leg, is_safe, judge }
+import ./order { Order }
+import ./score { Score }
+import ./sea { Cell, Sea }
+
+pub type Route { pub readonly legs: List<Leg>, pub readonly score: Score }
+  claim @legs.size > 0
+  claim @score.fuel == @legs.sum(leg => leg.fuel)
+  claim @score.hours == @legs.sum(leg => leg.course.order.hours())
+  claim @score.roughness == @legs.sum(leg => leg.roughness)
+
+// The legs set out from the port at hour 0, each begins where and when the one before it ended, and
+// each has the cost that `judge` gives it there. None goes on from the goal.
+pub spec fn is_under_way(sea: Sea, legs: [Leg]) -> Bool {
+  every i in 0..legs.size {
+    course = legs[i].course
+    judge(sea, course) == legs[i]
+      and course.from != sea.goal
+      and course.from == (if i == 0 { sea.start } else { legs[i - 1].course.end() })
+      and course.hour == (if i == 0 { 0 } else { legs[i - 1].course.end_hour() })
+  }
+}
+
+pub spec fn is_passage(sea: Sea, legs: [Leg]) -> Bool {
+  is_under_way(sea, legs) and legs.size > 0 and legs[legs.size - 1].course.end() == sea.goal
+}
+
+// Where the ship is once it has sailed these legs, and at what hour.
+pub fn position_after(sea: Sea, legs: [Leg]) -> (Cell, Int) {
+  last = legs.last() else return (sea.start, 0)
+  (last.course.end(), last.course.end_hour())
+}
+
+// Carries out the orders, as far as the goal or the first one that can't be sailed.
+pub fn follow(sea: Sea, orders: [Order]) -> List<Leg> {
+  claim is_under_way(sea, result)
+  claim every leg in result { is_safe(sea, leg.course) }
+  claim result.size <= orders.size
+  claim every i in 0..result.size { result[i].course.order == orders[i] }
+
+  var legs = List<Leg>()
+  for order in orders {
+    (from, hour) = position_after(sea, legs)
+    if from == sea.goal { break }
+    legs.push(judge(sea, Course { from, hour, order }) else break)
+  }
+
+  legs
+}
+
+// The route that the orders make, or none unless every one can be sailed and the last ends in port.
+pub fn sail(sea: Sea, orders: [Order]) -> Route? {
+  claim if result is some(route) { is_passage(sea, route.legs) }
+  claim if result is some(route) {
+    every leg in route.legs { is_safe(sea, leg.course) }
+  }
+
+  claim if result is some(route) { route.orders() == orders }
+
+  legs = follow(sea, orders)
+  last = try legs.last()
+  if legs.size < orders.size or last.course.end() != sea.goal { return none }
+  score = Score {
+    fuel: legs.sum(leg => leg.fuel),
+    hours: legs.sum(leg => leg.course.order.hours()),
+    roughness: legs.sum(leg => leg.roughness),
+  }
+
+  Route { legs, score }
+}
+
+pub fn Route.orders(self) -> List<Order> { @legs.map(leg => leg.course.order) }
