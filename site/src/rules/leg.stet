@@ -31,6 +31,13 @@ pub spec fn is_safe(sea: Sea, course: Course) -> Bool {
   }
 }
 
+pub spec fn is_inside_forecast(course: Course) -> Bool {
+  course.from.is_on_grid()
+    and course.end().is_on_grid()
+    and 0 <= course.hour
+    and course.hour + course.order.hours() <= forecast_hours
+}
+
 // The first and last cell along one axis that the ship touches in hour `step` of a leg, counted
 // from where the leg starts. The whole leg moves it by `cells`, and takes `hours`.
 fn reach(cells: Int, hours: Int, step: Int) -> (Int, Int) {
@@ -105,6 +112,7 @@ pub fn weather_met(sea: Sea, course: Course, step: Int) -> Weather? {
 // What the leg costs, or none if the ship may not sail it.
 pub fn judge(sea: Sea, course: Course) -> Leg? {
   claim if result is some(leg) { leg.course == course and is_safe(sea, course) }
+  claim if result is not none { is_inside_forecast(course) }
 
   var kilograms = 0, hundredths = 0
   for step in 0..course.order.hours() {

@@ -3,9 +3,12 @@
 // Fuel is in tenths of a tonne, and roughness in tenths of a point. Less is better for all three.
 pub data Score { fuel: Int, hours: Int, roughness: Int }
 
+// The limit leaves room for the exact corners of regions, and lets a leg be weighed with no test
+// for overflow.
+pub type Weight = Int where 0 <= it <= 1_000_000_000_000
+
 // A point of the triangle. Only the proportions matter.
-pub data Balance { fuel: Int, time: Int, calm: Int }
-  where fuel >= 0 and time >= 0 and calm >= 0 and fuel + time + calm > 0
+pub data Balance { fuel: Weight, time: Weight, calm: Weight } where fuel + time + calm > 0
 
 pub const only_fuel = Balance { fuel: 1, time: 0, calm: 0 }
 pub const only_time = Balance { fuel: 0, time: 1, calm: 0 }
@@ -19,7 +22,7 @@ pub const hour_worth = 25
 // Without it, a planner who cares only for calm seas could be offered a needless week's detour.
 pub data Cost { weighted: Int, plain: Int }
 
-pub fn Balance.cost(self, score: Score) -> Cost {
+pub inline fn Balance.cost(self, score: Score) -> Cost {
   time = score.hours * hour_worth
   Cost {
     weighted: @fuel * score.fuel + @time * time + @calm * score.roughness,
@@ -31,7 +34,24 @@ pub fn Cost.is_below(self, other: Cost) -> Bool {
   @weighted < other.weighted or (@weighted == other.weighted and @plain < other.plain)
 }
 
+pub spec fn weighted(balance: Balance, fuel: Int, hours: Int, roughness: Int) -> Int {
+  balance.fuel * fuel + balance.time * (hours * hour_worth) + balance.calm * roughness
+}
+
+pub spec fn plain(fuel: Int, hours: Int, roughness: Int) -> Int {
+  fuel + hours * hour_worth + roughness
+}
+
+pub spec fn is_better(balance: Balance, a: Score, b: Score) -> Bool {
+  gap = weighted(balance, a.fuel, a.hours, a.roughness)
+    - weighted(balance, b.fuel, b.hours, b.roughness)
+  gap < 0
+    or (gap == 0 and plain(a.fuel, a.hours, a.roughness) < plain(b.fuel, b.hours, b.roughness))
+}
+
 pub fn Balance.prefers(self, score: Score, other: Score) -> Bool {
+  claim result == is_better(self, score, other)
+
   @cost(score).is_below(@cost(other))
 }
 
@@ -40,9 +60,9 @@ pub fn Score.beats(self, other: Score) -> Bool {
   @fuel < other.fuel and @hours < other.hours and @roughness < other.roughness
 }
 
-pub proof fn no_balance_prefers_a_beaten_score(balance: Balance, winner: Score, loser: Score) {
+pub proof fn a_winner_is_better_at_any_balance(balance: Balance, winner: Score, loser: Score) {
   require winner.beats(loser)
-  claim balance.prefers(winner, loser) and not balance.prefers(loser, winner)
+  claim is_better(balance, winner, loser)
 }
 
 test "a balance weighs an hour as 2.5 tonnes" {
