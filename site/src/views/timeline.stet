@@ -1,0 +1,32 @@
+// The controls for the clock.
+import icons { Icon }
+import ../rules/sea { forecast_hours }
+import ../state/clock
+import ../wording { day_and_time, days }
+
+pub view Timeline() {
+  <div class="timeline">
+    <button
+      class="icon play"
+      aria-label={if clock.is_playing { "Pause" } else { "Play" }}
+      on.click={clock.play_or_pause()}
+    >
+      <Icon name={if clock.is_playing { icons.pause } else { icons.play }}/>
+    </button>
+    <span class="now">{day_and_time(clock.whole_hour)}</span>
+    <div class="week">
+      <input
+        type="range"
+        aria-label="Hour"
+        aria-valuetext={day_and_time(clock.whole_hour)}
+        min="0"
+        max={forecast_hours}
+        value={clock.whole_hour}
+        on.input={clock.show(value)}
+      />
+      <div class="days" aria-hidden="true">
+        for day in days { <span>{day}</span> }
+      </div>
+    </div>
+  </div>
+}

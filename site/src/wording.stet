@@ -1,0 +1,14 @@
+// How figures and times are written.
+import ./rules/sea { forecast_hours }
+
+pub const days = ["Mon", "Tue", "Wed", "Thu", "Fri", "Sat", "Sun"]
+
+// The ship sails at the start of Monday.
+pub fn day_and_time(hour: Int) -> Text {
+  if hour >= forecast_hours { return "Sun 24:00" }
+  "{days[hour / 24]} {(hour % 24).zero_pad(2)}:00"
+}
+
+expect day_and_time(0) == "Mon 00:00"
+expect day_and_time(57) == "Wed 09:00"
+expect day_and_time(168) == "Sun 24:00"

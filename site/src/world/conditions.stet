@@ -1,0 +1,30 @@
+// What the planner can choose about a voyage, and the sea that comes of it.
+import ../rules/sea { Sea }
+import ./forecast { forecast }
+import ./land { land_cells }
+import ./voyages { Voyage }
+
+pub type LimitMeters = Int where 3 <= it <= 9
+
+pub table Timing | label: Str       | hours_late: Int {
+  early          | "18 hours early" | -18
+  on_time        | "As forecast"    | 0
+  late           | "18 hours late"  | 18
+}
+
+pub data Conditions {
+  voyage: Voyage = :crossing,
+  limit: LimitMeters = 7,
+  timing: Timing = :on_time,
+}
+
+pub fn Conditions.sea(self) -> Sea {
+  ocean = @voyage.ocean()
+  Sea {
+    start: ocean.start.roads,
+    goal: ocean.goal.roads,
+    land: land_cells(ocean),
+    forecast: forecast(ocean, @timing.hours_late),
+    limit: @limit * 10,
+  }
+}

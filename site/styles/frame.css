@@ -1,0 +1,61 @@
+/* The page is always dark, like a ship's bridge at night. */
+:root {
+  --font-size: 15px;
+  --font-heading: "Iowan Old Style", "Palatino Linotype", Palatino, Georgia, serif;
+  --night: #07111c;
+  --panel: #0d1b2a;
+  --edge: #1e3348;
+  --ink: #e9f0f6;
+  --faint: #97abbe;
+  --fuel: #f6b94f;
+  --time: #ff8fa3;
+  --calm: #62dcc4;
+  --danger-ink: #ff7b6b;
+}
+
+html, body { background: var(--night); }
+
+main {
+  display: grid;
+  grid-template-columns: minmax(0, 1fr);
+  gap: 14px;
+  max-width: 1560px;
+  margin: 0 auto;
+  padding: 14px 20px 40px;
+  background: var(--night);
+  color: var(--ink);
+  font-variant-numeric: tabular-nums;
+}
+
+h1 { margin: 0; font-size: 1.75rem; font-weight: 500; }
+h2 { margin: 0; font-size: 1.2rem; font-weight: 500; }
+p { margin: 0; }
+
+.fuel { color: var(--fuel); }
+.time { color: var(--time); }
+.calm { color: var(--calm); }
+
+.masthead {
+  display: flex;
+  flex-wrap: wrap;
+  align-items: center;
+  justify-content: space-between;
+  gap: 10px 24px;
+}
+
+.bridge {
+  display: grid;
+  grid-template-columns: minmax(0, 1fr) clamp(330px, 29%, 430px);
+  gap: 14px;
+}
+
+.panel {
+  border: 1px solid var(--edge);
+  border-radius: 12px;
+  background: var(--panel);
+}
+
+@media (max-width: 900px) {
+  main { padding: 12px 10px 32px; }
+  .bridge { grid-template-columns: minmax(0, 1fr); }
+}
