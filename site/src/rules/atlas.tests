@@ -1,0 +1,60 @@
+import ./network { Network }
+import ./score { even, only_fuel }
+import ./search { best_route }
+import ./test_seas { add_land, every_route, pond, squally_pond }
+
+fn settle_near(edit atlas: Atlas, network: Network, balance: Balance) {
+  while atlas.question_near(balance) is some(at) { atlas.record(at, best_route(network, at)) }
+}
+
+fn least_cost(scores: [Score], balance: Balance) -> Int? {
+  scores.map(score => balance.cost(score).weighted).min()
+}
+
+test "a settled region's route is the best of all at each of its corners" {
+  sea = squally_pond(each(0..4))
+  scores = every_route(sea, sea.start).map(route => route.score)
+  var atlas = Atlas()
+  settle_near(edit atlas, Network(sea), even)
+  here = atlas.findings[atlas.best_at(even) else panic("the pond can be crossed")]
+  expect atlas.is_settled(here)
+  for finding in atlas.findings.filter(it => atlas.is_settled(it)) {
+    for corner in finding.region.corners {
+      expect corner.cost(finding.route.score).weighted == least_cost(scores, corner)
+    }
+  }
+}
+
+test "a finished atlas covers the triangle, and has the best route for every balance" {
+  sea = squally_pond(each(0..4))
+  scores = every_route(sea, sea.start).map(route => route.score)
+  network = Network(sea)
+  var atlas = Atlas()
+  settle_near(edit atlas, network, only_fuel)
+  while atlas.question_anywhere() is some(at) { atlas.record(at, best_route(network, at)) }
+  expect atlas.findings.size > 1 and atlas.settled_area().is_near(1.0, 1e-9)
+  for fuel in 0..=20 {
+    for time in 0..=20 - fuel {
+      balance = Balance { fuel, time, calm: 20 - fuel - time }
+      best = atlas.findings[atlas.best_at(balance) else panic("the pond can be crossed")]
+      expect atlas.is_sure_at(balance)
+      expect balance.cost(best.route.score).weighted == least_cost(scores, balance)
+    }
+  }
+}
+
+test "one search settles nothing, and is sure only of its own balance" {
+  var atlas = Atlas()
+  expect not atlas.is_sure_at(even) and not atlas.has_no_route()
+  atlas.record(Balance { fuel: 5, time: 5, calm: 5 }, best_route(Network(pond(40)), even))
+  expect atlas.is_sure_at(even) and not atlas.is_sure_at(only_fuel)
+  expect atlas.settled_area() == 0.0
+}
+
+test "when there's no route, there's nothing more to ask" {
+  var sea = pond(40), atlas = Atlas()
+  for y in 0..3 { add_land(edit sea, 2, y) }
+  settle_near(edit atlas, Network(sea), even)
+  expect atlas.has_no_route()
+  expect atlas.question_near(only_fuel) is none and atlas.question_anywhere() is none
+}
