@@ -1,5 +1,7 @@
 @import "stet/look";
 @import "./styles/frame.css";
 @import "./styles/chart.css";
+@import "./styles/tracks.css";
+@import "./styles/helm.css";
 
 @palette { color: #3f8fd0 }

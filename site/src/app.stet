@@ -1,16 +1,17 @@
 // Fuel, Time or Calm Seas: the page's frame.
+import site
+import ./views/helm { Helm }
 import ./views/main_chart { MainChart }
 import ./views/ocean { Patterns }
+
+const config = site.Config { base: "./", wasm: ["site/src/solver"] }
 
 view Page() {
   <main class="dark">
     <Patterns/>
     <header class="masthead">
-      <h1>
-        <span class="fuel">"Fuel"</span>", "<span class="time">"Time"</span>" or "
-        <span class="calm">"Calm Seas"</span>
-      </h1>
+      <h1>"Fuel, Time " <i>"or"</i> " Calm Seas"</h1>
     </header>
-    <div class="bridge"><MainChart/></div>
+    <div class="bridge"><MainChart/><Helm/></div>
   </main>
 }

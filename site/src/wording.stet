@@ -12,3 +12,8 @@ pub fn day_and_time(hour: Int) -> Text {
 expect day_and_time(0) == "Mon 00:00"
 expect day_and_time(57) == "Wed 09:00"
 expect day_and_time(168) == "Sun 24:00"
+
+pub fn tenths(count: Int) -> Text { "{(count / 10).with_commas()}.{count % 10}" }
+
+expect tenths(7) == "0.7"
+expect tenths(12340) == "1,234.0"

@@ -7,9 +7,7 @@
   --edge: #1e3348;
   --ink: #e9f0f6;
   --faint: #97abbe;
-  --fuel: #f6b94f;
-  --time: #ff8fa3;
-  --calm: #62dcc4;
+  --brass: #f1cf8a;
   --danger-ink: #ff7b6b;
 }
 
@@ -27,13 +25,9 @@ main {
   font-variant-numeric: tabular-nums;
 }
 
-h1 { margin: 0; font-size: 1.75rem; font-weight: 500; }
+h1 { margin: 0; color: var(--brass); font-size: 1.75rem; font-weight: 500; }
 h2 { margin: 0; font-size: 1.2rem; font-weight: 500; }
 p { margin: 0; }
-
-.fuel { color: var(--fuel); }
-.time { color: var(--time); }
-.calm { color: var(--calm); }
 
 .masthead {
   display: flex;

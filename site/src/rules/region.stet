@@ -77,7 +77,7 @@ pub fn Region.middle(self) -> Balance {
 fn billionths(part: i128, whole: i128) -> Int { Int(part * 1_000_000_000 / whole) }
 
 test "a rival takes the side of the line where it costs less" {
-  // The rival saves 3 hours, which is worth 75, and burns 25 more.
+  // The rival saves 3 hours, which are worth 7.5 t, and burns 2.5 t more.
   var region = Region {}
   region.yield_to(
     Score { fuel: 100, hours: 10, roughness: 0 },

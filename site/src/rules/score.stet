@@ -15,18 +15,20 @@ pub const only_time = Balance { fuel: 0, time: 1, calm: 0 }
 pub const only_calm = Balance { fuel: 0, time: 0, calm: 1 }
 pub const even = Balance { fuel: 1, time: 1, calm: 1 }
 
-// At an even balance, an hour counts as much as 2.5 tonnes of fuel, or 2.5 points of roughness.
-pub const hour_worth = 25
+// At an even balance, an hour counts as much as 2.5 tonnes of fuel, or 7.5 points of roughness.
+// Those rates spread the routes well over the triangle.
+const fuel_worth = 3
+const hour_worth = 75
 
 // What a balance makes of a score. `plain` is the cost at an even balance, and only breaks ties.
 // Without it, a planner who cares only for calm seas could be offered a needless week's detour.
 pub data Cost { weighted: Int, plain: Int }
 
 pub inline fn Balance.cost(self, score: Score) -> Cost {
-  time = score.hours * hour_worth
+  (fuel, time) = (score.fuel * fuel_worth, score.hours * hour_worth)
   Cost {
-    weighted: @fuel * score.fuel + @time * time + @calm * score.roughness,
-    plain: score.fuel + time + score.roughness,
+    weighted: @fuel * fuel + @time * time + @calm * score.roughness,
+    plain: fuel + time + score.roughness,
   }
 }
 
@@ -35,11 +37,13 @@ pub fn Cost.is_below(self, other: Cost) -> Bool {
 }
 
 pub spec fn weighted(balance: Balance, fuel: Int, hours: Int, roughness: Int) -> Int {
-  balance.fuel * fuel + balance.time * (hours * hour_worth) + balance.calm * roughness
+  balance.fuel * (fuel * fuel_worth)
+    + balance.time * (hours * hour_worth)
+    + balance.calm * roughness
 }
 
 pub spec fn plain(fuel: Int, hours: Int, roughness: Int) -> Int {
-  fuel + hours * hour_worth + roughness
+  fuel * fuel_worth + hours * hour_worth + roughness
 }
 
 pub spec fn is_better(balance: Balance, a: Score, b: Score) -> Bool {
@@ -65,9 +69,9 @@ pub proof fn a_winner_is_better_at_any_balance(balance: Balance, winner: Score, 
   claim is_better(balance, winner, loser)
 }
 
-test "a balance weighs an hour as 2.5 tonnes" {
+test "a balance weighs an hour as 2.5 tonnes, or 7.5 points" {
   cost = Balance { fuel: 2, time: 3, calm: 5 }.cost(Score { fuel: 1000, hours: 10, roughness: 7 })
-  expect cost == Cost { weighted: 2000 + 750 + 35, plain: 1000 + 250 + 7 }
+  expect cost == Cost { weighted: 6000 + 2250 + 35, plain: 3000 + 750 + 7 }
 }
 
 test "a measure that has no weight still breaks a tie" {

@@ -42,7 +42,7 @@ test "the search finds the least cost that trying every route does" {
   network = Network(sea)
   for (fuel, time, calm) in [(1, 0, 0), (0, 1, 0), (0, 0, 1), (1, 1, 1), (5, 2, 1), (1, 6, 2)] {
     balance = Balance { fuel, time, calm }
-    least = scores.map(it => fuel * it.fuel + time * 25 * it.hours + calm * it.roughness).min()
+    least = scores.map(it => fuel * 3 * it.fuel + time * 75 * it.hours + calm * it.roughness).min()
     expect best_route(network, balance).map(route => balance.cost(route.score).weighted) == least
   }
 }

@@ -1,0 +1,117 @@
+import test_tabs { css, open_tab, wait }
+import ./page_steps { attribute, figures, go_all_for, open_planner, percents, wait_for_search }
+import ./rules/network { Network }
+import ./rules/score { Balance }
+import ./rules/search { best_route }
+import ./world/conditions { Conditions }
+
+with test_tabs
+
+const triangle = ".balances"
+
+test "the page shows the figures and the line of the best route at the point" {
+  set_time_limit(120s)
+  tab = open_planner()
+  tab.point_at(css(triangle), 162.8, 207.2)
+  tab.pointer_down()
+  tab.pointer_up()
+  wait_for_search(tab)
+  expect percents(tab) == ["Time 40%", "Fuel 40%", "Calm 20%"]
+
+  best = best_route(Network(Conditions {}.sea()), Balance { fuel: 2, time: 2, calm: 1 })
+    else panic("the ocean can be crossed")
+  (fuel, roughness) = (F64(best.score.fuel) / 10.0, F64(best.score.roughness) / 10.0)
+  expect figures(tab)
+    == ["{fuel.to_fixed(1)} t", "{best.score.hours} h", "{roughness.to_fixed(1)} pts"]
+  ends = best.legs.map(leg => "{leg.course.end().x * 40 + 20},{leg.course.end().y * 40 + 20}")
+  expect attribute(tab, ".chosen .track", "points") == "100,420 {ends.join(" ")}"
+}
+
+test "each corner gives the least of its own measure" {
+  tab = open_planner()
+  var by_corner = List<List<F64>>()
+  for measure in ["fuel", "time", "calm"] {
+    go_all_for(tab, measure)
+    by_corner.push(figures(tab).map(text => text.cut(' ').0.to_float() else panic("not a number")))
+  }
+
+  for own in 0..3 {
+    for other in 0..3 {
+      expect own == other or by_corner[own][own] < by_corner[other][own]
+    }
+  }
+}
+
+test "the point follows a drag, stops at the edge, and stays put once it's let go" {
+  tab = open_planner()
+  tab.point_at(css(triangle), 200.0, 175.0)
+  expect percents(tab) == ["Time 55%", "Fuel 20%", "Calm 25%"]
+  tab.pointer_down()
+  expect percents(tab) == ["Time 50%", "Fuel 25%", "Calm 25%"]
+  tab.point_at(css(triangle), 107.0, 380.0)
+  expect percents(tab) == ["Time 0%", "Fuel 75%", "Calm 25%"]
+  expect attribute(tab, ".marker", "transform") == "translate(107,336)"
+  tab.pointer_up()
+  tab.point_at(css(triangle), 200.0, 175.0)
+  expect percents(tab) == ["Time 0%", "Fuel 75%", "Calm 25%"]
+}
+
+test "a touch that's interrupted lets go of the point" {
+  tab = open_planner()
+  tab.finger_down(css(triangle), 200.0, 175.0)
+  tab.cancel_touch()
+  tab.point_at(css(triangle), 107.0, 330.0)
+  expect percents(tab) == ["Time 50%", "Fuel 25%", "Calm 25%"]
+}
+
+test "the arrow keys move the point" {
+  tab = open_planner()
+  tab.click("All for fuel")
+  for _ in 0..5 { tab.press_in(css(triangle), "right") }
+  expect percents(tab) == ["Time 0%", "Fuel 92%", "Calm 8%"]
+  tab.press_in(css(triangle), "up")
+  expect percents(tab) == ["Time 2%", "Fuel 91%", "Calm 7%"]
+}
+
+test "a place that the point only passed through lights up too" {
+  set_time_limit(120s)
+  tab = open_planner()
+  wait(4s)
+  lit = tab.count(css(".region.settled"))
+  tab.point_at(css(triangle), 160.0, 310.0)
+  tab.pointer_down()
+  tab.point_at(css(triangle), 200.0, 14.0)
+  tab.pointer_up()
+  wait(2s)
+  expect lit >= 4 and tab.count(css(".region.settled")) > lit
+  expect tab.count(css(".thread")) == tab.count(css(".region.settled"))
+
+  // Coming back needs no search.
+  tab.point_at(css(triangle), 160.0, 310.0)
+  tab.pointer_down()
+  expect tab.count(css(".chosen-region")) == 1 and tab.is_visible("Best at this balance")
+}
+
+test "a point that's moved while the forecast is being read is searched for" {
+  tab = open_tab("/")
+  tab.click("All for time")
+  wait_for_search(tab)
+  patient = open_planner()
+  expect figures(tab) != figures(patient)
+  go_all_for(patient, "time")
+  expect figures(tab) == figures(patient)
+}
+
+test "the ship is where its route has it at that hour" {
+  tab = open_planner()
+  go_all_for(tab, "time")
+  expect attribute(tab, ".chosen .track", "points").starts_with("100,420 180,380 260,340 ")
+
+  // Each of those legs takes 7 hours at full speed, and heads 27 degrees north of east.
+  tab.type("Hour", "10")
+  expect attribute(tab, ".chosen .ship", "transform") == "translate(214.3,362.9) rotate(-27)"
+  expect attribute(tab, ".chosen .wake", "points") == "100,420 180,380 214.3,362.9"
+  expect tab.texts(css(".day-mark")) == ["Tue", "Wed", "Thu"]
+  tab.type("Hour", "100")
+  expect attribute(tab, ".chosen .ship", "transform").starts_with("translate(1100,300)")
+}

@@ -1,0 +1,70 @@
+// The point in the triangle, and the searches that it sets off.
+import worker
+import ../rules/atlas { Atlas, Finding }
+import ../rules/route { Route, sail }
+import ../rules/score { Balance, only_calm, only_fuel, only_time }
+import ../solver
+import ../world/conditions { Conditions }
+import ./voyage
+
+pub var balance = Balance { fuel: 20, time: 55, calm: 25 }
+pub var is_charting_all = false
+pub var has_failed = false
+
+// Each set of conditions has its own atlas, so a route can't show on a sea that it wasn't found
+// for.
+var atlases = Map<Conditions, Atlas>()
+
+// The places that the point has passed through, whose regions are still to be settled.
+var trail = List<Balance>()
+
+const blank_atlas = Atlas()
+
+pub live atlas = @atlases.get(voyage.conditions) else blank_atlas
+pub live chosen_index = @atlas.best_at(@balance)
+pub live chosen = @chosen_index.map(index => @atlas.findings[index].route)
+pub live is_sure = @atlas.is_sure_at(@balance)
+pub live is_all_charted = not @atlas.findings.is_empty() and @atlas.question_anywhere() is none
+
+pub fn move_to(wanted: Balance) {
+  @balance = wanted
+  if @atlas.question_near(wanted) is not none { @trail.push(wanted) }
+}
+
+pub fn start_or_stop_charting() { @is_charting_all = not @is_charting_all }
+
+// The point itself comes first, so that the chart keeps up with a drag.
+fn next_question() -> Balance? {
+  if @atlas.question_near(@balance) is some(question) { return question }
+  while @trail.last() is some(place) {
+    if @atlas.question_near(place) is some(question) { return question }
+    _ = @trail.pop()
+  }
+
+  if @is_charting_all { @atlas.question_anywhere() } else { none }
+}
+
+task explore {
+  restart on voyage.conditions
+
+  (conditions, sea) = (voyage.conditions, voyage.sea)
+  @trail = [only_calm, only_fuel, only_time]
+  @is_charting_all = false
+  @has_failed = false
+  var network = await worker.keep(() => solver.prepare(sea)) else {
+    @has_failed = true
+    return
+  }
+
+  loop {
+    question = next_question() else {
+      @is_charting_all = false
+      await until not @trail.is_empty() or @is_charting_all
+      continue
+    }
+
+    orders = await network.run(it => solver.best_orders(it, question))
+    best = orders.map(it => sail(sea, it) else panic("the worker's route can't be sailed"))
+    @atlases.get_or_insert(conditions, Atlas()).record(question, best)
+  }
+}

@@ -1,0 +1,63 @@
+// The panel beside the chart: the triangle, and the route that it has chosen.
+import ../drawing/track { tint }
+import ../rules/route { Route }
+import ../state/explorer
+import ../wording { day_and_time }
+import ./figures { Figures }
+import ./triangle { Triangle }
+
+pub view Helm() {
+  <section class="panel helm" aria-label="Balance">
+    <p class="hint">
+      "Drag the point toward what matters. Each patch belongs to one route, and lights up once that's known to be the best there."
+    </p>
+    <Triangle/>
+    <Progress/>
+    <div class="choice">
+      if explorer.chosen is some(route) {
+        <Choice route={route} number={(explorer.chosen_index else 0) + 1}/>
+      } else {
+        <p class="waiting" role="status">{why_no_route()}</p>
+      }
+    </div>
+  </section>
+}
+
+fn why_no_route() -> Text {
+  if explorer.has_failed {
+    return "The search couldn't be loaded. Reload the page to try again."
+  }
+
+  if not explorer.atlas.has_no_route() { return "Reading the forecast…" }
+  "No route gets there this week within the ship's wave limit. Try a higher one."
+}
+
+view Progress() {
+  live found = explorer.atlas.findings.size.with_noun("route", "routes")
+  live percent = (explorer.atlas.settled_area() * 100.0).floor().to_int_clamped(0, 99)
+
+  <div class="progress">
+    <span>"{@found} found · {if explorer.is_all_charted { 100 } else { @percent }}% charted"</span>
+    <button
+      class="small"
+      disabled={explorer.chosen is none or explorer.is_all_charted}
+      on.click={explorer.start_or_stop_charting()}
+    >
+      if explorer.is_charting_all { "Stop charting" } else { "Chart the rest" }
+    </button>
+  </div>
+}
+
+view Choice(route: Route, number: Int) {
+  color = tint(route)
+
+  <header>
+    <span class="swatch" style.background-color="oklch({color.lightness} 0.14 {color.hue})"></span>
+    <h2>"Route {number}"</h2>
+    <span class="verdict" class.searching={not explorer.is_sure}>
+      if explorer.is_sure { "Best at this balance" } else { "Searching…" }
+    </span>
+  </header>
+  <Figures score={route.score}/>
+  <p class="summary">"Arrives {day_and_time(route.score.hours)}."</p>
+}

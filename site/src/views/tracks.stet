@@ -1,0 +1,33 @@
+// Routes and ships on a chart. They take their color from the `color` of the group round them.
+import ../drawing/shapes { point_list }
+import ../drawing/track { ship_angle, ship_place, wake, waypoints }
+import ../rules/route { Route }
+import ../state/clock
+import ../wording { days }
+
+pub view Track(route: Route) {
+  live points = point_list(waypoints(route.legs))
+
+  <polyline class="casing" points={@points}/>
+  <polyline class="track" points={@points}/>
+  <polyline class="wake" points={point_list(wake(route, clock.hour))}/>
+}
+
+pub view Ship(route: Route) {
+  <g
+    class="ship"
+    transform="translate({ship_place(route, clock.hour).text()}) rotate({ship_angle(route, clock.hour)})"
+  >
+    <path d="M17,0Q9,-7 2,-7H-13V7H2Q9,7 17,0Z"/>
+  </g>
+}
+
+// Marks where the ship is as each day begins, which shows its speed at a glance.
+pub view DayMarks(route: Route) {
+  for day in 1..route.score.hours.ceil_div(24) {
+    <g class="day-mark" transform="translate({ship_place(route, F64(day * 24)).text()})">
+      <circle r="5"/>
+      <text y="-14">{days[day]}</text>
+    </g>
+  }
+}

@@ -1,0 +1,117 @@
+// The triangle of balances, with a colored region for each route that has been settled.
+import icons { Icon }
+import ../drawing/shapes { Point, point_list }
+import ../drawing/track { tint }
+import ../drawing/triangle {
+  balance_at, calm_corner, fuel_corner, height, percents, point_of, time_corner, width,
+}
+import ../rules/atlas { Finding }
+import ../rules/score { only_calm, only_fuel, only_time }
+import ../state/explorer
+
+const key_step = 6.0
+
+pub view Triangle() {
+  live shares = percents(explorer.balance)
+
+  <div class="triangle">
+    <button
+      class="ghost corner time"
+      aria-label="All for time"
+      on.click={explorer.move_to(only_time)}
+    >
+      <Icon name={icons.clock}/>"Time " <b>"{@shares[1]}%"</b>
+    </button>
+    <Picture/>
+    <button
+      class="ghost corner fuel"
+      aria-label="All for fuel"
+      on.click={explorer.move_to(only_fuel)}
+    >
+      <Icon name={icons.fuel}/>"Fuel " <b>"{@shares[0]}%"</b>
+    </button>
+    <button
+      class="ghost corner calm"
+      aria-label="All for calm"
+      on.click={explorer.move_to(only_calm)}
+    >
+      <Icon name={icons.waves}/>"Calm " <b>"{@shares[2]}%"</b>
+    </button>
+  </div>
+}
+
+view Picture() {
+  var held_by: Int? = none
+  live marker = point_of(explorer.balance)
+
+  fn follow(event: PointerEvent) {
+    scale = width / event.width
+    explorer.move_to(balance_at(Point { x: event.x * scale, y: event.y * scale }))
+  }
+
+  fn let_go(event: PointerEvent) {
+    if @held_by == event.id { @held_by = none }
+  }
+
+  fn nudge(east: F64, south: F64) {
+    explorer.move_to(balance_at(Point { x: @marker.x + east, y: @marker.y + south }))
+  }
+
+  <svg
+    class="balances"
+    viewBox="0 0 {width} {height}"
+    role="application"
+    aria-label="Balance triangle. The arrow keys move the point."
+    tabindex="0"
+    on.pointerdown={
+      if event.button != 0 { return }
+      @held_by = event.id
+      follow(event)
+    }
+    on.pointermove={if @held_by == event.id { follow(event) }}
+    on.pointerup={let_go(event)}
+    on.pointercancel={let_go(event)}
+    on.keydown.left.prevent={nudge(-key_step, 0.0)}
+    on.keydown.right.prevent={nudge(key_step, 0.0)}
+    on.keydown.up.prevent={nudge(0.0, -key_step)}
+    on.keydown.down.prevent={nudge(0.0, key_step)}
+  >
+    <polygon class="uncharted" points={point_list([fuel_corner, time_corner, calm_corner])}/>
+    <Regions/>
+    if explorer.chosen_index is some(index) {
+      finding = explorer.atlas.findings[index]
+      if explorer.atlas.is_settled(finding) {
+        <polygon class="chosen-region" points={outline(finding)}/>
+      }
+    }
+    <g
+      class="marker"
+      class.searching={not explorer.is_sure}
+      transform="translate({@marker.text()})"
+    >
+      <circle class="halo" r="15"/>
+      <circle r="8"/>
+    </g>
+  </svg>
+}
+
+fn outline(finding: Finding) -> Text { point_list(finding.region.corners.map(point_of)) }
+
+view Regions() {
+  for index, finding in explorer.atlas.findings key index {
+    <Region finding={finding} number={index + 1} is_settled={explorer.atlas.is_settled(finding)}/>
+  }
+}
+
+view Region(finding: Finding, number: Int, is_settled: Bool) {
+  live color = tint(finding.route)
+
+  <polygon
+    class="region"
+    class.settled={is_settled}
+    points={outline(finding)}
+    fill="oklch({@color.lightness} 0.14 {@color.hue})"
+  >
+    <title>"Route {number}"</title>
+  </polygon>
+}
