@@ -3,6 +3,7 @@ import site
 import ./views/helm { Helm }
 import ./views/main_chart { MainChart }
 import ./views/ocean { Patterns }
+import ./views/settings { Settings }
 
 const config = site.Config { base: "./", wasm: ["site/src/solver"] }
 
@@ -11,6 +12,7 @@ view Page() {
     <Patterns/>
     <header class="masthead">
       <h1>"Fuel, Time " <i>"or"</i> " Calm Seas"</h1>
+      <Settings/>
     </header>
     <div class="bridge"><MainChart/><Helm/></div>
   </main>

@@ -37,6 +37,10 @@ p { margin: 0; }
   gap: 10px 24px;
 }
 
+.settings { display: flex; flex-wrap: wrap; align-items: center; gap: 8px 16px; }
+.settings label { display: flex; align-items: center; gap: 8px; color: var(--faint); font-weight: 400; }
+.settings select { width: auto; border-color: #3b5873; background-color: var(--panel); color: var(--ink); }
+
 .bridge {
   display: grid;
   grid-template-columns: minmax(0, 1fr) clamp(330px, 29%, 430px);

@@ -1,7 +1,16 @@
 // The voyage that's being planned.
-import ../world/conditions { Conditions }
+import storage
+import ../world/conditions { Conditions, LimitMeters, Timing }
+import ../world/voyages { Voyage }
 
-pub var conditions = Conditions {}
+live stored = storage.slot("conditions", Conditions {})
 
+pub live conditions = @stored.value
 pub live ocean = @conditions.voyage.ocean()
 pub live sea = @conditions.sea()
+
+pub fn choose(voyage: Voyage) { @stored.change(it => it.voyage = voyage) }
+
+pub fn set_limit(limit: LimitMeters) { @stored.change(it => it.limit = limit) }
+
+pub fn set_timing(timing: Timing) { @stored.change(it => it.timing = timing) }

@@ -76,12 +76,13 @@ view StormTrack(storm: Storm) {
 view Harbor(port: Port) {
   roads = chart.middle_of(port.roads)
   town = chart.place(port.town.0, port.town.1)
+  name_offset = if town.y < roads.y { -16.0 } else { 36.0 }
 
   <g class="harbor">
     <line x1={town.x} y1={town.y} x2={roads.x} y2={roads.y}/>
     <rect x={town.x - 5.0} y={town.y - 5.0} width="10" height="10"/>
     <circle cx={roads.x} cy={roads.y} r="9"/>
-    <text x={town.toward(roads, 0.3).x} y={town.y + 36.0}>{port.name}</text>
+    <text x={town.toward(roads, 0.3).x} y={town.y + name_offset}>{port.name}</text>
   </g>
 }
 

@@ -1,10 +1,14 @@
 // What the planner can choose about a voyage, and the sea that comes of it.
+import json { Json }
 import ../rules/sea { Sea }
 import ./forecast { forecast }
 import ./land { land_cells }
 import ./voyages { Voyage }
 
-pub type LimitMeters = Int where 3 <= it <= 9
+pub const lowest_limit = 2
+pub const highest_limit = 9
+
+pub type LimitMeters = Int where lowest_limit <= it <= highest_limit
 
 pub table Timing | label: Str       | hours_late: Int {
   early          | "18 hours early" | -18
@@ -17,6 +21,9 @@ pub data Conditions {
   limit: LimitMeters = 7,
   timing: Timing = :on_time,
 }
+
+pub Timing is Json
+pub Conditions is Json
 
 pub fn Conditions.sea(self) -> Sea {
   ocean = @voyage.ocean()

@@ -1,0 +1,27 @@
+// The controls for the conditions.
+import ../state/voyage
+import ../world/conditions { Timing, highest_limit, lowest_limit }
+import ../world/voyages { Voyage }
+
+pub view Settings() {
+  <div class="settings">
+    <label>
+      "Voyage"
+      <select value={voyage.conditions.voyage} on.change={voyage.choose(value)}>
+        for choice in Voyage.all { <option value={choice.name}>{choice.label}</option> }
+      </select>
+    </label>
+    <label>
+      "Storm"
+      <select value={voyage.conditions.timing} on.change={voyage.set_timing(value)}>
+        for choice in Timing.all { <option value={choice.name}>{choice.label}</option> }
+      </select>
+    </label>
+    <label>
+      "Wave limit"
+      <select value={voyage.conditions.limit} on.change={voyage.set_limit(value)}>
+        for meters in lowest_limit..=highest_limit { <option value={meters}>"{meters} m"</option> }
+      </select>
+    </label>
+  </div>
+}
