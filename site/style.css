@@ -2,6 +2,7 @@
 @import "./styles/frame.css";
 @import "./styles/chart.css";
 @import "./styles/tracks.css";
+@import "./styles/timeline.css";
 @import "./styles/helm.css";
 
 @palette { color: #3f8fd0 }

@@ -1,5 +1,6 @@
 import test_tabs { css, open_tab, wait }
 import ./page_steps { attribute, figures, go_all_for, open_planner, percents, wait_for_search }
+import ./rules/sea { Cell }
 import ./rules/network { Network }
 import ./rules/score { Balance }
 import ./rules/search { best_route }
@@ -114,4 +115,24 @@ test "the ship is where its route has it at that hour" {
   expect tab.texts(css(".day-mark")) == ["Tue", "Wed", "Thu"]
   tab.type("Hour", "100")
   expect attribute(tab, ".chosen .ship", "transform").starts_with("translate(1100,300)")
+}
+
+test "the graph and the report give the waves where the ship is at that hour" {
+  tab = open_planner()
+  go_all_for(tab, "time")
+
+  // The fastest route's third day finds it heading due east, in the middle of a cell at this hour.
+  tab.type("Hour", "49")
+  expect attribute(tab, ".chosen .ship", "transform") == "translate(700,260) rotate(0)"
+  waves = Conditions {}.sea().weather(Cell { x: 17, y: 6 }, 49).waves
+  expect tab.texts(css(".chart-panel .report")) == ["20.0 kn in {waves / 10}.{waves % 10} m waves"]
+
+  steps = attribute(tab, ".chart-panel .profile .waves", "d").split('V').list()
+  expect steps.size == 80 + 2 and steps[49 + 1] == "{100 - waves}h1"
+  expect attribute(tab, ".chart-panel .profile .limit", "y1") == "30"
+
+  // It has 5 long legs of 134 miles, and 15 short ones of 60.
+  expect tab.texts(css(".summary")) == ["1,570 miles · waves to 5.8 m · arrives Thu 08:00"]
+  tab.type("Hour", "80")
+  expect tab.texts(css(".chart-panel .report")) == ["In port"]
 }

@@ -1,4 +1,5 @@
 // How figures and times are written.
+import ./rules/order { Order }
 import ./rules/sea { forecast_hours }
 
 pub const days = ["Mon", "Tue", "Wed", "Thu", "Fri", "Sat", "Sun"]
@@ -17,3 +18,8 @@ pub fn tenths(count: Int) -> Text { "{(count / 10).with_commas()}.{count % 10}" 
 
 expect tenths(7) == "0.7"
 expect tenths(12340) == "1,234.0"
+
+pub fn knots(order: Order) -> Text { (F64(order.miles()) / F64(order.hours())).to_fixed(1) }
+
+expect knots(:steam(:e, :full)) == "20.0"
+expect knots(:steam(:nne, :cruise)) == "14.9"

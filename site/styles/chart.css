@@ -66,19 +66,3 @@
   margin-right: 6px;
   background: repeating-linear-gradient(135deg, #ff5340 0 2px, #6b3a48 2px 6px);
 }
-
-.timeline {
-  display: grid;
-  grid-template-columns: auto 5.6rem minmax(0, 1fr);
-  align-items: center;
-  gap: 12px;
-  padding: 8px 14px 10px;
-}
-
-.play { border-radius: 50%; }
-.now { font-weight: 600; white-space: nowrap; }
-.week input { display: block; width: 100%; margin: 0; }
-
-/* The margin is half of the slider's thumb, so that each day lies under its own hours. */
-.days { display: flex; margin: 0 8px; color: var(--faint); font-size: 0.75rem; }
-.days span { flex: 1; padding-left: 4px; border-left: 1px solid var(--edge); }

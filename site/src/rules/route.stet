@@ -1,6 +1,6 @@
 // A route is a run of legs from port to port. Only `sail` makes one, so every route on the page has
 // been judged here, whether it was searched for, plotted by hand or read from storage.
-import ./leg { Course, Leg, is_safe, judge }
+import ./leg { Course, Leg, is_safe, judge, weather_met }
 import ./order { Order }
 import ./score { Score }
 import ./sea { Cell, Sea }
@@ -72,3 +72,16 @@ pub fn sail(sea: Sea, orders: [Order]) -> Route? {
 }
 
 pub fn Route.orders(self) -> List<Order> { @legs.map(leg => leg.course.order) }
+
+// The waves that the ship meets in each hour of these legs, which have to be safe on this sea.
+pub fn waves_met(sea: Sea, legs: [Leg]) -> List<Int> {
+  var waves = List<Int>()
+  for leg in legs {
+    for step in 0..leg.course.order.hours() {
+      weather = weather_met(sea, leg.course, step) else panic("the leg was judged on another sea")
+      waves.push(weather.waves)
+    }
+  }
+
+  waves
+}

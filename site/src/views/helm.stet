@@ -1,8 +1,9 @@
 // The panel beside the chart: the triangle, and the route that it has chosen.
 import ../drawing/track { tint }
-import ../rules/route { Route }
+import ../rules/route { Route, waves_met }
 import ../state/explorer
-import ../wording { day_and_time }
+import ../state/voyage
+import ../wording { day_and_time, tenths }
 import ./figures { Figures }
 import ./triangle { Triangle }
 
@@ -59,5 +60,11 @@ view Choice(route: Route, number: Int) {
     </span>
   </header>
   <Figures score={route.score}/>
-  <p class="summary">"Arrives {day_and_time(route.score.hours)}."</p>
+  <p class="summary">{summary(route)}</p>
+}
+
+fn summary(route: Route) -> Text {
+  miles = route.legs.sum(leg => leg.course.order.miles()).with_commas()
+  highest = tenths(waves_met(voyage.sea, route.legs).max() else 0)
+  "{miles} miles · waves to {highest} m · arrives {day_and_time(route.score.hours)}"
 }

@@ -5,6 +5,7 @@ import ../drawing/track { tint, waypoints }
 import ../rules/route { Route }
 import ../state/explorer
 import ./ocean { Legend, Scenery }
+import ./profile { Profile, Report }
 import ./timeline { Timeline }
 import ./tracks { DayMarks, Ship, Track }
 
@@ -21,7 +22,15 @@ pub view MainChart() {
       if explorer.chosen is some(route) { <Chosen route={route}/> }
     </svg>
     <Legend/>
-    <Timeline/>
+    <Timeline>
+      view report() {
+        if explorer.chosen is some(route) { <Report legs={route.legs}/> }
+      }
+      view graph() {
+        <span class="graph-title">"Waves that the ship meets, under its limit"</span>
+        <Profile legs={explorer.chosen?.legs else []}/>
+      }
+    </Timeline>
   </section>
 }
 

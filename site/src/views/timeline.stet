@@ -4,7 +4,8 @@ import ../rules/sea { forecast_hours }
 import ../state/clock
 import ../wording { day_and_time, days }
 
-pub view Timeline() {
+// `report` goes under the time, and `graph` over the slider, on the same scale.
+pub view Timeline(report: view(), graph: view()) {
   <div class="timeline">
     <button
       class="icon play"
@@ -13,8 +14,12 @@ pub view Timeline() {
     >
       <Icon name={if clock.is_playing { icons.pause } else { icons.play }}/>
     </button>
-    <span class="now">{day_and_time(clock.whole_hour)}</span>
+    <div class="moment">
+      <span class="now">{day_and_time(clock.whole_hour)}</span>
+      report()
+    </div>
     <div class="week">
+      graph()
       <input
         type="range"
         aria-label="Hour"
