@@ -1,4 +1,5 @@
 // What a captain can order for one leg: a heading and a pace, or a wait.
+import json { Json }
 import ./sea { Cell, cell_miles }
 
 // The three lengths that a leg can have. `hours` says how long each takes.
@@ -34,6 +35,10 @@ pub table Pace | label: Str {
 }
 
 pub type Order = steam(Heading, Pace) | wait
+
+pub Heading is Json
+pub Pace is Json
+pub Order is Json
 
 pub const wait_hours = 3
 

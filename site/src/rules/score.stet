@@ -1,4 +1,5 @@
 // The three measures of a route, and how a balance weighs them against each other.
+import json { Json }
 
 // Fuel is in tenths of a tonne, and roughness in tenths of a point. Less is better for all three.
 pub data Score { fuel: Int, hours: Int, roughness: Int }
@@ -9,6 +10,8 @@ pub type Weight = Int where 0 <= it <= 1_000_000_000_000
 
 // A point of the triangle. Only the proportions matter.
 pub data Balance { fuel: Weight, time: Weight, calm: Weight } where fuel + time + calm > 0
+
+pub Balance is Json
 
 pub const only_fuel = Balance { fuel: 1, time: 0, calm: 0 }
 pub const only_time = Balance { fuel: 0, time: 1, calm: 0 }
