@@ -4,5 +4,6 @@
 @import "./styles/tracks.css";
 @import "./styles/timeline.css";
 @import "./styles/helm.css";
+@import "./styles/shelf.css";
 
 @palette { color: #3f8fd0 }

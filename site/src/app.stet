@@ -1,9 +1,11 @@
 // Fuel, Time or Calm Seas: the page's frame.
 import site
+import widgets/toasts
 import ./views/helm { Helm }
 import ./views/main_chart { MainChart }
 import ./views/ocean { Patterns }
 import ./views/settings { Settings }
+import ./views/shelf { Shelf }
 
 const config = site.Config { base: "./", wasm: ["site/src/solver"] }
 
@@ -14,6 +16,8 @@ view Page() {
       <h1>"Fuel, Time " <i>"or"</i> " Calm Seas"</h1>
       <Settings/>
     </header>
-    <div class="bridge"><MainChart/><Helm/></div>
+    <div class="bridge" id="bridge"><MainChart/><Helm/></div>
+    <Shelf/>
+    <toasts.ToastList/>
   </main>
 }

@@ -1,5 +1,7 @@
 // How figures and times are written.
+import ./rules/obstacle { Obstacle }
 import ./rules/order { Order }
+import ./rules/score { Score }
 import ./rules/sea { forecast_hours }
 
 pub const days = ["Mon", "Tue", "Wed", "Thu", "Fri", "Sat", "Sun"]
@@ -23,3 +25,17 @@ pub fn knots(order: Order) -> Text { (F64(order.miles()) / F64(order.hours())).t
 
 expect knots(:steam(:e, :full)) == "20.0"
 expect knots(:steam(:nne, :cruise)) == "14.9"
+
+pub fn savings(winner: Score, loser: Score) -> Text {
+  (fuel, roughness) = (tenths(loser.fuel - winner.fuel), tenths(loser.roughness - winner.roughness))
+  "{fuel} t, {loser.hours - winner.hours} h and {roughness} pts"
+}
+
+pub fn obstacle_text(obstacle: Obstacle) -> Text {
+  match obstacle {
+    :land => "It would come too close to land."
+    :edge_of_chart => "It would leave the chart."
+    :end_of_forecast => "It would still be at sea when the forecast ends."
+    :waves(height, hour) => "It would meet {tenths(height)} m waves on {day_and_time(hour)}."
+  }
+}

@@ -1,5 +1,5 @@
 .helm { display: flex; flex-direction: column; gap: 8px; padding: 14px 16px; }
-.hint { color: var(--faint); font-size: 0.9rem; }
+.hint { color: var(--faint); font-size: 0.85rem; }
 
 .triangle {
   display: grid;
@@ -49,7 +49,7 @@
   flex-direction: column;
   justify-content: space-between;
   gap: 8px;
-  min-height: 200px;
+  min-height: 180px;
   padding-top: 10px;
   border-top: 1px solid var(--edge);
 }

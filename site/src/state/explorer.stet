@@ -31,6 +31,12 @@ pub fn move_to(wanted: Balance) {
   if @atlas.question_near(wanted) is not none { @trail.push(wanted) }
 }
 
+// Moves the point to the middle of a found route's region, and brings the triangle into view.
+pub fn show(index: Size) {
+  move_to(@atlas.findings[index].region.middle())
+  Window.scroll_into_view("bridge")
+}
+
 pub fn start_or_stop_charting() { @is_charting_all = not @is_charting_all }
 
 // The point itself comes first, so that the chart keeps up with a drag.

@@ -1,7 +1,10 @@
 // The panel beside the chart: the triangle, and the route that it has chosen.
+import icons { Icon }
 import ../drawing/track { tint }
+import ../rules/logbook { Entry }
 import ../rules/route { Route, waves_met }
 import ../state/explorer
+import ../state/saved
 import ../state/voyage
 import ../wording { day_and_time, tenths }
 import ./figures { Figures }
@@ -10,7 +13,7 @@ import ./triangle { Triangle }
 pub view Helm() {
   <section class="panel helm" aria-label="Balance">
     <p class="hint">
-      "Drag the point toward what matters. Each patch belongs to one route, and lights up once that's known to be the best there."
+      "Drag the point toward what matters. Each patch is one route, and lights up once it's sure to be best."
     </p>
     <Triangle/>
     <Progress/>
@@ -61,6 +64,23 @@ view Choice(route: Route, number: Int) {
   </header>
   <Figures score={route.score}/>
   <p class="summary">{summary(route)}</p>
+  <SaveButton route={route}/>
+}
+
+view SaveButton(route: Route) {
+  live letter = saved.logbook.letter_of(route.orders())
+
+  <button
+    class="primary"
+    aria-disabled={@letter is not none}
+    on.click={_ = saved.save(Entry { orders: route.orders(), balance: explorer.balance })}
+  >
+    if @letter is some(letter) {
+      <Icon name={icons.check}/>"Saved as {letter.text}"
+    } else {
+      <Icon name={icons.bookmark}/>"Save this route"
+    }
+  </button>
 }
 
 fn summary(route: Route) -> Text {

@@ -1,9 +1,11 @@
 // The large chart.
 import ../drawing/chart
 import ../drawing/shapes { point_list }
-import ../drawing/track { tint, waypoints }
+import ../drawing/track { ship_place, tint, waypoints }
 import ../rules/route { Route }
 import ../state/explorer
+import ../state/clock
+import ../state/saved
 import ./ocean { Legend, Scenery }
 import ./profile { Profile, Report }
 import ./timeline { Timeline }
@@ -19,7 +21,9 @@ pub view MainChart() {
     >
       <Scenery/>
       <g class="threads"><Threads/></g>
+      <SavedLines/>
       if explorer.chosen is some(route) { <Chosen route={route}/> }
+      <SavedShips/>
     </svg>
     <Legend/>
     <Timeline>
@@ -49,6 +53,26 @@ view Thread(route: Route) {
     points={point_list(waypoints(route.legs))}
     stroke="oklch({color.lightness} 0.14 {color.hue})"
   />
+}
+
+// The saved routes are on this chart too, each as a dashed line with a lettered ship.
+view SavedLines() {
+  for i, route in saved.routes key i {
+    own = route else continue
+    color = tint(own)
+    <polyline class="saved-line" points={point_list(waypoints(own.legs))} stroke="oklch({color.lightness} 0.14 {color.hue})"/>
+  }
+}
+
+view SavedShips() {
+  for i, entry in saved.entries key entry.letter {
+    route = saved.routes[i] else continue
+    color = tint(route)
+    <g class="token" transform="translate({ship_place(route, clock.hour).text()})">
+      <circle r="13" fill="oklch({color.lightness} 0.14 {color.hue})"/>
+      <text y="6">{entry.letter.text}</text>
+    </g>
+  }
 }
 
 view Chosen(route: Route) {

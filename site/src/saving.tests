@@ -1,0 +1,144 @@
+import test_tabs { BrowserTab, css, open_blank_tab, open_tab, wait }
+import ./page_steps { attribute, figures, go_all_for, open_planner, wait_for_search }
+
+with test_tabs
+
+// The fastest route on the first voyage, but for its last two legs, which are both due east.
+const most_of_the_way = "ene ene ene e ene e e e e e e e ese e e e e e"
+
+fn entry(letter: Str, headings: Str) -> Text {
+  orders = headings.words().map(heading => `{"steam":["` + heading + `","full"]}`).list()
+  `{"letter":"` + letter + `","orders":[` + orders.join(",") + "]}"
+}
+
+fn open_with(entries: [Text]) -> BrowserTab {
+  tab = open_blank_tab()
+  tab.store(
+    :local,
+    "logbooks",
+    `{"by_voyage":[["crossing",{"entries":[` + entries.join(",") + "]}]]}",
+  )
+  tab.visit("/")
+  tab
+}
+
+fn letters(tab: BrowserTab) -> List<Text> { tab.texts(css(".saved .letter")) }
+
+fn numbers(tab: BrowserTab, letter: Str) -> List<F64> {
+  texts = tab.texts(css("[aria-label='Route {letter}'] dd"))
+  texts.map(text => text.cut(' ').0.to_float() else panic("not a number"))
+}
+
+test "a saved route keeps its figures and its line, once, and after a reload" {
+  tab = open_planner()
+  expect tab.count(css(".empty-shelf")) == 1
+  (shown, line) = (figures(tab), attribute(tab, ".chosen .track", "points"))
+  tab.double_click("Save this route")
+  expect tab.is_visible("Saved as A") and letters(tab) == ["A"]
+  go_all_for(tab, "fuel")
+  expect tab.is_visible("Save this route")
+  tab.reload()
+  expect tab.count(css(".empty-shelf")) == 0
+  expect tab.texts(css(".saved .origin")) == ["20% fuel, 55% time, 25% calm"]
+  expect tab.texts(css(".saved dd")) == shown
+  expect attribute(tab, ".saved .track", "points") == line
+  expect attribute(tab, ".saved-line", "points") == line
+}
+
+test "saved routes play side by side, each at its own speed" {
+  tab = open_planner()
+  for measure in ["time", "fuel"] {
+    go_all_for(tab, measure)
+    tab.click("Save this route")
+  }
+
+  tab.type("Hour for the saved routes", "7")
+  expect attribute(tab, "[aria-label='Route A'] .ship", "transform")
+    .starts_with("translate(180,380)")
+  expect tab.texts(css(".saved .report"))
+      .map(text => text.cut(' ').0.to_float() else 0.0)
+      .map(knots => knots > 15.0)
+    == [true, false]
+  tab.set_frame_rate(5)
+  tab.click("Play side by side")
+  wait(7s)
+  tab.click("Pause them")
+  expect attribute(tab, "[aria-label='Route A'] .ship", "transform")
+    .starts_with("translate(1100,300)")
+  expect tab.texts(css(".saved .report")).map(text => text == "In port") == [true, false]
+  expect tab.attribute(css(".token", text: "A"), "transform") == "translate(1100,300)"
+}
+
+test "a route that another beats on all three is marked, with what the other saves" {
+  tab = open_with([entry("a", "{most_of_the_way} ne se"), entry("b", "{most_of_the_way} e e")])
+  (detour, direct) = (numbers(tab, "A"), numbers(tab, "B"))
+  (fuel, roughness) = ((detour[0] - direct[0]).to_fixed(1), (detour[2] - direct[2]).to_fixed(1))
+  expect tab.texts(css(".standing")) == [
+    "Beaten by B which saves {fuel} t, 2 h and {roughness} pts.",
+    "No known route beats it on all three.",
+  ]
+  expect tab.texts(css(".beaten .letter")) == ["A"]
+}
+
+test "a route from the triangle can beat a saved one, and can be shown" {
+  tab = open_with([entry("a", "{most_of_the_way} ne se")])
+  go_all_for(tab, "time")
+  go_all_for(tab, "calm")
+  expect tab.has_text(css(".standing"), "Beaten by route")
+  tab.click(css(".standing button"))
+  rival = figures(tab).map(text => text.cut(' ').0.to_float() else panic("not a number"))
+  for i, own in numbers(tab, "A") { expect rival[i] < own }
+}
+
+test "a saved route that a lower limit rules out isn't sailed until the limit is raised" {
+  tab = open_with([entry("a", "{most_of_the_way} e e")])
+  tab.type("Wave limit", "5 m")
+  expect tab.has_text(css(".standing"), "Can't be sailed It would meet 5.")
+  expect tab.count(css(".saved .track, .saved .ship, .saved dd, .saved-line, .token")) == 0
+  tab.type("Wave limit", "6 m")
+  expect tab.texts(css(".saved dd")) == ["358.9 t", "80 h", "230.3 pts"]
+}
+
+test "a saved route is judged again when the storm's timing changes" {
+  tab = open_with([entry("a", "{most_of_the_way} e e")])
+  on_time = numbers(tab, "A")
+  tab.type("Storm", "18 hours late")
+  expect numbers(tab, "A")[1] == on_time[1] and numbers(tab, "A")[2] < on_time[2]
+}
+
+test "stored orders that cross land, or stop short, are never sailed" {
+  tab = open_with([entry("a", "w w"), entry("b", "e"), entry("c", "")])
+  expect tab.texts(css(".standing")) == [
+    "Can't be sailed It would come too close to land.",
+    "Can't be sailed It doesn't end in port.",
+    "Can't be sailed It doesn't end in port.",
+  ]
+}
+
+test "Undo puts a route back in its own voyage, under its own letter" {
+  tab = open_with([entry("c", "{most_of_the_way} e e")])
+  tab.click("Remove C")
+  expect letters(tab).is_empty()
+  tab.type("Voyage", "Two Sisters")
+  tab.click("Undo")
+  expect letters(tab).is_empty()
+  tab.type("Voyage", "The Long Crossing")
+  expect letters(tab) == ["C"]
+}
+
+test "a ninth route is refused, with the reason" {
+  tab = open_with(
+    "a b c d e f g h".words().list().map(it => entry(it, "e ".repeat(Int(it[0]) - 96)))
+  )
+  wait_for_search(tab)
+  tab.click("Save this route")
+  expect tab.has_text(css(".toast"), "Eight routes are saved already") and letters(tab).size == 8
+}
+
+test "two tabs save into the same list" {
+  (first, second) = (open_planner(), open_planner())
+  go_all_for(second, "time")
+  first.click("Save this route")
+  second.click("Save this route")
+  expect letters(first) == ["A", "B"] and second.is_visible("Saved as B")
+}

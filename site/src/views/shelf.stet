@@ -1,0 +1,154 @@
+// The saved routes, side by side, each on a small chart that follows the same clock.
+import icons { Icon }
+import ../drawing/chart
+import ../drawing/shapes { point_list }
+import ../drawing/track { tint, waypoints }
+import ../drawing/triangle { percents }
+import ../rules/leg { Course }
+import ../rules/logbook { Entry }
+import ../rules/obstacle { obstacle }
+import ../rules/route { Route, follow, position_after }
+import ../rules/sea { forecast_hours }
+import ../rules/standing { Rival, beaten_by }
+import ../state/clock
+import ../state/explorer
+import ../state/saved
+import ../state/voyage
+import ../wording { day_and_time, obstacle_text, savings }
+import ./figures { Figures }
+import ./ocean { Land, Waters }
+import ./profile { Profile, Report }
+import ./tracks { Ship, Track }
+
+pub view Shelf() {
+  <section class="shelf" aria-label="Saved routes" tabindex="-1">
+    <header>
+      <h2>"Saved routes"</h2>
+      if not saved.entries.is_empty() { <Controls/> }
+    </header>
+    if saved.entries.is_empty() {
+      <p class="panel empty-shelf">
+        "Save a few routes for the captain, and they'll sail here side by side."
+      </p>
+    }
+    <div class="cards">
+      for i, entry in saved.entries key entry.letter {
+        <Card entry={entry} route={saved.routes[i]}/>
+      }
+    </div>
+  </section>
+}
+
+view Controls() {
+  <button class="small" on.click={clock.play_or_pause()}>
+    <Icon name={if clock.is_playing { icons.pause } else { icons.play }}/>
+    if clock.is_playing { "Pause them" } else { "Play side by side" }
+  </button>
+  <input
+    type="range"
+    aria-label="Hour for the saved routes"
+    aria-valuetext={day_and_time(clock.whole_hour)}
+    min="0"
+    max={forecast_hours}
+    value={clock.whole_hour}
+    on.input={clock.show(value)}
+  />
+  <span class="shelf-time">{day_and_time(clock.whole_hour)}</span>
+}
+
+view Card(entry: Entry, route: Route?) {
+  live rival = if route is some(own) {
+    beaten_by(own.score, saved.routes, explorer.atlas.findings)
+  } else {
+    none
+  }
+
+  <article
+    class="panel saved"
+    class.beaten={@rival is not none}
+    aria-label="Route {entry.letter.text}"
+  >
+    <header>
+      <h3 class="letter">{entry.letter.text}</h3>
+      <span class="origin">{origin(entry)}</span>
+      <button
+        class="ghost icon small"
+        aria-label="Remove {entry.letter.text}"
+        on.click={saved.remove(entry)}
+      >
+        <Icon name={icons.x}/>
+      </button>
+    </header>
+    if route is some(own) {
+      <Passage route={own}/>
+      <Standing route={own} rival={@rival}/>
+    } else {
+      <Blocked entry={entry}/>
+    }
+  </article>
+}
+
+fn origin(entry: Entry) -> Text {
+  shares = percents(entry.balance else return "Plotted by hand")
+  "{shares[0]}% fuel, {shares[1]}% time, {shares[2]}% calm"
+}
+
+view SmallChart(children: view()) {
+  <svg class="chart small-chart" viewBox="0 0 {chart.width} {chart.height}" aria-hidden="true">
+    <Waters/>
+    <Land/>
+    children()
+  </svg>
+}
+
+view Passage(route: Route) {
+  live color = tint(route)
+
+  <div class="passage" style.color="oklch({@color.lightness} 0.14 {@color.hue})">
+    <SmallChart><Track route={route}/><Ship route={route}/></SmallChart>
+    <Profile legs={route.legs}/>
+    <Report legs={route.legs}/>
+  </div>
+  <Figures score={route.score}/>
+}
+
+view Standing(route: Route, rival: Rival?) {
+  <p class="standing">
+    match rival {
+      some(:saved(at)) => {
+        other = saved.routes[at] else return
+        <b class="badge warning">"Beaten by {saved.entries[at].letter.text}"</b>
+        " which saves {savings(other.score, route.score)}."
+      }
+      some(:found(at)) => {
+        finding = explorer.atlas.findings[at]
+        <b class="badge warning">"Beaten by route {at + 1}"</b>
+        " which saves {savings(finding.route.score, route.score)}. "
+        <button class="link" on.click={explorer.show(at)}>"Show route {at + 1}"</button>
+      }
+      none => "No known route beats it on all three."
+    }
+  </p>
+}
+
+// A route that isn't safe on this sea is drawn only as far as it's allowed to go.
+view Blocked(entry: Entry) {
+  live legs = follow(voyage.sea, entry.orders)
+
+  (from, hour) = position_after(voyage.sea, @legs)
+  reason =
+    entry.orders.get(@legs.size).map(order => obstacle(voyage.sea, Course { from, hour, order }))
+
+  <SmallChart>
+    <polyline class="stopped" points={point_list(waypoints(@legs))}/>
+    <path
+      class="stop"
+      transform="translate({chart.middle_of(from).text()})"
+      d="M-20,-20l40,40m0,-40l-40,40"
+    />
+  </SmallChart>
+  <p class="standing">
+    <b class="badge danger">"Can't be sailed"</b>
+    if reason is some(some(found)) { " {obstacle_text(found)}" } else { " It doesn't end in port." }
+  </p>
+}
