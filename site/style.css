@@ -5,5 +5,6 @@
 @import "./styles/timeline.css";
 @import "./styles/helm.css";
 @import "./styles/shelf.css";
+@import "./styles/plotting.css";
 
 @palette { color: #3f8fd0 }

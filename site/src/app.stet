@@ -1,9 +1,11 @@
 // Fuel, Time or Calm Seas: the page's frame.
 import site
 import widgets/toasts
+import ./state/plotter
 import ./views/helm { Helm }
 import ./views/main_chart { MainChart }
 import ./views/ocean { Patterns }
+import ./views/plotting { PlotPanel }
 import ./views/settings { Settings }
 import ./views/shelf { Shelf }
 
@@ -16,7 +18,10 @@ view Page() {
       <h1>"Fuel, Time " <i>"or"</i> " Calm Seas"</h1>
       <Settings/>
     </header>
-    <div class="bridge" id="bridge"><MainChart/><Helm/></div>
+    <div class="bridge" id="bridge">
+      <MainChart/>
+      if plotter.is_plotting { <PlotPanel/> } else { <Helm/> }
+    </div>
     <Shelf/>
     <toasts.ToastList/>
   </main>

@@ -1,6 +1,6 @@
 .patterns { position: absolute; width: 0; height: 0; }
 
-.chart-panel { overflow: hidden; }
+.chart-panel { position: relative; overflow: hidden; }
 .chart { display: block; width: 100%; user-select: none; }
 
 /* A chart's words have a dark rim, so that they can be read on any water. */

@@ -20,6 +20,14 @@ pub fn place(x: F64, y: F64) -> Point {
 
 pub fn middle_of(cell: Cell) -> Point { place(F64(cell.x), F64(cell.y)) }
 
+// The cell that a point is in, or the nearest one.
+pub fn cell_at(point: Point) -> Cell {
+  Cell {
+    x: (point.x / cell_size).floor().to_int_clamped(0, columns - 1),
+    y: (point.y / cell_size).floor().to_int_clamped(0, rows - 1),
+  }
+}
+
 pub fn storm_place(storm: Storm, hour: F64) -> Point {
   (x, y) = eye(storm, hour)
   place(x, y)
@@ -72,10 +80,16 @@ fn outline_path(field: Field, level: F64, spacing: F64, margin: F64) -> Text {
 
 // A square for each cell whose waves are over the limit. They're the very cells that the rules see.
 pub fn closed_cells(sea: Sea, hour: Int) -> Text {
+  squares(cell => sea.weather(cell, hour).waves > sea.limit)
+}
+
+pub fn land_squares(sea: Sea) -> Text { squares(cell => sea.is_land(cell)) }
+
+fn squares(is_wanted: fn(Cell) -> Bool) -> Text {
   var path = ""
   for index in 0..cell_count {
     cell = Cell.from_index(index)
-    if sea.weather(cell, hour).waves <= sea.limit { continue }
+    if not is_wanted(cell) { continue }
     corner = place(F64(cell.x) - 0.5, F64(cell.y) - 0.5)
     path.add("M{corner.text()}h{cell_size}v{cell_size}h-{cell_size}z")
   }

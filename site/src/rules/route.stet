@@ -62,13 +62,16 @@ pub fn sail(sea: Sea, orders: [Order]) -> Route? {
   legs = follow(sea, orders)
   last = try legs.last()
   if legs.size < orders.size or last.course.end() != sea.goal { return none }
-  score = Score {
+  score = score_of(legs)
+  Route { legs, score }
+}
+
+pub fn score_of(legs: [Leg]) -> Score {
+  Score {
     fuel: legs.sum(leg => leg.fuel),
     hours: legs.sum(leg => leg.course.order.hours()),
     roughness: legs.sum(leg => leg.roughness),
   }
-
-  Route { legs, score }
 }
 
 pub fn Route.orders(self) -> List<Order> { @legs.map(leg => leg.course.order) }

@@ -1,86 +1,72 @@
-// The large chart.
-import ../drawing/chart
-import ../drawing/shapes { point_list }
-import ../drawing/track { ship_place, tint, waypoints }
-import ../rules/route { Route }
+// The large chart, with its legend and its clock.
+import icons { Icon }
+import ../drawing/chart { cell_at, height, width }
+import ../drawing/shapes { Point }
 import ../state/explorer
-import ../state/clock
-import ../state/saved
+import ../state/plotter
 import ./ocean { Legend, Scenery }
+import ./plotting { PlotLayer }
 import ./profile { Profile, Report }
+import ./routes_layer { RoutesLayer }
 import ./timeline { Timeline }
-import ./tracks { DayMarks, Ship, Track }
 
 pub view MainChart() {
   <section class="panel chart-panel" aria-label="Chart">
-    <svg
-      class="chart main-chart"
-      viewBox="0 0 {chart.width} {chart.height}"
-      role="img"
-      aria-label="The ocean"
-    >
-      <Scenery/>
-      <g class="threads"><Threads/></g>
-      <SavedLines/>
-      if explorer.chosen is some(route) { <Chosen route={route}/> }
-      <SavedShips/>
-    </svg>
+    if plotter.is_plotting { <ChartToPlotOn/> } else { <ChartOfRoutes/> }
     <Legend/>
     <Timeline>
       view report() {
-        if explorer.chosen is some(route) { <Report legs={route.legs}/> }
+        if not plotter.is_plotting and explorer.chosen is some(route) {
+          <Report legs={route.legs}/>
+        }
       }
       view graph() {
         <span class="graph-title">"Waves that the ship meets, under its limit"</span>
-        <Profile legs={explorer.chosen?.legs else []}/>
+        <Profile
+          legs={if plotter.is_plotting { plotter.plot.legs } else { explorer.chosen?.legs else [] }}
+        />
       }
     </Timeline>
   </section>
 }
 
-// A faint line for each route that has a region in the triangle.
-view Threads() {
-  for index, finding in explorer.atlas.findings key index {
-    if explorer.atlas.is_settled(finding) { <Thread route={finding.route}/> }
+view ChartOfRoutes() {
+  <svg class="chart main-chart" viewBox="0 0 {width} {height}" role="img" aria-label="The ocean">
+    <Scenery/>
+    <RoutesLayer/>
+  </svg>
+  <button class="small plot-button" id="plot" on.click={plotter.begin()}>
+    <Icon name={icons.pencil_line}/>"Plot your own"
+  </button>
+}
+
+view ChartToPlotOn() {
+  fn aim(event: PointerEvent) {
+    scale = width / event.width
+    plotter.aim_at(cell_at(Point { x: event.x * scale, y: event.y * scale }))
   }
-}
 
-view Thread(route: Route) {
-  color = tint(route)
-
-  <polyline
-    class="thread"
-    points={point_list(waypoints(route.legs))}
-    stroke="oklch({color.lightness} 0.14 {color.hue})"
-  />
-}
-
-// The saved routes are on this chart too, each as a dashed line with a lettered ship.
-view SavedLines() {
-  for i, route in saved.routes key i {
-    own = route else continue
-    color = tint(own)
-    <polyline class="saved-line" points={point_list(waypoints(own.legs))} stroke="oklch({color.lightness} 0.14 {color.hue})"/>
-  }
-}
-
-view SavedShips() {
-  for i, entry in saved.entries key entry.letter {
-    route = saved.routes[i] else continue
-    color = tint(route)
-    <g class="token" transform="translate({ship_place(route, clock.hour).text()})">
-      <circle r="13" fill="oklch({color.lightness} 0.14 {color.hue})"/>
-      <text y="6">{entry.letter.text}</text>
-    </g>
-  }
-}
-
-view Chosen(route: Route) {
-  color = tint(route)
-
-  <g class="chosen" style.color="oklch({color.lightness} 0.14 {color.hue})">
-    <Track route={route}/>
-    <DayMarks route={route}/>
-    <Ship route={route}/>
-  </g>
+  <svg
+    class="chart main-chart plot-chart"
+    viewBox="0 0 {width} {height}"
+    role="application"
+    aria-label="The ocean. The arrow keys choose a place, and Enter steers for it."
+    tabindex="0"
+    autofocus
+    on.pointermove={aim(event)}
+    on.pointerleave={plotter.look_away()}
+    // allow(a11y): The keys below do all that a click does.
+    on.click={
+      aim(event)
+      plotter.commit()
+    }
+    on.keydown.left.prevent={plotter.move_aim(-1, 0)}
+    on.keydown.right.prevent={plotter.move_aim(1, 0)}
+    on.keydown.up.prevent={plotter.move_aim(0, -1)}
+    on.keydown.down.prevent={plotter.move_aim(0, 1)}
+    on.keydown.enter={plotter.commit()}
+  >
+    <Scenery/>
+    <PlotLayer/>
+  </svg>
 }

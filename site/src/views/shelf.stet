@@ -4,14 +4,14 @@ import ../drawing/chart
 import ../drawing/shapes { point_list }
 import ../drawing/track { tint, waypoints }
 import ../drawing/triangle { percents }
-import ../rules/leg { Course }
 import ../rules/logbook { Entry }
-import ../rules/obstacle { obstacle }
-import ../rules/route { Route, follow, position_after }
+import ../rules/plot { attempt }
+import ../rules/route { Route, position_after }
 import ../rules/sea { forecast_hours }
 import ../rules/standing { Rival, beaten_by }
 import ../state/clock
 import ../state/explorer
+import ../state/plotter
 import ../state/saved
 import ../state/voyage
 import ../wording { day_and_time, obstacle_text, savings }
@@ -21,7 +21,7 @@ import ./profile { Profile, Report }
 import ./tracks { Ship, Track }
 
 pub view Shelf() {
-  <section class="shelf" aria-label="Saved routes" tabindex="-1">
+  <section class="shelf" id="shelf" aria-label="Saved routes" tabindex="-1">
     <header>
       <h2>"Saved routes"</h2>
       if not saved.entries.is_empty() { <Controls/> }
@@ -124,7 +124,9 @@ view Standing(route: Route, rival: Rival?) {
         finding = explorer.atlas.findings[at]
         <b class="badge warning">"Beaten by route {at + 1}"</b>
         " which saves {savings(finding.route.score, route.score)}. "
-        <button class="link" on.click={explorer.show(at)}>"Show route {at + 1}"</button>
+        <button class="link" disabled={plotter.is_plotting} on.click={explorer.show(at)}>
+          "Show route {at + 1}"
+        </button>
       }
       none => "No known route beats it on all three."
     }
@@ -133,22 +135,19 @@ view Standing(route: Route, rival: Rival?) {
 
 // A route that isn't safe on this sea is drawn only as far as it's allowed to go.
 view Blocked(entry: Entry) {
-  live legs = follow(voyage.sea, entry.orders)
-
-  (from, hour) = position_after(voyage.sea, @legs)
-  reason =
-    entry.orders.get(@legs.size).map(order => obstacle(voyage.sea, Course { from, hour, order }))
+  live tried = attempt(voyage.sea, entry.orders)
+  live stop = chart.middle_of(position_after(voyage.sea, @tried.legs).0)
 
   <SmallChart>
-    <polyline class="stopped" points={point_list(waypoints(@legs))}/>
-    <path
-      class="stop"
-      transform="translate({chart.middle_of(from).text()})"
-      d="M-20,-20l40,40m0,-40l-40,40"
-    />
+    <polyline class="stopped" points={point_list(waypoints(@tried.legs))}/>
+    <path class="stop" transform="translate({@stop.text()})" d="M-20,-20l40,40m0,-40l-40,40"/>
   </SmallChart>
   <p class="standing">
     <b class="badge danger">"Can't be sailed"</b>
-    if reason is some(some(found)) { " {obstacle_text(found)}" } else { " It doesn't end in port." }
+    if @tried.obstacle is some(found) {
+      " {obstacle_text(found)}"
+    } else {
+      " It doesn't end in port."
+    }
   </p>
 }

@@ -1,0 +1,103 @@
+import test_tabs { BrowserTab, css, wait }
+import ./page_steps { attribute, figures, open_planner }
+
+with test_tabs
+
+const chart = ".plot-chart"
+
+fn start_plotting() -> BrowserTab {
+  tab = open_planner()
+  tab.click("Plot your own")
+  tab
+}
+
+fn point_at_cell(tab: BrowserTab, x: Int, y: Int) {
+  tab.point_at(css(chart), F64(x * 40 + 20), F64(y * 40 + 20))
+}
+
+fn steer_for(tab: BrowserTab, x: Int, y: Int) {
+  point_at_cell(tab, x, y)
+  tab.pointer_down()
+  tab.pointer_up()
+}
+
+fn line(tab: BrowserTab) -> Text { attribute(tab, ".plot .track", "points") }
+
+fn advice(tab: BrowserTab) -> Text { tab.texts(css(".advice")).join("") }
+
+test "pointing at a place shows the weather for when the ship would be there" {
+  tab = start_plotting()
+  point_at_cell(tab, 5, 10)
+  expect advice(tab) == "Clear. The ship would be there on Mon 12:00."
+  expect tab.value("Hour") == "12" and line(tab) == ""
+  tab.click("Slow")
+  expect advice(tab) == "It's Mon 00:00. Where to?"
+  steer_for(tab, 5, 10)
+  expect tab.value("Hour") == "18" and figures(tab)[1] == "18 h"
+  expect line(tab) == "100,420 140,420 180,420 220,420"
+}
+
+test "a line over land or into the storm is refused whole, with the reason" {
+  tab = start_plotting()
+  steer_for(tab, 0, 10)
+  expect advice(tab) == "It would come too close to land." and line(tab) == ""
+  steer_for(tab, 20, 10)
+  expect advice(tab).contains(" m waves on Tue ") and line(tab) == ""
+  expect tab.is_disabled("Take back") and tab.is_disabled("Save and compare")
+}
+
+test "a finished plot is saved, and is marked if the search has beaten it" {
+  set_time_limit(120s)
+  tab = start_plotting()
+  tab.click("Full")
+  for (x, y) in [(12, 15), (17, 15), (19, 7), (27, 7)] { steer_for(tab, x, y) }
+  expect advice(tab).starts_with("In Saltholm on ") and tab.is_disabled("Wait 3 hours")
+  (plotted, drawn) = (figures(tab), line(tab))
+  steer_for(tab, 25, 7)
+  expect line(tab) == drawn
+
+  tab.click("Save and compare")
+  wait(1s)
+  expect tab.texts(css(".saved .origin")) == ["Plotted by hand"]
+  expect tab.texts(css(".saved dd")) == plotted
+    and attribute(tab, ".saved .track", "points") == drawn
+  expect tab.has_text(css(".standing"), "Beaten by route") and tab.is_visible("Plot your own")
+}
+
+test "the keys plot too, and each step can be taken back" {
+  tab = start_plotting()
+  for key in ["right", "right", "up", "enter", "enter"] { tab.press(key) }
+  expect line(tab) == "100,420 180,380" and figures(tab)[1] == "9 h"
+  tab.click("Wait 3 hours")
+  expect figures(tab)[1] == "12 h"
+  tab.click("Take back")
+  expect figures(tab)[1] == "9 h" and tab.value("Hour") == "9"
+  tab.click("Take back")
+  expect line(tab) == "" and tab.is_disabled("Take back")
+}
+
+test "a lower limit cuts the plot short, and it goes on from there" {
+  tab = start_plotting()
+  steer_for(tab, 10, 10)
+  whole = line(tab)
+  tab.hover("Wave limit")
+  tab.type("Wave limit", "3 m")
+  expect advice(tab).starts_with("The plot was cut short. It would meet 3.")
+  kept = line(tab)
+  expect kept != whole and whole.starts_with(kept)
+  steer_for(tab, 3, 9)
+  expect line(tab).starts_with(kept) and line(tab).ends_with(" 140,380")
+}
+
+test "a plot waits while another voyage is shown, and is gone once it's discarded" {
+  tab = start_plotting()
+  for key in ["right", "enter"] { tab.press(key) }
+  tab.type("Voyage", "Two Sisters")
+  expect tab.count(css(chart)) == 0
+  tab.type("Voyage", "The Long Crossing")
+  expect line(tab) == "100,420 140,420"
+  tab.click("Discard")
+  expect tab.is_focused("Plot your own")
+  tab.click("Plot your own")
+  expect line(tab) == ""
+}

@@ -1,0 +1,40 @@
+// Plotting by hand: turns "go there" into legs, and says how far they get.
+import ./leg { Course, Leg, is_safe }
+import ./obstacle { Obstacle, obstacle }
+import ./order { Heading, Order, Pace }
+import ./route { follow, position_after }
+import ./sea { Cell, Sea }
+
+// The legs that can be sailed, and what stops the next one if that isn't all of them.
+pub data Attempt { legs: List<Leg>, obstacle: Obstacle? }
+
+pub fn attempt(sea: Sea, orders: [Order]) -> Attempt {
+  claim every leg in result.legs { is_safe(sea, leg.course) }
+
+  legs = follow(sea, orders)
+  (from, hour) = position_after(sea, legs)
+  if legs.size == orders.size or from == sea.goal { return Attempt { legs, obstacle: none } }
+  stopped_by = obstacle(sea, Course { from, hour, order: orders[legs.size] })
+  Attempt { legs, obstacle: stopped_by }
+}
+
+// Orders that go from one cell to another, about as straight as the headings allow.
+pub fn orders_toward(from: Cell, to: Cell, pace: Pace) -> List<Order> {
+  var orders = List<Order>(), here = from
+  while nearest_heading(to.x - here.x, to.y - here.y) is some(heading) {
+    order = Order.steam(heading, pace)
+    orders.push(order)
+    here = order.end_from(here)
+  }
+
+  orders
+}
+
+// Of the headings that don't overshoot, the one that points most nearly along the way that's left.
+fn nearest_heading(east: Int, south: Int) -> Heading? {
+  Heading.all
+    .filter(it => is_within(it.east, east) and is_within(it.south, south))
+    .max_by(it => (it.east * east + it.south * south) * 100_000 / it.span.miles)
+}
+
+fn is_within(step: Int, way: Int) -> Bool { min(way, 0) <= step <= max(way, 0) }

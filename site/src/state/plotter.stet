@@ -1,0 +1,109 @@
+// The route that's being plotted by hand.
+import ../rules/logbook { Entry }
+import ../rules/order { Order, Pace }
+import ../rules/plot { Attempt, attempt, orders_toward }
+import ../rules/route { position_after, sail }
+import ../rules/sea { Cell, columns, rows }
+import ../world/voyages { Voyage }
+import ./clock
+import ./saved
+import ./voyage
+
+// The voyage that's being plotted. Choosing another puts the plot aside until this one is back.
+var plotting_on: Voyage? = none
+
+// The orders as they stood after each step, for Undo.
+var versions = List<List<Order>>()
+
+// The step that would come next: a line to the cell under the pointer, or a wait that was refused.
+type Intent = go(Cell) | wait
+var intent: Intent? = none
+
+pub var pace = Pace.cruise
+
+pub live is_plotting = @plotting_on == voyage.conditions.voyage
+pub live can_undo = not @versions.is_empty()
+
+// If the conditions change, the plot is cut back to the part that's still safe.
+pub live plot = attempt(voyage.sea, @versions.last() else [])
+live orders = @plot.legs.map(leg => leg.course.order)
+pub live position = position_after(voyage.sea, @plot.legs)
+pub live route = sail(voyage.sea, @orders)
+
+pub live aim: Cell? = if @intent is some(:go(cell)) { cell } else { none }
+pub live preview = @intent.map(it => attempt(voyage.sea, @orders + orders_for(it)))
+
+fn orders_for(wanted: Intent) -> List<Order> {
+  match wanted {
+    :go(cell) => orders_toward(@position.0, cell, @pace)
+    :wait => [:wait]
+  }
+}
+
+pub fn begin() {
+  @plotting_on = voyage.conditions.voyage
+  @versions = []
+  look_away()
+}
+
+pub fn discard() {
+  @plotting_on = none
+  Window.focus("plot")
+}
+
+pub fn set_pace(chosen: Pace) { @pace = chosen }
+
+pub fn aim_at(cell: Cell) {
+  @intent = :go(Cell { x: cell.x.clamp(0, columns - 1), y: cell.y.clamp(0, rows - 1) })
+  show_weather()
+}
+
+pub fn move_aim(east: Int, south: Int) {
+  from = @aim else @position.0
+  aim_at(Cell { x: from.x + east, y: from.y + south })
+}
+
+pub fn look_away() {
+  @intent = none
+  show_weather()
+}
+
+pub fn wait() {
+  @intent = :wait
+  commit()
+}
+
+// Takes the step that's being previewed, unless any of it is blocked.
+pub fn commit() {
+  next = @preview else return
+  if next.obstacle is none and next.legs.size > @plot.legs.size {
+    @versions.push(next.legs.map(leg => leg.course.order))
+    @intent = none
+  }
+
+  show_weather()
+}
+
+pub fn undo() {
+  _ = @versions.pop()
+  look_away()
+}
+
+pub fn save() {
+  if @route is none or not saved.save(Entry { orders: @orders }) { return }
+  @plotting_on = none
+  clock.show(0)
+  Window.focus("shelf")
+}
+
+// The chart shows the weather as it will be when the ship gets there, or when it would be stopped.
+fn show_weather() {
+  shown = @preview else @plot
+  clock.show(
+    if shown.obstacle is some(:waves(_, hour)) {
+      hour
+    } else {
+      position_after(voyage.sea, shown.legs).1
+    }
+  )
+}

@@ -1,0 +1,66 @@
+// The routes on the large chart.
+import ../drawing/shapes { point_list }
+import ../drawing/track { ship_place, tint, waypoints }
+import ../rules/route { Route }
+import ../state/clock
+import ../state/explorer
+import ../state/saved
+import ./tracks { DayMarks, Ship, Track }
+
+pub view RoutesLayer() {
+  <g class="threads"><Threads/></g>
+  <SavedLines/>
+  if explorer.chosen is some(route) { <Chosen route={route}/> }
+  <SavedShips/>
+}
+
+// A faint line for each route that has a region in the triangle.
+view Threads() {
+  for index, finding in explorer.atlas.findings key index {
+    if explorer.atlas.is_settled(finding) { <Thread route={finding.route}/> }
+  }
+}
+
+view Thread(route: Route) {
+  color = tint(route)
+
+  <polyline
+    class="thread"
+    points={point_list(waypoints(route.legs))}
+    stroke="oklch({color.lightness} 0.14 {color.hue})"
+  />
+}
+
+// The saved routes are on this chart too, each as a dashed line with a lettered ship.
+view SavedLines() {
+  for i, route in saved.routes key i {
+    own = route else continue
+    color = tint(own)
+    <polyline
+      class="saved-line"
+      points={point_list(waypoints(own.legs))}
+      stroke="oklch({color.lightness} 0.14 {color.hue})"
+    />
+  }
+}
+
+view SavedShips() {
+  for i, entry in saved.entries key entry.letter {
+    route = saved.routes[i] else continue
+    color = tint(route)
+    <g class="token" transform="translate({ship_place(route, clock.hour).text()})">
+      <circle r="13" fill="oklch({color.lightness} 0.14 {color.hue})"/>
+      <text y="6">{entry.letter.text}</text>
+    </g>
+  }
+}
+
+view Chosen(route: Route) {
+  color = tint(route)
+
+  <g class="chosen" style.color="oklch({color.lightness} 0.14 {color.hue})">
+    <Track route={route}/>
+    <DayMarks route={route}/>
+    <Ship route={route}/>
+  </g>
+}
