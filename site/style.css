@@ -6,5 +6,6 @@
 @import "./styles/helm.css";
 @import "./styles/shelf.css";
 @import "./styles/plotting.css";
+@import "./styles/reference.css";
 
-@palette { color: #3f8fd0 }
+@palette { color: #f1cf8a; gray: cool }

@@ -6,6 +6,7 @@ import ./views/helm { Helm }
 import ./views/main_chart { MainChart }
 import ./views/ocean { Patterns }
 import ./views/plotting { PlotPanel }
+import ./views/reference { Reference }
 import ./views/settings { Settings }
 import ./views/shelf { Shelf }
 
@@ -23,6 +24,7 @@ view Page() {
       if plotter.is_plotting { <PlotPanel/> } else { <Helm/> }
     </div>
     <Shelf/>
+    <Reference/>
     <toasts.ToastList/>
   </main>
 }

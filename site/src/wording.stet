@@ -39,3 +39,13 @@ pub fn obstacle_text(obstacle: Obstacle) -> Text {
     :waves(height, hour) => "It would meet {tenths(height)} m waves on {day_and_time(hour)}."
   }
 }
+
+pub fn heading_text(order: Order) -> Text {
+  :steam(heading, _) = order else return "Wait"
+  degrees = F64(heading.east).atan2(F64(-heading.south)).to_degrees().round().to_int_clamped()
+  "{degrees.floor_mod(360).zero_pad(3)}° {heading.name.upper_ascii()}"
+}
+
+expect heading_text(:steam(:n, :slow)) == "000° N"
+expect heading_text(:steam(:ene, :slow)) == "063° ENE"
+expect heading_text(:steam(:sw, :slow)) == "225° SW"

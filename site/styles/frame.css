@@ -11,6 +11,17 @@
   --danger-ink: #ff7b6b;
 }
 
+/* The look's controls and tables take the sea's blues in place of its grays. */
+main.dark {
+  --background: var(--panel);
+  --card: var(--panel);
+  --popover: #14273a;
+  --muted: #122538;
+  --secondary: #1b3249;
+  --accent: #26425e;
+  --border: var(--edge);
+}
+
 html, body { background: var(--night); }
 
 main {
@@ -26,7 +37,7 @@ main {
 }
 
 h1 { margin: 0; color: var(--brass); font-size: 1.75rem; font-weight: 500; }
-h2 { margin: 0; font-size: 1.2rem; font-weight: 500; }
+h2 { margin: 0; font: 1.35rem var(--font-heading); }
 p { margin: 0; }
 
 .masthead {

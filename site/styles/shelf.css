@@ -4,7 +4,15 @@
 .shelf-time { font-weight: 600; }
 .empty-shelf { padding: 28px; border-style: dashed; color: var(--faint); text-align: center; }
 
-.cards { display: grid; grid-template-columns: repeat(auto-fill, minmax(290px, 1fr)); gap: 14px; }
+/* Up to three routes get larger charts. */
+.cards {
+  --card-width: 380px;
+  display: grid;
+  grid-template-columns: repeat(auto-fill, minmax(min(var(--card-width), 100%), 1fr));
+  gap: 14px;
+}
+
+.cards:has(> :nth-child(4)) { --card-width: 290px; }
 
 .saved { display: flex; flex-direction: column; overflow: hidden; }
 .saved.beaten { border-color: #a87b2a; }

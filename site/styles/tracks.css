@@ -6,6 +6,8 @@
 .wake { stroke: currentColor; stroke-width: 8; }
 .ship path { fill: #fff; stroke: var(--night); stroke-width: 3; paint-order: stroke; }
 .day-mark circle { fill: var(--night); stroke: currentColor; stroke-width: 3; }
+.wait-mark path { fill: currentColor; stroke: var(--night); stroke-width: 2; }
+.chart .wait-mark text { fill: currentColor; font-size: 15px; }
 
 .saved-line { fill: none; stroke-width: 2.5; stroke-dasharray: 7 6; }
 .token circle { stroke: var(--night); stroke-width: 2; }

@@ -88,3 +88,14 @@ pub fn waves_met(sea: Sea, legs: [Leg]) -> List<Int> {
 
   waves
 }
+
+// The legs in runs that share an order, which is how a captain would be told them.
+pub fn Route.stages(self) -> List<List<Leg>> {
+  var stages = List<List<Leg>>()
+  for i, leg in @legs {
+    if i == 0 or leg.course.order != @legs[i - 1].course.order { stages.push([]) }
+    stages[stages.size - 1].push(leg)
+  }
+
+  stages
+}

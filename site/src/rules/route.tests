@@ -11,6 +11,7 @@ test "a route's score is the sum of its legs" {
   route = sail(sea, [:wait, slow, full, full, slow]) else panic("the way is clear")
   expect route.score == Score { fuel: 11 + 2 * 48 + 2 * 119, hours: 21, roughness: 30 }
   expect route.legs.map(leg => leg.course.hour) == [0, 3, 9, 12, 15]
+  expect route.stages().map(legs => legs.size) == [1, 1, 2, 1]
   expect waves_met(sea, route.legs) == [30, 30, 30] + List.filled(18, 0)
 }
 

@@ -46,6 +46,7 @@ view ChartToPlotOn() {
     plotter.aim_at(cell_at(Point { x: event.x * scale, y: event.y * scale }))
   }
 
+  // allow(a11y): The keys do all that a click does.
   <svg
     class="chart main-chart plot-chart"
     viewBox="0 0 {width} {height}"
@@ -55,7 +56,6 @@ view ChartToPlotOn() {
     autofocus
     on.pointermove={aim(event)}
     on.pointerleave={plotter.look_away()}
-    // allow(a11y): The keys below do all that a click does.
     on.click={
       aim(event)
       plotter.commit()

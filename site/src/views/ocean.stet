@@ -76,7 +76,7 @@ view StormTrack(storm: Storm) {
 view Harbor(port: Port) {
   roads = chart.middle_of(port.roads)
   town = chart.place(port.town.0, port.town.1)
-  name_offset = if town.y < roads.y { -16.0 } else { 36.0 }
+  name_offset = if town.y < roads.y { -16.0 } else { 46.0 }
 
   <g class="harbor">
     <line x1={town.x} y1={town.y} x2={roads.x} y2={roads.y}/>
@@ -95,5 +95,7 @@ pub view Legend() {
     </span>
     <span><span class="closed-key"></span>"Over the {voyage.conditions.limit} m limit"</span>
     <span>"→ Strong wind"</span>
+    <span>"○ Start of each day"</span>
+    <span>"◆ Ship waits"</span>
   </div>
 }

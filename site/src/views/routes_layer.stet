@@ -5,7 +5,7 @@ import ../rules/route { Route }
 import ../state/clock
 import ../state/explorer
 import ../state/saved
-import ./tracks { DayMarks, Ship, Track }
+import ./tracks { DayMarks, Ship, Track, WaitMarks }
 
 pub view RoutesLayer() {
   <g class="threads"><Threads/></g>
@@ -60,6 +60,7 @@ view Chosen(route: Route) {
 
   <g class="chosen" style.color="oklch({color.lightness} 0.14 {color.hue})">
     <Track route={route}/>
+    <WaitMarks route={route}/>
     <DayMarks route={route}/>
     <Ship route={route}/>
   </g>

@@ -1,7 +1,8 @@
 // Routes and ships on a chart. They take their color from the `color` of the group round them.
+import ../drawing/chart { middle_of }
 import ../drawing/shapes { point_list }
 import ../drawing/track { ship_angle, ship_place, wake, waypoints }
-import ../rules/route { Route }
+import ../rules/route { Route, score_of }
 import ../state/clock
 import ../wording { days }
 
@@ -28,6 +29,17 @@ pub view DayMarks(route: Route) {
     <g class="day-mark" transform="translate({ship_place(route, F64(day * 24)).text()})">
       <circle r="5"/>
       <text y="-14">{days[day]}</text>
+    </g>
+  }
+}
+
+// A wait leaves no mark on the line, so it gets one of its own.
+pub view WaitMarks(route: Route) {
+  for i, legs in route.stages() key i {
+    if legs[0].course.order is not :wait { continue }
+    <g class="wait-mark" transform="translate({middle_of(legs[0].course.from).text()})">
+      <path d="M0,-9l9,9l-9,9l-9,-9z"/>
+      <text y="26">"{score_of(legs).hours} h"</text>
     </g>
   }
 }

@@ -1,0 +1,55 @@
+import test_tabs { BrowserTab, css, role, wait }
+import ./page_steps { figures, go_all_for, open_planner, wait_for_search }
+
+with test_tabs
+
+fn column(tab: BrowserTab, number: Int) -> List<Text> {
+  tab.texts(css(".reference tbody td:nth-child({number})"))
+}
+
+fn total(texts: [Text]) -> Text {
+  var sum = 0.0
+  for text in texts { sum += text.to_float() else panic("not a number") }
+  sum.to_fixed(1)
+}
+
+test "the passage plan gives each run of legs, and adds up to the route's figures" {
+  tab = open_planner()
+  go_all_for(tab, "time")
+  expect column(tab, 1)
+    == ["Mon 00:00", "Mon 21:00", "Tue 00:00", "Tue 07:00", "Wed 04:00", "Wed 11:00"]
+  expect column(tab, 2) == ["063° ENE", "090° E", "063° ENE", "090° E", "117° ESE", "090° E"]
+  expect column(tab, 3) == ["19.1", "20.0", "19.1", "20.0", "19.1", "20.0"]
+  expect column(tab, 4) == ["21", "3", "7", "21", "7", "21"]
+  expect column(tab, 5) == ["402", "60", "134", "420", "134", "420"]
+  expect column(tab, 6).max() == "5.8"
+  expect ["{total(column(tab, 7))} t", "80 h", "{total(column(tab, 8))} pts"] == figures(tab)
+}
+
+test "a route's waits are noted on the chart, as the plan has them" {
+  tab = open_planner()
+  go_all_for(tab, "calm")
+  (steers, hours) = (column(tab, 2), column(tab, 4))
+  var waits = List<Text>()
+  for i, steer in steers {
+    if steer == "Wait" { waits.push("{hours[i]} h") }
+  }
+
+  expect not waits.is_empty() and tab.texts(css(".wait-mark")) == waits
+}
+
+test "each route in the list can be shown, and has the figures that the list gave" {
+  set_time_limit(120s)
+  tab = open_planner()
+  wait(3s)
+  tab.click(role(:tab, "Routes found"))
+  (buttons, fuel, hours, roughness) =
+    (column(tab, 1), column(tab, 2), column(tab, 3), column(tab, 4))
+  expect hours[0] == "80" and hours.size > 8
+  for i in 0..8 {
+    tab.click(buttons[i])
+    expect tab.texts(css(".choice h2")) == [buttons[i].replace("Show", "Route")]
+    wait_for_search(tab)
+    expect figures(tab) == ["{fuel[i]} t", "{hours[i]} h", "{roughness[i]} pts"]
+  }
+}

@@ -1,0 +1,58 @@
+// The chosen route's headings and speeds, as a table.
+import fields
+import extra/data_table { column }
+import ../rules/leg { Leg }
+import ../rules/route { score_of, waves_met }
+import ../state/explorer
+import ../state/voyage
+import ../wording { day_and_time, heading_text, knots, tenths }
+
+data Stage {
+  begins: Text,
+  steer: Text,
+  knots: Text,
+  hours: Int,
+  miles: Int,
+  waves: Text,
+  fuel: Text,
+  roughness: Text,
+}
+
+Stage is fields.Fields
+
+fn stage_of(legs: [Leg]) -> Stage {
+  (course, score) = (legs[0].course, score_of(legs))
+  Stage {
+    begins: day_and_time(course.hour),
+    steer: heading_text(course.order),
+    knots: knots(course.order),
+    hours: score.hours,
+    miles: legs.size * course.order.miles(),
+    waves: tenths(waves_met(voyage.sea, legs).max() else 0),
+    fuel: tenths(score.fuel),
+    roughness: tenths(score.roughness),
+  }
+}
+
+pub view PassagePlan() {
+  live stages = (explorer.chosen?.stages() else []).map(legs => stage_of(legs))
+  live columns = [
+    column("begins", "From", sortable: false),
+    column("steer", "Steer", sortable: false),
+    column("knots", "Knots", sortable: false, numeric: true),
+    column("hours", "Hours", sortable: false),
+    column("miles", "Miles", sortable: false),
+    column("waves", "Highest waves (m)", sortable: false, numeric: true),
+    column("fuel", "Fuel (t)", sortable: false, numeric: true),
+    column("roughness", "Rough seas (pts)", sortable: false, numeric: true),
+  ]
+  live table = data_table.table(@stages, stage => stage.begins, @columns, is_paged: false)
+
+  <data_table.Table
+    table={@table}
+    label="Passage plan"
+    empty="There's no route to show yet."
+    cards={false}
+    style.max-height="36rem"
+  />
+}
