@@ -1,4 +1,5 @@
 // A route as it's drawn: its line, its color, and where the ship is on it.
+import colors { Color, oklab }
 import ../rules/leg { Leg }
 import ../rules/route { Route }
 import ./chart { cell_size, middle_of }
@@ -34,17 +35,14 @@ pub fn wake(route: Route, hour: F64) -> List<Point> {
   begun.map(leg => middle_of(leg.course.from)) + [ship_place(route, hour)]
 }
 
-pub data Tint { lightness: F64, hue: F64 }
-
 // Routes that take a like way have a like hue, and quicker ones are lighter. Each is then nudged by
 // its score, so that neighbors in the triangle can be told apart.
-pub fn tint(route: Route) -> Tint {
+pub fn tint(route: Route) -> Color {
   score = route.score
   nudge = F64((score.fuel * 7 + score.hours * 13 + score.roughness * 3) % 11) / 10.0 - 0.5
-  Tint {
-    lightness: (0.88 - F64(score.hours) * 0.0007 + 0.13 * nudge).round_to(3),
-    hue: (75.0 - 125.0 * (leaning(route) / 2.8).tanh() + 24.0 * nudge).round(),
-  }
+  lightness = 0.86 - F64(score.hours) * 0.0007 + 0.13 * nudge
+  hue = (75.0 - 125.0 * (leaning(route) / 2.8).tanh() + 24.0 * nudge).to_radians()
+  oklab(lightness, 0.135 * hue.cos(), 0.135 * hue.sin())
 }
 
 // How many cells the route keeps to the left of the straight line between its ports, on average.

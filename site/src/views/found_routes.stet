@@ -42,10 +42,10 @@ pub view FoundRoutes() {
 }
 
 view ShowButton(index: Size) {
-  color = tint((explorer.atlas.findings.get(index) else return).route)
+  finding = explorer.atlas.findings.get(index) else return
 
   <button class="ghost small" disabled={plotter.is_plotting} on.click={explorer.show(index)}>
-    <span class="swatch" style.background-color="oklch({color.lightness} 0.14 {color.hue})"></span>
+    <span class="swatch" style.background-color="{tint(finding.route)}"></span>
     "Show {index + 1}"
   </button>
 }

@@ -53,10 +53,8 @@ view Progress() {
 }
 
 view Choice(route: Route, number: Int) {
-  color = tint(route)
-
   <header>
-    <span class="swatch" style.background-color="oklch({color.lightness} 0.14 {color.hue})"></span>
+    <span class="swatch" style.background-color="{tint(route)}"></span>
     <h2>"Route {number}"</h2>
     <span class="verdict" class.searching={not explorer.is_sure}>
       if explorer.is_sure { "Best at this balance" } else { "Searching…" }

@@ -22,12 +22,10 @@ view Threads() {
 }
 
 view Thread(route: Route) {
-  color = tint(route)
-
   <polyline
     class="thread"
     points={point_list(waypoints(route.legs))}
-    stroke="oklch({color.lightness} 0.14 {color.hue})"
+    stroke="{tint(route)}"
   />
 }
 
@@ -35,11 +33,10 @@ view Thread(route: Route) {
 view SavedLines() {
   for i, route in saved.routes key i {
     own = route else continue
-    color = tint(own)
     <polyline
       class="saved-line"
       points={point_list(waypoints(own.legs))}
-      stroke="oklch({color.lightness} 0.14 {color.hue})"
+      stroke="{tint(own)}"
     />
   }
 }
@@ -47,18 +44,15 @@ view SavedLines() {
 view SavedShips() {
   for i, entry in saved.entries key entry.letter {
     route = saved.routes[i] else continue
-    color = tint(route)
     <g class="token" transform="translate({ship_place(route, clock.hour).text()})">
-      <circle r="13" fill="oklch({color.lightness} 0.14 {color.hue})"/>
+      <circle r="13" fill="{tint(route)}"/>
       <text y="6">{entry.letter.text}</text>
     </g>
   }
 }
 
 view Chosen(route: Route) {
-  color = tint(route)
-
-  <g class="chosen" style.color="oklch({color.lightness} 0.14 {color.hue})">
+  <g class="chosen" style.color="{tint(route)}">
     <Track route={route}/>
     <WaitMarks route={route}/>
     <DayMarks route={route}/>

@@ -102,9 +102,7 @@ view SmallChart(children: view()) {
 }
 
 view Passage(route: Route) {
-  live color = tint(route)
-
-  <div class="passage" style.color="oklch({@color.lightness} 0.14 {@color.hue})">
+  <div class="passage" style.color="{tint(route)}">
     <SmallChart><Track route={route}/><Ship route={route}/></SmallChart>
     <Profile legs={route.legs}/>
     <Report legs={route.legs}/>

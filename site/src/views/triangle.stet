@@ -104,13 +104,11 @@ view Regions() {
 }
 
 view Region(finding: Finding, number: Int, is_settled: Bool) {
-  live color = tint(finding.route)
-
   <polygon
     class="region"
     class.settled={is_settled}
     points={outline(finding)}
-    fill="oklch({@color.lightness} 0.14 {@color.hue})"
+    fill="{tint(finding.route)}"
   >
     <title>"Route {number}"</title>
   </polygon>
