@@ -22,22 +22,14 @@ view Threads() {
 }
 
 view Thread(route: Route) {
-  <polyline
-    class="thread"
-    points={point_list(waypoints(route.legs))}
-    stroke="{tint(route)}"
-  />
+  <polyline class="thread" points={point_list(waypoints(route.legs))} stroke="{tint(route)}"/>
 }
 
 // The saved routes are on this chart too, each as a dashed line with a lettered ship.
 view SavedLines() {
   for i, route in saved.routes key i {
     own = route else continue
-    <polyline
-      class="saved-line"
-      points={point_list(waypoints(own.legs))}
-      stroke="{tint(own)}"
-    />
+    <polyline class="saved-line" points={point_list(waypoints(own.legs))} stroke="{tint(own)}"/>
   }
 }
 
