@@ -73,10 +73,12 @@ test "a route that another beats on all three is marked, with what the other sav
   tab = open_with([entry("a", "{most_of_the_way} ne se"), entry("b", "{most_of_the_way} e e")])
   (detour, direct) = (numbers(tab, "A"), numbers(tab, "B"))
   (fuel, roughness) = ((detour[0] - direct[0]).to_fixed(1), (detour[2] - direct[2]).to_fixed(1))
+  go_all_for(tab, "time")
   expect tab.texts(css(".standing")) == [
     "Beaten by B which saves {fuel} t, 2 h and {roughness} pts.",
-    "No known route beats it on all three.",
+    "It's the best at some balance, so nothing beats it.",
   ]
+  expect tab.texts(css(".pin")) == ["B"]
   expect tab.texts(css(".beaten .letter")) == ["A"]
 }
 
@@ -141,4 +143,14 @@ test "two tabs save into the same list" {
   first.click("Save this route")
   second.click("Save this route")
   expect letters(first) == ["A", "B"] and second.is_visible("Saved as B")
+}
+
+test "a route that ties on time isn't beaten, and the page offers to look further" {
+  // This takes the same legs as the fastest route in another order, and so as many hours.
+  tab = open_with([entry("a", "ene ene ene e ene e e e e e e e e e e e e e e ese")])
+  go_all_for(tab, "time")
+  expect numbers(tab, "A")[1] == 80.0 and tab.count(css(".beaten, .pin")) == 0
+  tab.click("Look further")
+  expect tab.texts(css(".standing")) == ["No route found so far beats it on all three. Looking…"]
+  expect tab.is_visible("Stop charting")
 }

@@ -29,7 +29,9 @@
 .region { stroke: #07111c99; stroke-width: 0.6; stroke-linejoin: round; fill-opacity: 0.16; }
 .region.settled { fill-opacity: 1; transition: fill-opacity 0.4s; }
 .chosen-region { fill: none; stroke: #fff; stroke-width: 2; stroke-linejoin: round; }
-.chosen-region, .marker { pointer-events: none; }
+.pin circle { fill: var(--night); stroke: var(--brass); }
+.pin text { fill: var(--brass); font-size: 13px; font-weight: 700; text-anchor: middle; }
+.chosen-region, .pin, .marker { pointer-events: none; }
 .marker circle { fill: #fff; stroke: var(--night); stroke-width: 3; }
 .marker .halo { fill: #ffffff26; stroke: #ffffff99; stroke-width: 1.5; }
 .marker.searching .halo { stroke-dasharray: 5 5; }

@@ -59,6 +59,11 @@ pub fn Atlas.best_at(self, balance: Balance) -> Size? {
   best
 }
 
+// The finding that has these three measures, if there is one.
+pub fn Atlas.finding_for(self, score: Score) -> read Finding? {
+  @findings.first_where(finding => finding.route.score == score)
+}
+
 pub fn Atlas.has_no_route(self) -> Bool { @findings.is_empty() and @searched.size > 0 }
 
 fn Atlas.open_corner(self, finding: Finding) -> Balance? {

@@ -126,9 +126,23 @@ view Standing(route: Route, rival: Rival?) {
           "Show route {at + 1}"
         </button>
       }
-      none => "No known route beats it on all three."
+      none => <Unbeaten route={route}/>
     }
   </p>
+}
+
+// Only a route that a search has chosen is sure to be unbeaten. Any other may not have met its match.
+view Unbeaten(route: Route) {
+  if explorer.atlas.finding_for(route.score) is not none {
+    "It's the best at some balance, so nothing beats it."
+  } else {
+    "No route found so far beats it on all three. "
+    if explorer.is_charting_all {
+      "Looking…"
+    } else if explorer.chosen is not none and not explorer.is_all_charted {
+      <button class="link" on.click={explorer.start_or_stop_charting()}>"Look further"</button>
+    }
+  }
 }
 
 // A route that isn't safe on this sea is drawn only as far as it's allowed to go.

@@ -8,6 +8,7 @@ import ../drawing/triangle {
 import ../rules/atlas { Finding }
 import ../rules/score { only_calm, only_fuel, only_time }
 import ../state/explorer
+import ../state/saved
 
 const key_step = 6.0
 
@@ -84,6 +85,7 @@ view Picture() {
         <polygon class="chosen-region" points={outline(finding)}/>
       }
     }
+    <SavedLetters/>
     <g
       class="marker"
       class.searching={not explorer.is_sure}
@@ -112,4 +114,16 @@ view Region(finding: Finding, number: Int, is_settled: Bool) {
   >
     <title>"Route {number}"</title>
   </polygon>
+}
+
+// A saved route that has a region gets its letter there.
+view SavedLetters() {
+  for i, entry in saved.entries key entry.letter {
+    route = saved.routes[i] else continue
+    finding = explorer.atlas.finding_for(route.score) else continue
+    <g class="pin" transform="translate({point_of(finding.region.middle()).text()})">
+      <circle r="10"/>
+      <text y="4.5">{entry.letter.text}</text>
+    </g>
+  }
 }
