@@ -7,5 +7,6 @@
 @import "./styles/shelf.css";
 @import "./styles/plotting.css";
 @import "./styles/reference.css";
+@import "./styles/narrow.css";
 
 @palette { color: #f1cf8a; gray: cool }

@@ -1,5 +1,7 @@
 import test_tabs { css, open_tab, wait }
 
+import ./page_steps { open_planner }
+
 with test_tabs
 
 test "the weather follows the hour" {
@@ -40,4 +42,21 @@ test "moving the slider, or pausing, stops the clock" {
   paused_at = tab.value("Hour")
   wait(1s)
   expect paused_at != "30" and tab.value("Hour") == paused_at
+}
+
+test "on a phone nothing spills out, and the chart and the triangle are in view together" {
+  set_time_limit(120s)
+  tab = open_planner()
+  tab.resize(390, 800)
+  (chart, triangle) = (tab.bounding_box(css(".main-chart")), tab.bounding_box(css(".balances")))
+  expect chart.y + chart.height < triangle.y and triangle.y + triangle.height < 800.0
+  for control in ["Save this route", "Routes found", "How it works", "Plot your own"] {
+    tab.click(control)
+    expect not tab.overflows_horizontally(css("html"))
+  }
+}
+
+test "no run of clicks, keys and reloads makes the page panic" {
+  set_time_limit(5m)
+  open_planner().run_random_steps(60)
 }

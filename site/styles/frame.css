@@ -12,13 +12,14 @@
 }
 
 /* The look's controls and tables take the sea's blues in place of its grays. */
-main.dark {
-  --background: var(--panel);
-  --card: var(--panel);
-  --popover: #14273a;
-  --muted: #122538;
-  --secondary: #1b3249;
-  --accent: #26425e;
+:root {
+  --background: light-dark(#fff, #0d1b2a);
+  --card: light-dark(#fff, #0d1b2a);
+  --popover: light-dark(#fff, #14273a);
+  --muted: light-dark(#fff, #122538);
+  --secondary: light-dark(#fff, #1b3249);
+  --accent: light-dark(#fff, #223b55);
+  --input: light-dark(#767676, #7890a6);
   --border: var(--edge);
 }
 
@@ -62,9 +63,4 @@ p { margin: 0; }
   border: 1px solid var(--edge);
   border-radius: 12px;
   background: var(--panel);
-}
-
-@media (max-width: 900px) {
-  main { padding: 12px 10px 32px; }
-  .bridge { grid-template-columns: minmax(0, 1fr); }
 }

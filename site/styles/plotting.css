@@ -13,6 +13,7 @@
 .plotting .choice { flex: none; min-height: 0; }
 .paces { display: flex; width: 100%; }
 .paces button { flex: 1; flex-direction: column; gap: 0; height: auto; padding: 8px 4px; }
+.paces button[aria-pressed="true"] { color: var(--brass); }
 .paces small { color: var(--faint); font-weight: 400; }
 
 .advice {

@@ -24,8 +24,3 @@
 .profile .waves { fill: currentColor; fill-opacity: 0.75; }
 .profile .limit { stroke: var(--danger-ink); stroke-dasharray: 4 4; }
 .profile .cursor { stroke: var(--ink); }
-
-@media (max-width: 600px) {
-  .timeline { grid-template-columns: auto minmax(0, 1fr); }
-  .week { grid-column: 1 / -1; }
-}

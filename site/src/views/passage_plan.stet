@@ -46,13 +46,13 @@ pub view PassagePlan() {
     column("fuel", "Fuel (t)", sortable: false, numeric: true),
     column("roughness", "Rough seas (pts)", sortable: false, numeric: true),
   ]
-  live table = data_table.table(@stages, stage => stage.begins, @columns, is_paged: false)
+  live table = data_table.table(@stages, stage => stage.begins, @columns)
 
   <data_table.Table
     table={@table}
     label="Passage plan"
     empty="There's no route to show yet."
     cards={false}
-    style.max-height="36rem"
   />
+  if @table.page_count > 1 { <data_table.Footer table={@table}/> }
 }

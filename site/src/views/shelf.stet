@@ -131,7 +131,8 @@ view Standing(route: Route, rival: Rival?) {
   </p>
 }
 
-// Only a route that a search has chosen is sure to be unbeaten. Any other may not have met its match.
+// Only a route that a search has chosen is sure to be unbeaten. Any other may not have met its
+// match.
 view Unbeaten(route: Route) {
   if explorer.atlas.finding_for(route.score) is not none {
     "It's the best at some balance, so nothing beats it."
