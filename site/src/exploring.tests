@@ -1,6 +1,7 @@
 import test_tabs { css, open_tab, wait }
 import ./page_steps { attribute, figures, go_all_for, open_planner, percents, wait_for_search }
 import ./rules/sea { Cell }
+import ./drawing/shapes { Point }
 import ./rules/network { Network }
 import ./rules/score { Balance }
 import ./rules/search { best_route }
@@ -113,6 +114,7 @@ test "the ship is where its route has it at that hour" {
   expect attribute(tab, ".chosen .ship", "transform") == "translate(214.3,362.9) rotate(-27)"
   expect attribute(tab, ".chosen .wake", "points") == "100,420 180,380 214.3,362.9"
   expect tab.texts(css(".day-mark")) == ["Tue", "Wed", "Thu"]
+  expect tab.attribute(css(".day-mark", text: "Tue"), "transform") == "translate(380,300)"
   tab.type("Hour", "100")
   expect attribute(tab, ".chosen .ship", "transform").starts_with("translate(1100,300)")
 }
@@ -135,4 +137,39 @@ test "the graph and the report give the waves where the ship is at that hour" {
   expect tab.texts(css(".summary")) == ["1,570 miles · waves to 5.8 m · arrives Thu 08:00"]
   tab.type("Hour", "80")
   expect tab.texts(css(".chart-panel .report")) == ["In port"]
+}
+
+fn area_of(points: Str) -> F64 {
+  corners = points.words().list().map(pair => {
+    (x, y) = pair.cut(',')
+    Point { x: x.to_float() else panic("no x"), y: y?.to_float() else panic("no y") }
+  })
+
+  var twice = 0.0
+  for i, here in corners {
+    next = corners[(i + 1) % corners.size]
+    twice += here.x * next.y - here.y * next.x
+  }
+
+  twice.abs() / 2.0
+}
+
+test "the patches tile the triangle, and those that are lit cover as much as the page says" {
+  set_time_limit(120s)
+  tab = open_planner()
+  wait(4s)
+  whole = area_of(attribute(tab, ".uncharted", "points"))
+  found = tab.count(css(".region"))
+  var covered = 0.0, lit = 0.0
+  for index in 0..found {
+    patch = ".region:nth-of-type({index + 2})"
+    share = area_of(attribute(tab, patch, "points")) / whole
+    covered += share
+    if attribute(tab, patch, "class").contains("settled") { lit += share }
+  }
+
+  // Corners are drawn to a tenth of a unit.
+  expect covered.is_near(1.0, 0.002)
+  expect tab.texts(css(".progress span"))
+    == ["{found} routes found · {(lit * 100.0).floor()}% charted"]
 }

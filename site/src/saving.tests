@@ -154,3 +154,15 @@ test "a route that ties on time isn't beaten, and the page offers to look furthe
   expect tab.texts(css(".standing")) == ["No route found so far beats it on all three. Looking…"]
   expect tab.is_visible("Stop charting")
 }
+
+test "a saved route's letter is in the region that gives that route" {
+  set_time_limit(120s)
+  tab = open_planner()
+  wait(1s)
+  tab.click("Save this route")
+  go_all_for(tab, "fuel")
+  (x, y) = attribute(tab, ".pin", "transform").replace("translate(", "").replace(")", "").cut(',')
+  tab.point_at(css(".balances"), x.to_float() else panic("no x"), y?.to_float() else panic("no y"))
+  tab.pointer_down()
+  expect tab.is_visible("Saved as A")
+}
