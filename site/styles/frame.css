@@ -17,8 +17,8 @@
   --card: light-dark(#fff, #0d1b2a);
   --popover: light-dark(#fff, #14273a);
   --muted: light-dark(#fff, #122538);
-  --secondary: light-dark(#fff, #1b3249);
-  --accent: light-dark(#fff, #223b55);
+  --secondary: light-dark(#fff, #172c42);
+  --accent: light-dark(#fff, #1c334b);
   --input: light-dark(#767676, #7890a6);
   --border: var(--edge);
 }

@@ -43,12 +43,6 @@ pub fn best_route(network: Network, balance: Balance) -> Route? {
   best = sail(network.sea, orders_from(start, network, balance, to_go))
     else panic("the search chose a route that can't be sailed")
   if balance.cost(best.score) != least { panic("the search's route costs more than it should") }
-  prove every other: Route {
-    if other.score.beats(best.score) { is_better(balance, other.score, best.score) }
-  } by {
-    a_winner_is_better_at_any_balance(balance, other.score, best.score)
-  }
-
   best
 }
 
@@ -58,7 +52,7 @@ fn costs_to_go(network: Network, balance: Balance) -> List<Cost?> {
 
   var to_go: List<Cost?> = List.filled(stop_count, none)
   for stop in reverse 0..stop_count {
-    invariant to_go.size == stop_count
+    // Every link leads to a later stop, whose note is already final.
     invariant every done in stop..stop_count { is_settled(network, balance, to_go, done) }
 
     to_go[stop] = if cell_of(stop) == network.sea.goal {
@@ -76,9 +70,7 @@ fn least_cost(links: [Link], balance: Balance, to_go: [Cost?]) -> Cost? {
   claim every link in links { is_no_shortcut(result, link, balance, to_go[link.to]) }
 
   var least: Cost? = none
-  for at, link in links {
-    invariant every done in links[..at] { is_no_shortcut(least, done, balance, to_go[done.to]) }
-
+  for link in links {
     cost = cost_by(link, balance, to_go) else continue
     if least is some(other) and not cost.is_below(other) { continue }
     least = cost

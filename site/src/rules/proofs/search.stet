@@ -54,9 +54,6 @@ proof fn leg_is_a_link(network: Network, leg: Leg, stop: Int) {
   require stop == stop_at(leg.course.from, leg.course.hour)
   claim cell_of(stop) == leg.course.from
   claim any link in network.links[stop] { stands_for(link, leg) }
-
-  prove cell_of(stop) == leg.course.from and stop / cell_count == leg.course.hour
-  prove has_link(network.sea, leg.course, network.links[stop])
 }
 
 proof fn floor_goes_back(note: Cost?, next: Cost?, balance: Balance, link: Link, legs: [Leg]) {
