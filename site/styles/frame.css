@@ -17,8 +17,8 @@
   --card: light-dark(#fff, #0d1b2a);
   --popover: light-dark(#fff, #14273a);
   --muted: light-dark(#fff, #122538);
-  --secondary: light-dark(#fff, #172c42);
-  --accent: light-dark(#fff, #1c334b);
+  --secondary: light-dark(#fff, #162a3f);
+  --accent: light-dark(#fff, #1a3048);
   --input: light-dark(#767676, #7890a6);
   --border: var(--edge);
 }
