@@ -1,7 +1,9 @@
 // Judges one leg, hour by hour, by the weather in the cells where the ship is during that hour.
 import ./order { Order }
-import ./sea { Cell, Sea, Weather, forecast_hours }
+import ./sea { Cell, Sea, Weather, forecast_hours, is_open_water }
 import ./toll
+
+part proofs/leg
 
 // An order that's given in a cell, at an hour.
 pub data Course { from: Cell, hour: Int, order: Order }
@@ -26,9 +28,28 @@ pub spec fn touches(course: Course, minute: Int, cell: Cell) -> Bool {
 pub spec fn is_safe(sea: Sea, course: Course) -> Bool {
   every minute in 0..60 * course.order.hours() {
     every cell: Cell {
-      if touches(course, minute, cell) { sea.is_clear(cell, course.hour + minute / 60) }
+      if touches(course, minute, cell) { is_open_water(sea, cell, course.hour + minute / 60) }
     }
   }
+}
+
+// Whether the ship touches this cell during hour `step` of the leg. The stroke of an hour belongs
+// both to the hour that ends and to the one that begins.
+pub spec fn meets(course: Course, step: Int, cell: Cell) -> Bool {
+  opaque
+
+  any minute in 60 * step..=60 * step + 60 { touches(course, minute, cell) }
+}
+
+pub spec fn is_hour_clear(sea: Sea, course: Course, step: Int) -> Bool {
+  every cell: Cell {
+    if meets(course, step, cell) { is_open_water(sea, cell, course.hour + step) }
+  }
+}
+
+// The legs that the rules allow: those that have nothing in their way.
+pub spec fn is_allowed(sea: Sea, course: Course) -> Bool {
+  every step in 0..course.order.hours() { is_hour_clear(sea, course, step) }
 }
 
 pub spec fn is_inside_forecast(course: Course) -> Bool {
@@ -49,41 +70,28 @@ fn reach(cells: Int, hours: Int, step: Int) -> (Int, Int) {
   (first, last)
 }
 
-// The corners of the smallest block of cells that holds the ship through hour `step` of the leg.
+// The corners of the block of cells that the ship touches in hour `step` of the leg.
 pub fn Course.berth(self, step: Int) -> (Cell, Cell) {
+  proved require 0 <= step < @order.hours()
+  claim result.0.x <= result.1.x and result.0.y <= result.1.y
+  claim every cell: Cell {
+    meets(self, step, cell)
+      == (result.0.x <= cell.x <= result.1.x and result.0.y <= cell.y <= result.1.y)
+  }
+
+  prove every cell: Cell { meets(self, step, cell) == is_in_reach(self, step, cell) } by {
+    meets_all_in_reach(self, step, cell)
+  }
+
   (west, east) = reach(@order.east(), @order.hours(), step)
   (north, south) = reach(@order.south(), @order.hours(), step)
   (Cell { x: @from.x + west, y: @from.y + north }, Cell { x: @from.x + east, y: @from.y + south })
 }
 
-spec fn is_in_berth(course: Course, step: Int, cell: Cell) -> Bool {
-  (first, last) = course.berth(step)
-  first.x <= cell.x <= last.x and first.y <= cell.y <= last.y
-}
-
-spec fn is_berth_clear(sea: Sea, course: Course, step: Int) -> Bool {
-  every cell: Cell {
-    if is_in_berth(course, step, cell) { sea.is_clear(cell, course.hour + step) }
-  }
-}
-
-proof fn reach_covers(cells: Int, hours: Int, minute: Int, offset: Int) {
-  require -2 <= cells <= 2 and 1 <= hours <= 13 and 0 <= minute < 60 * hours
-  require -60 * hours <= 2 * (offset * 60 * hours - cells * minute) <= 60 * hours
-  claim reach(cells, hours, minute / 60).0 <= offset <= reach(cells, hours, minute / 60).1
-}
-
-proof fn berth_covers(course: Course, minute: Int, cell: Cell) {
-  require 0 <= minute < 60 * course.order.hours() and touches(course, minute, cell)
-  claim is_in_berth(course, minute / 60, cell)
-
-  reach_covers(course.order.east(), course.order.hours(), minute, cell.x - course.from.x)
-  reach_covers(course.order.south(), course.order.hours(), minute, cell.y - course.from.y)
-}
-
 // The roughest weather in the ship's berth during hour `step`, or none if any of it isn't clear.
 pub fn weather_met(sea: Sea, course: Course, step: Int) -> Weather? {
-  claim if result is not none { is_berth_clear(sea, course, step) }
+  proved require 0 <= step < course.order.hours()
+  claim (result is not none) == is_hour_clear(sea, course, step)
 
   hour = course.hour + step
   (first, last) = course.berth(step)
@@ -111,25 +119,19 @@ pub fn weather_met(sea: Sea, course: Course, step: Int) -> Weather? {
 
 // What the leg costs, or none if the ship may not sail it.
 pub fn judge(sea: Sea, course: Course) -> Leg? {
+  claim (result is not none) == is_allowed(sea, course)
   claim if result is some(leg) { leg.course == course and is_safe(sea, course) }
   claim if result is not none { is_inside_forecast(course) }
 
   var kilograms = 0, hundredths = 0
   for step in 0..course.order.hours() {
-    invariant every done in 0..step { is_berth_clear(sea, course, done) }
+    invariant every done in 0..step { is_hour_clear(sea, course, done) }
 
     weather = try weather_met(sea, course, step)
     kilograms += toll.hourly_fuel(course.order, weather)
     hundredths += toll.hourly_roughness(weather)
   }
 
-  prove every minute in 0..60 * course.order.hours() {
-    every cell: Cell {
-      if touches(course, minute, cell) { is_in_berth(course, minute / 60, cell) }
-    }
-  } by {
-    berth_covers(course, minute, cell)
-  }
-
+  proof an_allowed_leg_is_safe(sea, course)
   Leg { course, fuel: (kilograms + 50) / 100, roughness: (hundredths + 5) / 10 }
 }

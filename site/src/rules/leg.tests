@@ -1,5 +1,6 @@
+import ./model
 import ./order { Pace }
-import ./test_seas { add_land, add_waves, flat_sea }
+import ./test_seas { add_land, add_waves, flat_sea, many_courses, wild_sea }
 
 const here = Cell { x: 2, y: 5 }
 
@@ -59,4 +60,14 @@ test "waiting is no shelter" {
   add_waves(edit sea, 2, 5, 70, from: 2, until: 3)
   expect judge(sea, Course { from: here, hour: 0, order: :wait }) is none
   expect judge(sea, Course { from: here, hour: 3, order: :wait })?.fuel == 11
+}
+
+test "every order is allowed just where the plain model allows it" {
+  (sea, courses) = (wild_sea(each(0..3)), many_courses())
+  for course in courses {
+    expect (judge(sea, course) is not none)
+      == model.can_sail(sea, course.from, course.hour, course.order)
+  }
+
+  expect courses.size / 10 < courses.count(course => judge(sea, course) is not none)
 }

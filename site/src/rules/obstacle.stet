@@ -1,15 +1,47 @@
 // Why a leg can't be sailed.
-import ./leg { Course }
-import ./sea { Cell, Sea, forecast_hours }
+import ./leg { Course, is_allowed, is_hour_clear, meets }
+import ./sea { Cell, Sea, forecast_for, forecast_hours, is_open_water }
 
 pub type Obstacle = land | edge_of_chart | end_of_forecast | waves(height: Int, hour: Int)
 
+spec fn is_there(found: Obstacle, sea: Sea, cell: Cell, hour: Int) -> Bool {
+  match found {
+    :edge_of_chart => not cell.is_on_grid()
+    :land => cell.is_on_grid() and sea.is_land(cell)
+    :end_of_forecast => hour >= forecast_hours
+    :waves(height, when) =>
+      when == hour and height == forecast_for(sea, cell, hour).waves and height > sea.limit
+  }
+}
+
 // The first thing that's in the way, or none if nothing is.
 pub fn obstacle(sea: Sea, course: Course) -> Obstacle? {
+  claim (result is none) == is_allowed(sea, course)
+
+  // What's named is in a cell that the ship touches, in the hour that it does.
+  claim if result is some(found) and course.hour >= 0 {
+    any step in 0..course.order.hours() {
+      any cell: Cell {
+        meets(course, step, cell) and is_there(found, sea, cell, course.hour + step)
+      }
+    }
+  }
+
   for step in 0..course.order.hours() {
+    invariant every done in 0..step { is_hour_clear(sea, course, done) }
+
     (first, last) = course.berth(step)
-    for y in first.y..=last.y {
-      for x in first.x..=last.x {
+    for y in first.y..last.y + 1 {
+      invariant every done: Cell {
+        if meets(course, step, done) and done.y < y { is_open_water(sea, done, course.hour + step) }
+      }
+
+      for x in first.x..last.x + 1 {
+        invariant every done: Cell {
+          if first.x <= done.x < x and done.y == y { is_open_water(sea, done, course.hour + step) }
+        }
+
+        prove meets(course, step, Cell { x, y })
         if obstacle_in(sea, Cell { x, y }, course.hour + step) is some(found) { return found }
       }
     }
@@ -19,6 +51,9 @@ pub fn obstacle(sea: Sea, course: Course) -> Obstacle? {
 }
 
 fn obstacle_in(sea: Sea, cell: Cell, hour: Int) -> Obstacle? {
+  claim (result is none) == is_open_water(sea, cell, hour)
+  claim if result is some(found) and hour >= 0 { is_there(found, sea, cell, hour) }
+
   if sea.is_clear(cell, hour) { return none }
   if not cell.is_on_grid() { return :edge_of_chart }
   if sea.is_land(cell) { return :land }

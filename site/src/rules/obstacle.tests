@@ -1,6 +1,6 @@
 import ./leg { judge }
 import ./order { Heading }
-import ./test_seas { add_land, add_waves, flat_sea, squally_pond }
+import ./test_seas { add_land, add_waves, flat_sea, many_courses, squally_pond, wild_sea }
 
 test "each kind of obstacle is named" {
   var sea = flat_sea()
@@ -20,5 +20,12 @@ test "a leg is refused just when something is in its way" {
       course = Course { from: Cell { x: 1, y: 1 }, hour, order: :steam(heading, :full) }
       expect (judge(sea, course) is none) == (obstacle(sea, course) is not none)
     }
+  }
+}
+
+test "a refused leg has an obstacle at every pace, and at the edges of the chart and the week" {
+  sea = wild_sea(each(0..3))
+  for course in many_courses() {
+    expect (judge(sea, course) is none) == (obstacle(sea, course) is not none)
   }
 }

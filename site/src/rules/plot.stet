@@ -2,7 +2,7 @@
 import ./leg { Course, Leg, is_safe }
 import ./obstacle { Obstacle, obstacle }
 import ./order { Heading, Order, Pace }
-import ./route { follow, position_after }
+import ./route { follow, is_under_way, position_after }
 import ./sea { Cell, Sea }
 
 // The legs that can be sailed, and what stops the next one if that isn't all of them.
@@ -10,6 +10,11 @@ pub data Attempt { legs: List<Leg>, obstacle: Obstacle? }
 
 pub fn attempt(sea: Sea, orders: [Order]) -> Attempt {
   claim every leg in result.legs { is_safe(sea, leg.course) }
+  claim is_under_way(sea, result.legs)
+
+  // Orders are never cut short without a reason to show, and none is shown if they weren't.
+  claim (result.obstacle is none)
+    == (result.legs.size == orders.size or position_after(sea, result.legs).0 == sea.goal)
 
   legs = follow(sea, orders)
   (from, hour) = position_after(sea, legs)

@@ -1,6 +1,6 @@
 // A route is a run of legs from port to port. Only `sail` makes one, so every route on the page has
 // been judged here, whether it was searched for, plotted by hand or read from storage.
-import ./leg { Course, Leg, is_safe, judge, weather_met }
+import ./leg { Course, Leg, is_allowed, is_safe, judge, weather_met }
 import ./order { Order }
 import ./score { Score }
 import ./sea { Cell, Sea }
@@ -39,6 +39,10 @@ pub fn follow(sea: Sea, orders: [Order]) -> List<Leg> {
   claim every leg in result { is_safe(sea, leg.course) }
   claim result.size <= orders.size
   claim every i in 0..result.size { result[i].course.order == orders[i] }
+  claim if result.size < orders.size {
+    (from, hour) = position_after(sea, result)
+    from == sea.goal or not is_allowed(sea, Course { from, hour, order: orders[result.size] })
+  }
 
   var legs = List<Leg>()
   for order in orders {

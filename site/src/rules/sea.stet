@@ -36,8 +36,23 @@ pub fn Sea.weather(self, cell: Cell, hour: Int) -> Weather {
   @forecast[hour * cell_count + cell.index()]
 }
 
+// The claims say where a ship may be in these words of their own, so that a slip in `is_clear`
+// doesn't change them too.
+pub spec fn is_open_water(sea: Sea, cell: Cell, hour: Int) -> Bool {
+  if cell.x < 0 or cell.x >= columns or cell.y < 0 or cell.y >= rows { return false }
+  if hour < 0 or hour >= forecast_hours { return false }
+  not sea.land[cell.y * columns + cell.x] and forecast_for(sea, cell, hour).waves <= sea.limit
+}
+
+// The forecast runs through each hour's rows from the north, and each row from the west.
+pub spec fn forecast_for(sea: Sea, cell: Cell, hour: Int) -> Weather {
+  sea.forecast.get((hour * rows + cell.y) * columns + cell.x) else Weather {}
+}
+
 // Whether a ship may be in this cell during this hour.
 pub fn Sea.is_clear(self, cell: Cell, hour: Int) -> Bool {
+  claim result == is_open_water(self, cell, hour)
+
   cell.is_on_grid()
     and 0 <= hour < forecast_hours
     and not @is_land(cell)

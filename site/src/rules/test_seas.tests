@@ -57,15 +57,46 @@ pub fn squally_pond(seed: Int) -> Sea {
   sea
 }
 
+// Open sea with a few islands, where every cell has its own waves and wind at every hour. Waves
+// come in half meters, so that neighbors often tie, and a few are at the limit or just over it.
+pub fn wild_sea(seed: Int) -> Sea {
+  var sea = flat_sea(), rng = random.new(seed)
+  for edit is_land in sea.land { is_land = rng.below(25) == 0 }
+  for edit weather in sea.forecast {
+    weather = Weather {
+      waves: if rng.below(40) == 0 { 61 } else { u8(5 * rng.below(13)) },
+      wind_east: i8(rng.below(121) - 60),
+      wind_south: i8(rng.below(121) - 60),
+    }
+  }
+
+  sea
+}
+
+pub fn all_orders() -> List<Order> {
+  Heading.all.flat_map(heading => Pace.all.map(pace => Order.steam(heading, pace))) + [:wait]
+}
+
+// Every order, from each edge and corner of the chart and from its middle, at the first hours of
+// the forecast, in the middle of it, and at each hour that's too near its end for some order.
+pub fn many_courses() -> List<Course> {
+  var courses = List<Course>()
+  for x in [0, 1, 14, 28, 29] {
+    for y in [0, 1, 8, 16, 17] {
+      for hour in [0, 1, 77, 155, 156, 159, 160, 161, 162, 163, 164, 165, 166] {
+        courses.append(all_orders().map(order => Course { from: Cell { x, y }, hour, order }))
+      }
+    }
+  }
+
+  courses
+}
+
 // Every route, found by trying each order in turn after those given, which end in `from` at `hour`.
 pub fn every_route(sea: Sea, from: Cell, hour: Int = 0, orders: [Order] = []) -> List<Route> {
   if sail(sea, orders) is some(route) { return [route] }
-  var choices: List<Order> = [:wait], routes = List<Route>()
-  for heading in Heading.all {
-    choices.append(Pace.all.map(pace => Order.steam(heading, pace)))
-  }
-
-  for order in choices {
+  var routes = List<Route>()
+  for order in all_orders() {
     course = Course { from, hour, order }
     if judge(sea, course) is none { continue }
     routes.append(every_route(sea, course.end(), hour: course.end_hour(), orders: orders + [order]))

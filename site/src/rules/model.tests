@@ -1,0 +1,58 @@
+// A slow, plain model of the rules, for the tests to compare with. It's written from the README and
+// from "How it works", and calls none of the rules' code, so that a slip there can't change it too.
+import ./order { Order }
+import ./sea { Cell, Sea, Weather }
+
+data Move { east: Int, south: Int, miles: Int, hours: Int }
+
+// Headings go clockwise from north, and every other one is a knight's move.
+fn move_for(order: Order) -> Move {
+  :steam(heading, pace) = order else return Move { east: 0, south: 0, miles: 0, hours: 3 }
+  angle = (22.5 * F64(Int(heading))).to_radians()
+  length = F64(1 + Int(heading) % 2)
+  (east, south) = (nearest(length * angle.sin()), nearest(-length * angle.cos()))
+  miles = 60.0 * F64(east).hypot(F64(south))
+  knots = match pace {
+    :slow => 10.0
+    :cruise => 15.0
+    :full => 20.0
+  }
+
+  Move { east, south, miles: nearest(miles), hours: nearest(miles / knots) }
+}
+
+fn nearest(number: F64) -> Int { number.round().to_int() else panic("not a number") }
+
+// The cells that the ship is in, or on the edge of, at any quarter of hour `step`.
+fn cells_touched(from: Cell, move: Move, step: Int) -> List<Cell> {
+  var cells = List<Cell>()
+  for quarter in 4 * step..=4 * step + 4 {
+    part = F64(quarter) / F64(4 * move.hours)
+    (x, y) = (F64(move.east) * part, F64(move.south) * part)
+    for row in nearest((y - 0.5).ceil())..=nearest((y + 0.5).floor()) {
+      for column in nearest((x - 0.5).ceil())..=nearest((x + 0.5).floor()) {
+        cells.push(Cell { x: from.x + column, y: from.y + row })
+      }
+    }
+  }
+
+  cells
+}
+
+// The weather in a cell, or none if a ship may not be there at that hour.
+fn open_water(sea: Sea, cell: Cell, hour: Int) -> Weather? {
+  if not (0 <= cell.x < 30 and 0 <= cell.y < 18 and 0 <= hour < 168) { return none }
+  weather = sea.forecast[540 * hour + 30 * cell.y + cell.x]
+  if sea.land[30 * cell.y + cell.x] or weather.waves > sea.limit { none } else { weather }
+}
+
+pub fn can_sail(sea: Sea, from: Cell, hour: Int, order: Order) -> Bool {
+  move = move_for(order)
+  for step in 0..move.hours {
+    if cells_touched(from, move, step).any(cell => open_water(sea, cell, hour + step) is none) {
+      return false
+    }
+  }
+
+  true
+}

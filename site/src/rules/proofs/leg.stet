@@ -1,0 +1,55 @@
+// Why the block that `reach` works out is just the cells that the ship touches in that hour.
+part of leg
+
+spec fn is_in_reach(course: Course, step: Int, cell: Cell) -> Bool {
+  (west, east) = reach(course.order.east(), course.order.hours(), step)
+  (north, south) = reach(course.order.south(), course.order.hours(), step)
+  west <= cell.x - course.from.x <= east and north <= cell.y - course.from.y <= south
+}
+
+proof fn reach_covers(cells: Int, hours: Int, step: Int, minute: Int, offset: Int) {
+  require -2 <= cells <= 2 and 1 <= hours <= 13 and 0 <= step < hours
+  require 60 * step <= minute <= 60 * step + 60
+  require -60 * hours <= 2 * (offset * 60 * hours - cells * minute) <= 60 * hours
+  claim reach(cells, hours, step).0 <= offset <= reach(cells, hours, step).1
+}
+
+// A block could have a corner that the ship misses, if it crossed into a new row and a new column
+// at different times in one hour. None of the orders does that.
+proof fn reach_is_touched(course: Course, step: Int, cell: Cell) {
+  require 0 <= step < course.order.hours() and is_in_reach(course, step, cell)
+  claim touches(course, 60 * step, cell) or touches(course, 60 * step + 60, cell)
+}
+
+proof fn meets_all_in_reach(course: Course, step: Int, cell: Cell) {
+  require 0 <= step < course.order.hours()
+  claim meets(course, step, cell) == is_in_reach(course, step, cell)
+
+  if is_in_reach(course, step, cell) { reach_is_touched(course, step, cell) }
+  prove every minute in 60 * step..=60 * step + 60 {
+    if touches(course, minute, cell) { is_in_reach(course, step, cell) }
+  } by {
+    reach_covers(course.order.east(), course.order.hours(), step, minute, cell.x - course.from.x)
+    reach_covers(course.order.south(), course.order.hours(), step, minute, cell.y - course.from.y)
+  }
+}
+
+pub proof fn an_allowed_leg_is_safe(sea: Sea, course: Course) {
+  require is_allowed(sea, course)
+  claim is_safe(sea, course)
+  claim is_inside_forecast(course)
+
+  prove every minute in 0..60 * course.order.hours() {
+    every cell: Cell {
+      if touches(course, minute, cell) { meets(course, minute / 60, cell) }
+    }
+  }
+
+  prove touches(course, 0, course.from)
+  prove meets(course, 0, course.from)
+  prove is_hour_clear(sea, course, 0)
+  prove course.from.is_on_grid()
+  prove touches(course, 60 * course.order.hours(), course.end())
+  prove meets(course, course.order.hours() - 1, course.end())
+  prove is_hour_clear(sea, course, course.order.hours() - 1)
+}
