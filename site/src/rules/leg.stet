@@ -1,6 +1,6 @@
 // Judges one leg, hour by hour, by the weather in the cells where the ship is during that hour.
 import ./order { Order }
-import ./sea { Cell, Sea, Weather, forecast_hours, is_open_water }
+import ./sea { Cell, Sea, Weather, forecast_for, forecast_hours, is_open_water }
 import ./toll
 
 part proofs/leg
@@ -52,6 +52,45 @@ pub spec fn is_allowed(sea: Sea, course: Course) -> Bool {
   every step in 0..course.order.hours() { is_hour_clear(sea, course, step) }
 }
 
+// Of the cells that the ship touches in this hour, this one has the highest waves at that hour. A
+// tie goes to the northernmost, and then to the westernmost.
+spec fn is_roughest(sea: Sea, course: Course, step: Int, cell: Cell) -> Bool {
+  meets(course, step, cell) and every other: Cell {
+    if meets(course, step, other) { counts_before(sea, course.hour + step, cell, other) }
+  }
+}
+
+spec fn counts_before(sea: Sea, hour: Int, cell: Cell, other: Cell) -> Bool {
+  gap = Int(forecast_for(sea, cell, hour).waves) - forecast_for(sea, other, hour).waves
+  gap > 0 or (gap == 0 and (cell.y < other.y or (cell.y == other.y and cell.x <= other.x)))
+}
+
+// The waves and the wind both come from the roughest cell, at the hour that the ship is there.
+pub spec fn is_weather_met(sea: Sea, course: Course, step: Int, weather: Weather) -> Bool {
+  opaque
+
+  any cell: Cell {
+    is_roughest(sea, course, step, cell) and weather == forecast_for(sea, cell, course.hour + step)
+  }
+}
+
+// The leg's fuel and roughness are the tolls for each of its hours in this weather, added up and
+// then rounded to the nearest tenth.
+spec fn is_priced_by(sea: Sea, leg: Leg, hourly: [Weather]) -> Bool {
+  order = leg.course.order
+  hourly.size == order.hours()
+    and (every step in 0..hourly.size { is_weather_met(sea, leg.course, step, hourly[step]) })
+    and leg.fuel == (hourly.sum(weather => toll.hourly_fuel(order, weather)) + 50) / 100
+    and leg.roughness == (hourly.sum(weather => toll.hourly_roughness(weather)) + 5) / 10
+}
+
+// The leg is allowed, and costs what the weather along it makes it cost.
+pub spec fn is_by_the_rules(sea: Sea, leg: Leg) -> Bool {
+  opaque
+
+  is_allowed(sea, leg.course) and any hourly: List<Weather> { is_priced_by(sea, leg, hourly) }
+}
+
 pub spec fn is_inside_forecast(course: Course) -> Bool {
   course.from.is_on_grid()
     and course.end().is_on_grid()
@@ -92,28 +131,44 @@ pub fn Course.berth(self, step: Int) -> (Cell, Cell) {
 pub fn weather_met(sea: Sea, course: Course, step: Int) -> Weather? {
   proved require 0 <= step < course.order.hours()
   claim (result is not none) == is_hour_clear(sea, course, step)
+  claim if result is some(weather) { is_weather_met(sea, course, step, weather) }
 
   hour = course.hour + step
   (first, last) = course.berth(step)
   if not sea.is_clear(first, hour) { return none }
   var roughest = sea.weather(first, hour)
+  spec var worst = first
   for y in first.y..last.y + 1 {
+    invariant meets(course, step, worst) and roughest == forecast_for(sea, worst, hour)
+    invariant worst == first or worst.y < y
     invariant every done: Cell {
-      if first.x <= done.x <= last.x and first.y <= done.y < y { sea.is_clear(done, hour) }
+      if first.x <= done.x <= last.x and first.y <= done.y < y {
+        is_open_water(sea, done, hour) and counts_before(sea, hour, worst, done)
+      }
     }
 
     for x in first.x..last.x + 1 {
+      invariant meets(course, step, worst) and roughest == forecast_for(sea, worst, hour)
+      invariant worst == first or worst.y < y or (worst.y == y and worst.x < x)
       invariant every done: Cell {
-        if first.x <= done.x < x and done.y == y { sea.is_clear(done, hour) }
+        if first.x <= done.x <= last.x
+            and first.y <= done.y
+            and (done.y < y or (done.y == y and done.x < x)) {
+          is_open_water(sea, done, hour) and counts_before(sea, hour, worst, done)
+        }
       }
 
       cell = Cell { x, y }
       if not sea.is_clear(cell, hour) { return none }
       weather = sea.weather(cell, hour)
-      if weather.waves > roughest.waves { roughest = weather }
+      if weather.waves > roughest.waves {
+        roughest = weather
+        spec worst = cell
+      }
     }
   }
 
+  prove is_roughest(sea, course, step, worst)
   roughest
 }
 
@@ -121,17 +176,26 @@ pub fn weather_met(sea: Sea, course: Course, step: Int) -> Weather? {
 pub fn judge(sea: Sea, course: Course) -> Leg? {
   claim (result is not none) == is_allowed(sea, course)
   claim if result is some(leg) { leg.course == course and is_safe(sea, course) }
+  claim if result is some(leg) { is_by_the_rules(sea, leg) }
   claim if result is not none { is_inside_forecast(course) }
 
   var kilograms = 0, hundredths = 0
+  spec var hourly = List<Weather>()
   for step in 0..course.order.hours() {
     invariant every done in 0..step { is_hour_clear(sea, course, done) }
+    invariant hourly.size == step
+    invariant every done in 0..step { is_weather_met(sea, course, done, hourly[done]) }
+    invariant kilograms == hourly.sum(weather => toll.hourly_fuel(course.order, weather))
+    invariant hundredths == hourly.sum(weather => toll.hourly_roughness(weather))
 
     weather = try weather_met(sea, course, step)
+    spec hourly = hourly + [weather]
     kilograms += toll.hourly_fuel(course.order, weather)
     hundredths += toll.hourly_roughness(weather)
   }
 
   proof an_allowed_leg_is_safe(sea, course)
-  Leg { course, fuel: (kilograms + 50) / 100, roughness: (hundredths + 5) / 10 }
+  leg = Leg { course, fuel: (kilograms + 50) / 100, roughness: (hundredths + 5) / 10 }
+  prove is_priced_by(sea, leg, hourly)
+  leg
 }

@@ -1,6 +1,7 @@
 import ./model
 import ./order { Pace }
-import ./test_seas { add_land, add_waves, flat_sea, many_courses, wild_sea }
+import ./score { Score }
+import ./test_seas { add_land, add_waves, flat_sea, many_courses, set_weather, wild_sea }
 
 const here = Cell { x: 2, y: 5 }
 
@@ -62,11 +63,28 @@ test "waiting is no shelter" {
   expect judge(sea, Course { from: here, hour: 3, order: :wait })?.fuel == 11
 }
 
-test "every order is allowed just where the plain model allows it" {
+test "the wind comes from the cell that has the highest waves" {
+  // In its fourth hour the ship leaves the edge of its first cell, where the wind is behind it.
+  var sea = flat_sea()
+  set_weather(edit sea, 2, 5, 13, Weather { waves: 40, wind_east: 50 })
+  set_weather(edit sea, 3, 5, 13, Weather { waves: 50, wind_east: -50 })
+
+  // Those waves add half to the engine's 450 kg, and that head wind another half.
+  expect judge(sea, slow_east) == Leg { course: slow_east, fuel: 53, roughness: 90 }
+
+  // With equal waves the western cell counts, and its wind makes up for them.
+  set_weather(edit sea, 2, 5, 13, Weather { waves: 50, wind_east: 50 })
+  expect judge(sea, slow_east) == Leg { course: slow_east, fuel: 48, roughness: 90 }
+}
+
+test "every order is allowed just where the plain model allows it, and costs the same" {
   (sea, courses) = (wild_sea(each(0..3)), many_courses())
   for course in courses {
-    expect (judge(sea, course) is not none)
-      == model.can_sail(sea, course.from, course.hour, course.order)
+    score = judge(sea, course).map(leg => {
+      Score { fuel: leg.fuel, hours: leg.course.order.hours(), roughness: leg.roughness }
+    })
+
+    expect score == model.leg_score(sea, course.from, course.hour, course.order)
   }
 
   expect courses.size / 10 < courses.count(course => judge(sea, course) is not none)

@@ -1,6 +1,7 @@
 // A slow, plain model of the rules, for the tests to compare with. It's written from the README and
 // from "How it works", and calls none of the rules' code, so that a slip there can't change it too.
 import ./order { Order }
+import ./score { Score }
 import ./sea { Cell, Sea, Weather }
 
 data Move { east: Int, south: Int, miles: Int, hours: Int }
@@ -46,13 +47,37 @@ fn open_water(sea: Sea, cell: Cell, hour: Int) -> Weather? {
   if sea.land[30 * cell.y + cell.x] or weather.waves > sea.limit { none } else { weather }
 }
 
-pub fn can_sail(sea: Sea, from: Cell, hour: Int, order: Order) -> Bool {
+// The weather that counts for each hour of a leg, or none if the leg isn't allowed.
+pub fn hourly_weather(sea: Sea, from: Cell, hour: Int, order: Order) -> List<Weather>? {
   move = move_for(order)
+  var hourly = List<Weather>()
   for step in 0..move.hours {
-    if cells_touched(from, move, step).any(cell => open_water(sea, cell, hour + step) is none) {
-      return false
+    var met = List<Weather>()
+    for cell in cells_touched(from, move, step).sorted_by(cell => (cell.y, cell.x)) {
+      met.push(try open_water(sea, cell, hour + step))
     }
+
+    hourly.push(met.sorted_by(weather => -Int(weather.waves))[0])
   }
 
-  true
+  hourly
+}
+
+// At 10 knots in flat water, the engine burns 450 kg an hour, and the generators 350.
+fn kilograms(move: Move, weather: Weather) -> Int {
+  if move.miles == 0 { return 350 }
+  engine = 450 * move.miles.pow(3) / (10 * move.hours).pow(3)
+  head_wind = -(move.east * weather.wind_east + move.south * weather.wind_south) * 60 / move.miles
+  350 + engine * max(100 + 2 * Int(weather.waves).pow(2) / 100 + head_wind, 75) / 100
+}
+
+// What a leg costs, or none if it isn't allowed.
+pub fn leg_score(sea: Sea, from: Cell, hour: Int, order: Order) -> Score? {
+  (move, hourly) = (move_for(order), try hourly_weather(sea, from, hour, order))
+  hundredths = hourly.sum(weather => max(Int(weather.waves) - 20, 0).pow(2))
+  Score {
+    fuel: nearest(F64(hourly.sum(weather => kilograms(move, weather))) / 100.0),
+    hours: move.hours,
+    roughness: nearest(F64(hundredths) / 10.0),
+  }
 }

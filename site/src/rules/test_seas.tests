@@ -18,6 +18,10 @@ pub fn flat_sea(start: Cell = Cell { x: 2, y: 5 }, goal: Cell = Cell { x: 6, y: 
 
 pub fn add_land(edit sea: Sea, x: Int, y: Int) { sea.land[Cell { x, y }.index()] = true }
 
+pub fn set_weather(edit sea: Sea, x: Int, y: Int, hour: Int, weather: Weather) {
+  sea.forecast[hour * cell_count + Cell { x, y }.index()] = weather
+}
+
 // Raises waves in one cell, from hour `from` until hour `until` begins.
 pub fn add_waves(
   edit sea: Sea,

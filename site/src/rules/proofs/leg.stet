@@ -53,3 +53,25 @@ pub proof fn an_allowed_leg_is_safe(sea: Sea, course: Course) {
   prove meets(course, course.order.hours() - 1, course.end())
   prove is_hour_clear(sea, course, course.order.hours() - 1)
 }
+
+proof fn an_hour_has_one_weather(sea: Sea, course: Course, step: Int, a: Weather, b: Weather) {
+  require is_weather_met(sea, course, step, a) and is_weather_met(sea, course, step, b)
+  claim a == b
+}
+
+pub proof fn a_course_has_one_price(sea: Sea, a: Leg, b: Leg) {
+  require is_by_the_rules(sea, a) and is_by_the_rules(sea, b) and a.course == b.course
+  claim a == b
+
+  prove every first: List<Weather> {
+    every second: List<Weather> {
+      if is_priced_by(sea, a, first) and is_priced_by(sea, b, second) { a == b }
+    }
+  } by {
+    prove every step in 0..first.size { first[step] == second[step] } by {
+      an_hour_has_one_weather(sea, a.course, step, first[step], second[step])
+    }
+
+    prove first == second
+  }
+}
