@@ -1,7 +1,8 @@
+import ./model
 import ./network { Network }
 import ./score { even, only_fuel }
 import ./search { best_route }
-import ./test_seas { add_land, every_route, pond, squally_pond }
+import ./test_seas { add_land, pond, squally_pond }
 
 fn settle_near(edit atlas: Atlas, network: Network, balance: Balance) {
   while atlas.question_near(balance) is some(at) { atlas.record(at, best_route(network, at)) }
@@ -13,7 +14,7 @@ fn least_cost(scores: [Score], balance: Balance) -> Int? {
 
 test "a settled region's route is the best of all at each of its corners" {
   sea = squally_pond(each(0..4))
-  scores = every_route(sea, sea.start).map(route => route.score)
+  scores = model.every_score(sea, sea.start)
   var atlas = Atlas()
   settle_near(edit atlas, Network(sea), even)
   here = atlas.findings[atlas.best_at(even) else panic("the pond can be crossed")]
@@ -27,7 +28,7 @@ test "a settled region's route is the best of all at each of its corners" {
 
 test "a finished atlas covers the triangle, and has the best route for every balance" {
   sea = squally_pond(each(0..4))
-  scores = every_route(sea, sea.start).map(route => route.score)
+  scores = model.every_score(sea, sea.start)
   network = Network(sea)
   var atlas = Atlas()
   settle_near(edit atlas, network, only_fuel)

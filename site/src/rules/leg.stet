@@ -88,6 +88,8 @@ spec fn is_priced_by(sea: Sea, leg: Leg, hourly: [Weather]) -> Bool {
 pub spec fn is_by_the_rules(sea: Sea, leg: Leg) -> Bool {
   opaque
 
+  claim if result { is_inside_forecast(leg.course) } by { an_allowed_leg_is_safe(sea, leg.course) }
+
   is_allowed(sea, leg.course) and any hourly: List<Weather> { is_priced_by(sea, leg, hourly) }
 }
 

@@ -1,7 +1,7 @@
 // A slow, plain model of the rules, for the tests to compare with. It's written from the README and
 // from "How it works", and calls none of the rules' code, so that a slip there can't change it too.
-import ./order { Order }
-import ./score { Score }
+import ./order { Heading, Order, Pace }
+import ./score { Balance, Score }
 import ./sea { Cell, Sea, Weather }
 
 data Move { east: Int, south: Int, miles: Int, hours: Int }
@@ -80,4 +80,36 @@ pub fn leg_score(sea: Sea, from: Cell, hour: Int, order: Order) -> Score? {
     hours: move.hours,
     roughness: nearest(F64(hundredths) / 10.0),
   }
+}
+
+pub fn all_orders() -> List<Order> {
+  Heading.all.flat_map(heading => Pace.all.map(pace => Order.steam(heading, pace))) + [:wait]
+}
+
+// The measures of every route from this cell and hour to the goal, found by trying each order.
+pub fn every_score(sea: Sea, from: Cell, hour: Int = 0) -> List<Score> {
+  if from == sea.goal { return [Score { fuel: 0, hours: 0, roughness: 0 }] }
+  var scores = List<Score>()
+  for order in all_orders() {
+    (move, first) = (move_for(order), leg_score(sea, from, hour, order) else continue)
+    next = Cell { x: from.x + move.east, y: from.y + move.south }
+    for rest in every_score(sea, next, hour: hour + first.hours) {
+      scores.push(Score {
+        fuel: first.fuel + rest.fuel,
+        hours: first.hours + rest.hours,
+        roughness: first.roughness + rest.roughness,
+      })
+    }
+  }
+
+  scores
+}
+
+// The cost at a balance, and then at an even balance, which breaks a tie.
+pub fn cost(balance: Balance, score: Score) -> (Int, Int) {
+  (fuel, time) = (3 * score.fuel, 75 * score.hours)
+  (
+    balance.fuel * fuel + balance.time * time + balance.calm * score.roughness,
+    fuel + time + score.roughness,
+  )
 }

@@ -1,5 +1,5 @@
 // Every leg that a route could use, judged once, so that a search for any balance is only sums.
-import ./leg { Course, Leg, judge }
+import ./leg { Course, Leg, a_course_has_one_price, is_by_the_rules, judge }
 import ./order { Heading, Order, Pace }
 import ./score { Score }
 import ./sea { Cell, Sea, cell_count, forecast_hours }
@@ -48,8 +48,12 @@ pub fn is_in_play(sea: Sea, cell: Cell, hour: Int) -> Bool {
 }
 
 pub spec fn has_link(sea: Sea, course: Course, links: [Link]) -> Bool {
-  if is_in_play(sea, course.from, course.hour) and judge(sea, course) is some(leg) {
-    any link in links { stands_for(link, leg) }
+  every leg: Leg {
+    if leg.course == course
+        and is_in_play(sea, course.from, course.hour)
+        and is_by_the_rules(sea, leg) {
+      any link in links { stands_for(link, leg) }
+    }
   }
 }
 
@@ -84,7 +88,14 @@ fn links_from(sea: Sea, from: Cell, hour: Int) -> List<Link> {
       has_link(sea, Course { from, hour, order: done }, links)
     }
 
-    if judge(sea, Course { from, hour, order }) is some(leg) { links.push(link_for(leg)) }
+    leg = judge(sea, Course { from, hour, order }) else continue
+    prove every other: Leg {
+      if other.course == leg.course and is_by_the_rules(sea, other) { other == leg }
+    } by {
+      a_course_has_one_price(sea, other, leg)
+    }
+
+    links.push(link_for(leg))
   }
 
   links

@@ -1,6 +1,8 @@
 // A route is a run of legs from port to port. Only `sail` makes one, so every route on the page has
 // been judged here, whether it was searched for, plotted by hand or read from storage.
-import ./leg { Course, Leg, is_allowed, is_safe, judge, weather_met }
+import ./leg {
+  Course, Leg, a_course_has_one_price, is_allowed, is_by_the_rules, is_safe, judge, weather_met,
+}
 import ./order { Order }
 import ./score { Score }
 import ./sea { Cell, Sea }
@@ -12,11 +14,11 @@ pub type Route { pub readonly legs: List<Leg>, pub readonly score: Score }
   claim @score.roughness == @legs.sum(leg => leg.roughness)
 
 // The legs set out from the port at hour 0, each begins where and when the one before it ended, and
-// each has the cost that `judge` gives it there. None goes on from the goal.
+// each is allowed and rightly priced there. None goes on from the goal.
 pub spec fn is_under_way(sea: Sea, legs: [Leg]) -> Bool {
   every i in 0..legs.size {
     course = legs[i].course
-    judge(sea, course) == legs[i]
+    is_by_the_rules(sea, legs[i])
       and course.from != sea.goal
       and course.from == (if i == 0 { sea.start } else { legs[i - 1].course.end() })
       and course.hour == (if i == 0 { 0 } else { legs[i - 1].course.end_hour() })
@@ -25,6 +27,21 @@ pub spec fn is_under_way(sea: Sea, legs: [Leg]) -> Bool {
 
 pub spec fn is_passage(sea: Sea, legs: [Leg]) -> Bool {
   is_under_way(sea, legs) and legs.size > 0 and legs[legs.size - 1].course.end() == sea.goal
+}
+
+pub spec fn has_orders(legs: [Leg], orders: [Order]) -> Bool {
+  legs.size == orders.size and every i in 0..legs.size { legs[i].course.order == orders[i] }
+}
+
+proof fn same_orders_make_same_legs(sea: Sea, a: [Leg], b: [Leg], count: Int) {
+  require is_under_way(sea, a) and is_under_way(sea, b) and 0 <= count <= min(a.size, b.size)
+  require every i in 0..count { a[i].course.order == b[i].course.order }
+  claim every i in 0..count { a[i] == b[i] }
+
+  if count > 0 {
+    same_orders_make_same_legs(sea, a, b, count - 1)
+    a_course_has_one_price(sea, a[count - 1], b[count - 1])
+  }
 }
 
 // Where the ship is once it has sailed these legs, and at what hour.
@@ -63,7 +80,20 @@ pub fn sail(sea: Sea, orders: [Order]) -> Route? {
 
   claim if result is some(route) { route.orders() == orders }
 
+  // No route that the rules allow is turned away.
+  claim every allowed: Route {
+    if is_passage(sea, allowed.legs) and has_orders(allowed.legs, orders) { result == allowed }
+  }
+
   legs = follow(sea, orders)
+  prove every allowed: Route {
+    if is_passage(sea, allowed.legs) and has_orders(allowed.legs, orders) { legs == allowed.legs }
+  } by {
+    same_orders_make_same_legs(sea, legs, allowed.legs, legs.size)
+    prove if legs.size < orders.size { is_by_the_rules(sea, allowed.legs[legs.size]) }
+    prove legs.size == orders.size
+  }
+
   last = try legs.last()
   if legs.size < orders.size or last.course.end() != sea.goal { return none }
   score = score_of(legs)

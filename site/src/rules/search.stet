@@ -1,6 +1,6 @@
 // Finds the best route for a balance. It works back from the end of the forecast, noting for each
 // stop the least that the rest of the voyage can cost, and then walks forward by those notes.
-import ./leg { Leg, is_safe, judge }
+import ./leg { Leg, is_by_the_rules, is_safe }
 import ./network {
   Link, Network, cell_of, has_link, is_in_play, least_hours, stands_for, stop_at, stop_count,
 }

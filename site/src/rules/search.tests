@@ -1,5 +1,6 @@
+import ./model
 import ./score { only_calm, only_fuel, only_time }
-import ./test_seas { add_land, add_waves, every_route, pond, squally_pond }
+import ./test_seas { add_land, add_waves, pond, squally_pond, windy_pond }
 
 const slow = Order.steam(:e, :slow)
 const full = Order.steam(:e, :full)
@@ -38,11 +39,23 @@ test "there's no route through a wall of land, or one that ends after the foreca
 
 test "the search finds the least cost that trying every route does" {
   sea = squally_pond(each(0..8))
-  scores = every_route(sea, sea.start).map(route => route.score)
+  scores = model.every_score(sea, sea.start)
   network = Network(sea)
   for (fuel, time, calm) in [(1, 0, 0), (0, 1, 0), (0, 0, 1), (1, 1, 1), (5, 2, 1), (1, 6, 2)] {
     balance = Balance { fuel, time, calm }
     least = scores.map(it => fuel * 3 * it.fuel + time * 75 * it.hours + calm * it.roughness).min()
     expect best_route(network, balance).map(route => balance.cost(route.score).weighted) == least
+  }
+}
+
+test "in wind too, the search's route is the model's best, and breaks ties as it does" {
+  sea = windy_pond(each(0..4))
+  scores = model.every_score(sea, sea.start)
+  network = Network(sea)
+  for (fuel, time, calm) in [(1, 0, 0), (0, 1, 0), (0, 0, 1), (0, 3, 1), (5, 2, 1), (1, 6, 2)] {
+    balance = Balance { fuel, time, calm }
+    best = best_route(network, balance) else panic("the pond can be crossed")
+    expect scores.has(best.score)
+    expect model.cost(balance, best.score) == scores.map(score => model.cost(balance, score)).min()
   }
 }

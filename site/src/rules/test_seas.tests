@@ -1,8 +1,7 @@
 // Small, plain seas for the rules' tests.
 import random
-import ./leg { Course, judge }
-import ./order { Heading, Order, Pace }
-import ./route { Route, sail }
+import ./leg { Course }
+import ./model { all_orders }
 import ./sea { Cell, Sea, Weather, cell_count, forecast_hours }
 
 // Flat water with no land, and a limit of 6 m.
@@ -61,6 +60,17 @@ pub fn squally_pond(seed: Int) -> Sea {
   sea
 }
 
+// The same pond, with a wind of its own in each cell at each hour.
+pub fn windy_pond(seed: Int) -> Sea {
+  var sea = squally_pond(seed), rng = random.new(seed)
+  for edit weather in sea.forecast[..17 * cell_count] {
+    weather.wind_east = i8(rng.below(121) - 60)
+    weather.wind_south = i8(rng.below(121) - 60)
+  }
+
+  sea
+}
+
 // Open sea with a few islands, where every cell has its own waves and wind at every hour. Waves
 // come in half meters, so that neighbors often tie, and a few are at the limit or just over it.
 pub fn wild_sea(seed: Int) -> Sea {
@@ -77,10 +87,6 @@ pub fn wild_sea(seed: Int) -> Sea {
   sea
 }
 
-pub fn all_orders() -> List<Order> {
-  Heading.all.flat_map(heading => Pace.all.map(pace => Order.steam(heading, pace))) + [:wait]
-}
-
 // Every order, from each edge and corner of the chart and from its middle, at the first hours of
 // the forecast, in the middle of it, and at each hour that's too near its end for some order.
 pub fn many_courses() -> List<Course> {
@@ -94,17 +100,4 @@ pub fn many_courses() -> List<Course> {
   }
 
   courses
-}
-
-// Every route, found by trying each order in turn after those given, which end in `from` at `hour`.
-pub fn every_route(sea: Sea, from: Cell, hour: Int = 0, orders: [Order] = []) -> List<Route> {
-  if sail(sea, orders) is some(route) { return [route] }
-  var routes = List<Route>()
-  for order in all_orders() {
-    course = Course { from, hour, order }
-    if judge(sea, course) is none { continue }
-    routes.append(every_route(sea, course.end(), hour: course.end_hour(), orders: orders + [order]))
-  }
-
-  routes
 }

@@ -34,7 +34,7 @@ proof fn meets_all_in_reach(course: Course, step: Int, cell: Cell) {
   }
 }
 
-pub proof fn an_allowed_leg_is_safe(sea: Sea, course: Course) {
+proof fn an_allowed_leg_is_safe(sea: Sea, course: Course) {
   require is_allowed(sea, course)
   claim is_safe(sea, course)
   claim is_inside_forecast(course)

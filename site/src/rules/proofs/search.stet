@@ -49,7 +49,7 @@ proof fn can_still_make_port(sea: Sea, legs: [Leg], at: Int) {
 }
 
 proof fn leg_is_a_link(network: Network, leg: Leg, stop: Int) {
-  require judge(network.sea, leg.course) == leg
+  require is_by_the_rules(network.sea, leg)
   require is_in_play(network.sea, leg.course.from, leg.course.hour)
   require stop == stop_at(leg.course.from, leg.course.hour)
   claim cell_of(stop) == leg.course.from
