@@ -32,7 +32,7 @@ pub fn Atlas.record(edit self, balance: Balance, best: Route?) {
   @searched.add(lowest_terms(balance))
   route = best else return
   if @findings.any(finding => finding.route.score == route.score) { return }
-  var region = Region {}
+  var region = Region()
   for edit rival in @findings {
     region.yield_to(route.score, rival.route.score)
     rival.region.yield_to(rival.route.score, route.score)

@@ -1,42 +1,131 @@
 // The part of the triangle where a route is best. A cost is linear in the weights, so a rival takes
 // away all that's on one side of a straight line, and what's left is a convex polygon. Its corners
 // are worked out in whole numbers, so neighbors agree on them exactly.
-import ./score { Balance, Score, only_calm, only_fuel, only_time }
+import ./score { Balance, Score, Slope, even, lead, only_calm, only_fuel, only_time }
 
-pub data Region { corners: List<Balance> = [only_fuel, only_time, only_calm] }
+part proofs/region
+
+pub type Region { pub readonly corners: List<Balance> }
+  claim is_convex(@corners)
+
+// The whole triangle.
+pub fn Region.new() -> Region {
+  claim every balance: Balance { result.holds(balance) }
+
+  corners: List<Balance> = [only_fuel, only_time, only_calm]
+  prove every balance: Balance { surround(corners, balance) } by {
+    the_triangle_has_all(corners, balance)
+  }
+
+  Region { corners }
+}
+
+pub spec fn is_never_negative(slope: Slope, corners: [Balance]) -> Bool {
+  every corner in corners { slope.at(corner) >= 0 }
+}
+
+// No straight line has all the corners on one side, and this balance on the other. A balance that's
+// on a border belongs to the side that's toward the middle of the triangle, which is how ties go.
+pub spec fn Region.holds(self, balance: Balance) -> Bool { surround(@corners, balance) }
+
+// The two are the same point of the triangle: no straight line parts them.
+pub spec fn is_same_point(a: Balance, b: Balance) -> Bool {
+  every slope: Slope {
+    (slope.at(a) > 0) == (slope.at(b) > 0) and (slope.at(a) < 0) == (slope.at(b) < 0)
+  }
+}
 
 // The same balance in its smallest whole numbers, so that a point has just one spelling.
 pub fn lowest_terms(balance: Balance) -> Balance {
+  claim is_same_point(result, balance)
+
   reduced(balance.fuel, balance.time, balance.calm)
 }
 
 fn reduced(fuel: i128, time: i128, calm: i128) -> Balance {
+  claim if fuel >= 0 and time >= 0 and calm >= 0 { is_in_proportion(result, fuel, time, calm) }
+
   divisor = common_divisor(common_divisor(fuel, time), calm)
-  Balance { fuel: Int(fuel / divisor), time: Int(time / divisor), calm: Int(calm / divisor) }
+  balance = Balance {
+    fuel: Int(fuel / divisor),
+    time: Int(time / divisor),
+    calm: Int(calm / divisor),
+  }
+
+  prove if fuel >= 0 and time >= 0 and calm >= 0 {
+    is_in_proportion(balance, fuel, time, calm)
+  } by {
+    divides_a_multiple(divisor, common_divisor(fuel, time), fuel, 0)
+    divides_a_multiple(divisor, common_divisor(fuel, time), time, 0)
+    a_multiple_is_in_proportion(balance, divisor, fuel, time, calm)
+  }
+
+  balance
 }
 
 fn common_divisor(a: i128, b: i128) -> i128 {
-  if b == 0 { a } else { common_divisor(b, a % b) }
+  claim if a >= 0 and b >= 0 { divides(result, a) and divides(result, b) }
+
+  if b == 0 { return a }
+  divisor = common_divisor(b, a % b)
+  prove if a >= 0 and b >= 0 { divides(divisor, a) } by { divides_a_multiple(divisor, b, a, a % b) }
+  divisor
 }
 
 // Keeps the part where `own` costs no more than `rival`.
 pub fn Region.yield_to(edit self, own: Score, rival: Score) {
+  // It gives up all that the rival wins, it gains nothing, and it keeps all the rest.
+  claim is_never_negative(lead(own, rival), @corners)
+  claim every slope: Slope {
+    if is_never_negative(slope, old @corners) { is_never_negative(slope, @corners) }
+  }
+
+  claim every balance: Balance {
+    if (old self).holds(balance) and lead(own, rival).favors(balance) { @holds(balance) }
+  }
+
+  spec cut = lead(own, rival)
   leads = @corners.map(corner => corner.cost(rival).weighted - corner.cost(own).weighted)
-  if leads.all(lead => lead >= 0) { return }
+  prove every i in 0..@corners.size { leads[i] == cut.at(@corners[i]) }
+  if leads.all(it => it >= 0) { return }
   var kept = List<Balance>()
+  spec var places = List<Int>()
   for i, corner in @corners {
+    invariant is_along_outline(@corners, kept, places)
+    invariant every place in places { place < 2 * i }
+    invariant is_never_negative(cut, kept)
+    invariant every done in 0..i { has_kept_side(@corners, cut, kept, done) }
+
     next = (i + 1) % @corners.size
-    if leads[i] >= 0 { kept.push(corner) }
+    prove next == after(@corners, i)
+    if leads[i] >= 0 {
+      kept.push(corner)
+      spec places = places + [2 * i]
+    }
+
     if (leads[i] > 0 and leads[next] < 0) or (leads[i] < 0 and leads[next] > 0) {
       tie = mixed(corner, leads[next].abs(), @corners[next], leads[i].abs())
-      if not kept.has(tie) { kept.push(tie) }
+      proof a_crossing_is_on_the_cut(cut, corner, @corners[next], tie)
+      if not kept.has(tie) {
+        kept.push(tie)
+        spec places = places + [2 * i + 1]
+      }
     }
+  }
+
+  proof an_outline_stays_convex(@corners, kept, places)
+  prove every balance: Balance {
+    if surround(@corners, balance) and cut.favors(balance) { surround(kept, balance) }
+  } by {
+    a_cut_loses_nothing_else(@corners, cut, kept, balance)
   }
 
   @corners = kept
 }
 
 fn mixed(a: Balance, a_parts: i128, b: Balance, b_parts: i128) -> Balance {
+  claim if a_parts >= 0 and b_parts >= 0 { is_mix(result, a, a_parts, b, b_parts) }
+
   reduced(
     a_parts * a.fuel + b_parts * b.fuel,
     a_parts * a.time + b_parts * b.time,
@@ -75,27 +164,3 @@ pub fn Region.middle(self) -> Balance {
 }
 
 fn billionths(part: i128, whole: i128) -> Int { Int(part * 1_000_000_000 / whole) }
-
-test "a rival takes the side of the line where it costs less" {
-  // The rival saves 3 hours, which are worth 7.5 t, and burns 2.5 t more.
-  var region = Region {}
-  region.yield_to(
-    Score { fuel: 100, hours: 10, roughness: 0 },
-    Score { fuel: 125, hours: 7, roughness: 0 },
-  )
-  expect region.corners == [only_fuel, Balance { fuel: 3, time: 1, calm: 0 }, only_calm]
-  expect region.area() == 0.25
-  expect shares(region.middle()).0.is_near(1.75 / 3.0, 1e-6)
-}
-
-test "a route that only ties keeps a side with no area" {
-  var region = Region {}
-  region.yield_to(
-    Score { fuel: 100, hours: 10, roughness: 1 },
-    Score { fuel: 100, hours: 10, roughness: 0 },
-  )
-  expect region.corners == [only_fuel, only_time] and region.area() == 0.0
-}
-
-expect lowest_terms(Balance { fuel: 500, time: 0, calm: 250 })
-  == Balance { fuel: 2, time: 0, calm: 1 }

@@ -56,6 +56,27 @@ pub spec fn is_better(balance: Balance, a: Score, b: Score) -> Bool {
     or (gap == 0 and plain(a.fuel, a.hours, a.roughness) < plain(b.fuel, b.hours, b.roughness))
 }
 
+// A quantity that's linear in the weights, such as how much less one route costs than another.
+pub spec data Slope { fuel: Int, time: Int, calm: Int }
+
+pub spec fn Slope.at(self, balance: Balance) -> Int {
+  @fuel * balance.fuel + @time * balance.time + @calm * balance.calm
+}
+
+// It's above zero here, or else it's zero and doesn't fall on the way to an even balance.
+pub spec fn Slope.favors(self, balance: Balance) -> Bool {
+  @at(balance) > 0 or (@at(balance) == 0 and @at(even) >= 0)
+}
+
+// How much less `own` costs than `rival`.
+pub spec fn lead(own: Score, rival: Score) -> Slope {
+  Slope {
+    fuel: (rival.fuel - own.fuel) * fuel_worth,
+    time: (rival.hours - own.hours) * hour_worth,
+    calm: rival.roughness - own.roughness,
+  }
+}
+
 pub fn Balance.prefers(self, score: Score, other: Score) -> Bool {
   claim result == is_better(self, score, other)
 
