@@ -3,9 +3,13 @@
 // A route's region starts as the part where it beats the others that have been found. Searching at
 // one of its corners either turns up a better route, which shrinks it, or shows that the route is
 // best there. Once it's best at every corner it's best all through, and the region is settled.
-import ./region { Region, lowest_terms }
-import ./route { Route }
-import ./score { Balance, Score, is_better, weighted }
+import ./region { Region, is_never_negative, is_same_point, lowest_terms }
+import ./route { Route, is_passage }
+import ./score { Balance, Score, Slope, a_winner_is_better_at_any_balance, is_better, lead }
+import ./sea { Sea }
+import ./search { is_best_of_all }
+
+part proofs/atlas
 
 pub data Finding { route: Route, region: Region }
 
@@ -16,8 +20,47 @@ pub type Atlas { pub readonly findings: List<Finding> = [], searched: Set<Balanc
       @findings[earlier].route.score != @findings[later].route.score
     }
   }
+  claim every finding in @findings { has_its_region(finding, @findings) }
 
-pub fn Atlas.new() -> Atlas { Atlas {} }
+// No rival costs less at any corner of the region, and the region has every balance at which no
+// rival is better.
+spec fn has_its_region(finding: Finding, rivals: [Finding]) -> Bool {
+  opaque
+
+  own = finding.route.score
+  (every rival in rivals {
+    is_never_negative(lead(own, rival.route.score), finding.region.corners)
+  })
+    and every balance: Balance {
+      if is_best_among(rivals, balance, own) { finding.region.holds(balance) }
+    }
+}
+
+spec fn is_best_among(rivals: [Finding], balance: Balance, own: Score) -> Bool {
+  every rival in rivals { not is_better(balance, rival.route.score, own) }
+}
+
+// What holds of an atlas for as long as it's told only what searches of this sea have found. Each
+// of its routes is one on this sea that nothing beats, and it has a best one for each balance
+// searched.
+pub spec fn Atlas.is_true_of(self, sea: Sea) -> Bool {
+  (every finding in @findings { is_passage(sea, finding.route.legs) }) and every other: Route {
+    if is_passage(sea, other.legs) { stands_up_to(@findings, @searched, other.score) }
+  }
+}
+
+spec fn stands_up_to(findings: [Finding], searched: Set<Balance>, rival: Score) -> Bool {
+  (every finding in findings { not rival.beats(finding.route.score) })
+    and every balance in searched {
+      any finding in findings { not is_better(balance, rival, finding.route.score) }
+    }
+}
+
+pub fn Atlas.new() -> Atlas {
+  claim every sea: Sea { result.is_true_of(sea) }
+
+  Atlas {}
+}
 
 // Notes what a search found, which is none if there's no safe route.
 pub fn Atlas.record(edit self, balance: Balance, best: Route?) {
@@ -28,17 +71,53 @@ pub fn Atlas.record(edit self, balance: Balance, best: Route?) {
 
   claim @findings.size >= (old @findings).size
   claim every i, finding in old @findings { @findings[i].route == finding.route }
-
-  @searched.add(lowest_terms(balance))
-  route = best else return
-  if @findings.any(finding => finding.route.score == route.score) { return }
-  var region = Region()
-  for edit rival in @findings {
-    region.yield_to(route.score, rival.route.score)
-    rival.region.yield_to(rival.route.score, route.score)
+  claim @is_sure_at(balance)
+  claim every sea: Sea {
+    if (old self).is_true_of(sea) and is_best_of_all(sea, balance, best) { @is_true_of(sea) }
   }
 
-  @findings.push(Finding { route, region })
+  spec before = self
+  point = lowest_terms(balance)
+  @searched.add(point)
+  if best is some(route) and @findings.all(finding => finding.route.score != route.score) {
+    add_finding(edit @findings, route)
+  }
+
+  prove every sea: Sea {
+    if before.is_true_of(sea) and is_best_of_all(sea, balance, best) { @is_true_of(sea) }
+  } by {
+    a_true_answer_keeps_it_true(before, self, sea, balance, point, best)
+  }
+}
+
+fn add_finding(edit findings: List<Finding>, route: Route) {
+  proved require every finding in findings { has_its_region(finding, findings) }
+  claim every finding in findings { has_its_region(finding, findings) }
+  claim findings.size == (old findings).size + 1 and findings[findings.size - 1].route == route
+  claim every i, finding in old findings { findings[i].route == finding.route }
+
+  spec before = findings
+  var region = Region()
+  for i in 0..findings.size {
+    invariant findings.size == before.size
+    invariant every done in 0..i { has_yielded(before[done], findings[done], route.score) }
+    invariant every ahead in i..before.size { findings[ahead] == before[ahead] }
+    invariant has_its_region(Finding { route, region }, before[..i])
+
+    edit rival = findings[i]
+    spec wider = region
+    region.yield_to(route.score, rival.route.score)
+    rival.region.yield_to(rival.route.score, route.score)
+    proof yielding_keeps_it_exact(
+      Finding { route, region: wider },
+      Finding { route, region },
+      before[..i],
+      before[..i + 1],
+    )
+  }
+
+  findings.push(Finding { route, region })
+  proof all_regions_stay_exact(before, findings)
 }
 
 // The position of the best route that has been found for this balance.
@@ -59,27 +138,130 @@ pub fn Atlas.best_at(self, balance: Balance) -> Size? {
   best
 }
 
+// That route itself.
+pub fn Atlas.route_at(self, balance: Balance) -> Route? { @findings[try @best_at(balance)].route }
+
 // The finding that has these three measures, if there is one.
 pub fn Atlas.finding_for(self, score: Score) -> read Finding? {
+  // The page says of such a route that nothing beats it.
+  claim every sea: Sea {
+    every other: Route {
+      if result is not none and @is_true_of(sea) and is_passage(sea, other.legs) {
+        not other.score.beats(score)
+      }
+    }
+  }
+
   @findings.first_where(finding => finding.route.score == score)
 }
 
-pub fn Atlas.has_no_route(self) -> Bool { @findings.is_empty() and @searched.size > 0 }
+pub fn Atlas.has_no_route(self) -> Bool {
+  claim every sea: Sea {
+    every other: Route {
+      if result and @is_true_of(sea) { not is_passage(sea, other.legs) }
+    }
+  }
+
+  @findings.is_empty() and @searched.size > 0
+}
 
 fn Atlas.open_corner(self, finding: Finding) -> Balance? {
   finding.region.corners.first_where(corner => not @searched.has(corner))
 }
 
-pub fn Atlas.is_settled(self, finding: Finding) -> Bool { @open_corner(finding) is none }
+// Whether the route's patch is lit.
+pub fn Atlas.is_settled(self, finding: Finding) -> Bool {
+  claim result == every corner in finding.region.corners { @searched.has(corner) }
+
+  // Nowhere in a lit patch, or on its border, does any route cost less.
+  claim every sea: Sea {
+    every other: Route {
+      every balance: Balance {
+        if result
+            and @findings.has(finding)
+            and @is_true_of(sea)
+            and is_passage(sea, other.legs)
+            and finding.region.covers(balance) {
+          lead(finding.route.score, other.score).at(balance) >= 0
+        }
+      }
+    }
+  }
+
+  prove every sea: Sea {
+    every other: Route {
+      if @has_searched_round(finding)
+          and @findings.has(finding)
+          and @is_true_of(sea)
+          and is_passage(sea, other.legs) {
+        is_never_negative(lead(finding.route.score, other.score), finding.region.corners)
+      }
+    }
+  } by {
+    best_at_each_corner(self, finding, other.score)
+  }
+
+  @open_corner(finding) is none
+}
 
 // Whether no search could improve on `best_at`.
 pub fn Atlas.is_sure_at(self, balance: Balance) -> Bool {
+  claim every sea: Sea {
+    if result and @is_true_of(sea) { is_best_of_all(sea, balance, @route_at(balance)) }
+  }
+
+  claim if @best_at(balance) is some(at) and @is_settled(@findings[at]) { result }
+
   best = @best_at(balance) else return @has_no_route()
-  @searched.has(lowest_terms(balance)) or @is_settled(@findings[best])
+  spec finding = @findings[best]
+  point = lowest_terms(balance)
+  prove every sea: Sea {
+    every other: Route {
+      if (@searched.has(point) or @has_searched_round(finding))
+          and @is_true_of(sea)
+          and is_passage(sea, other.legs) {
+        not is_better(balance, other.score, finding.route.score)
+      }
+    }
+  } by {
+    if @searched.has(point) {
+      best_where_searched(self, finding, balance, point, other.score)
+    } else {
+      best_between(self, finding, balance, other.score)
+    }
+  }
+
+  @searched.has(point) or @is_settled(@findings[best])
+}
+
+// Whether every patch is lit. At any balance, the best of the routes found is then the best of all.
+pub fn Atlas.is_all_charted(self) -> Bool {
+  claim result
+    == (@findings.size > 0 and every finding in @findings { @has_searched_round(finding) })
+  claim every sea: Sea {
+    every balance: Balance {
+      every finding in @findings {
+        if result and @is_true_of(sea) and is_best_among(@findings, balance, finding.route.score) {
+          is_best_of_all(sea, balance, finding.route)
+        }
+      }
+    }
+  } by {
+    prove every other: Route {
+      if is_passage(sea, other.legs) { not is_better(balance, other.score, finding.route.score) }
+    } by {
+      best_between(self, finding, balance, other.score)
+    }
+  }
+
+  not @findings.is_empty() and @findings.all(finding => @is_settled(finding))
 }
 
 // Where to search next, to settle the region that this balance is in. It's none once that's done.
 pub fn Atlas.question_near(self, balance: Balance) -> Balance? {
+  // The page never stops searching while it says "Searching…".
+  claim if result is none { @is_sure_at(balance) }
+
   if not @is_sure_at(balance) { return balance }
   @open_corner(@findings[try @best_at(balance)])
 }
@@ -104,28 +286,4 @@ pub fn Atlas.settled_area(self) -> F64 {
   }
 
   area
-}
-
-// Why corners are enough: a route that's no worse than another at two balances is no worse at any
-// balance between them.
-pub proof fn best_between(
-  a: Balance,
-  b: Balance,
-  parts: (Size, Size),
-  mix: Balance,
-  own: Score,
-  rival: Score,
-) {
-  require mix.fuel == parts.0 * a.fuel + parts.1 * b.fuel
-  require mix.time == parts.0 * a.time + parts.1 * b.time
-  require mix.calm == parts.0 * a.calm + parts.1 * b.calm
-  require lead(a, own, rival) >= 0 and lead(b, own, rival) >= 0
-  claim lead(mix, own, rival) >= 0
-
-  prove lead(mix, own, rival) == parts.0 * lead(a, own, rival) + parts.1 * lead(b, own, rival)
-}
-
-spec fn lead(balance: Balance, own: Score, rival: Score) -> Int {
-  weighted(balance, rival.fuel, rival.hours, rival.roughness)
-    - weighted(balance, own.fuel, own.hours, own.roughness)
 }

@@ -1,8 +1,8 @@
 import ./model
 import ./network { Network }
-import ./score { even, only_fuel }
+import ./score { even, only_calm, only_fuel, only_time }
 import ./search { best_route }
-import ./test_seas { add_land, pond, squally_pond }
+import ./test_seas { add_land, pond, squally_pond, windy_pond }
 
 fn settle_near(edit atlas: Atlas, network: Network, balance: Balance) {
   while atlas.question_near(balance) is some(at) { atlas.record(at, best_route(network, at)) }
@@ -58,4 +58,46 @@ test "when there's no route, there's nothing more to ask" {
   settle_near(edit atlas, Network(sea), even)
   expect atlas.has_no_route()
   expect atlas.question_near(only_fuel) is none and atlas.question_anywhere() is none
+}
+
+test "each of the triangle's corners has to be searched before a lone route lights up" {
+  // An early gale leaves only one route, straight across at full speed.
+  var atlas = Atlas()
+  network = Network(pond(9))
+  (corners, last) = ([only_fuel, only_time, only_calm], each(0..3))
+  for i, corner in corners {
+    if i != last { atlas.record(corner, best_route(network, corner)) }
+  }
+
+  expect atlas.findings.size == 1 and atlas.settled_area() == 0.0 and not atlas.is_all_charted()
+  expect not atlas.is_sure_at(even) and not atlas.is_sure_at(corners[last])
+  expect atlas.question_anywhere() == corners[last]
+  atlas.record(corners[last], best_route(network, corners[last]))
+  expect atlas.is_sure_at(even) and atlas.settled_area() == 1.0 and atlas.is_all_charted()
+}
+
+test "after every search on the way, the atlas is right wherever it's sure" {
+  sea = windy_pond(each(0..3))
+  (scores, network) = (model.every_score(sea, sea.start), Network(sea))
+  var least = Map<Balance, (Int, Int)?>()
+  for fuel in 0..=8 {
+    for time in 0..=8 - fuel {
+      balance = Balance { fuel, time, calm: 8 - fuel - time }
+      least[balance] = scores.map(score => model.cost(balance, score)).min()
+    }
+  }
+
+  var atlas = Atlas(), question: Balance? = each(even, only_calm)
+  while question is some(at) {
+    atlas.record(at, best_route(network, at))
+    for balance, cost in least {
+      if not atlas.is_sure_at(balance) { continue }
+      expect atlas.route_at(balance).map(route => model.cost(balance, route.score)) == cost
+    }
+
+    question = atlas.question_anywhere()
+    expect atlas.is_all_charted() == (question is none)
+  }
+
+  expect least.all((balance, _) => atlas.is_sure_at(balance))
 }

@@ -24,9 +24,35 @@ pub spec fn is_never_negative(slope: Slope, corners: [Balance]) -> Bool {
   every corner in corners { slope.at(corner) >= 0 }
 }
 
-// No straight line has all the corners on one side, and this balance on the other. A balance that's
-// on a border belongs to the side that's toward the middle of the triangle, which is how ties go.
+// The balance is in the region or on its border: no straight line parts it from all the corners.
+pub spec fn Region.covers(self, balance: Balance) -> Bool {
+  every slope: Slope {
+    if is_never_negative(slope, @corners) { slope.at(balance) >= 0 }
+  }
+}
+
+// The same, but a border belongs only to the side that's toward the middle of the triangle, since
+// that's how ties are broken.
 pub spec fn Region.holds(self, balance: Balance) -> Bool { surround(@corners, balance) }
+
+// So a region covers all that's drawn between its corners.
+pub proof fn covers_what_is_between(
+  region: Region,
+  a: Balance,
+  b: Balance,
+  parts: (Size, Size),
+  mix: Balance,
+) {
+  require mix.fuel == parts.0 * a.fuel + parts.1 * b.fuel
+  require mix.time == parts.0 * a.time + parts.1 * b.time
+  require mix.calm == parts.0 * a.calm + parts.1 * b.calm
+  claim every corner in region.corners { region.covers(corner) }
+  claim if region.covers(a) and region.covers(b) { region.covers(mix) }
+
+  prove every slope: Slope {
+    slope.at(mix) == parts.0 * slope.at(a) + parts.1 * slope.at(b)
+  }
+}
 
 // The two are the same point of the triangle: no straight line parts them.
 pub spec fn is_same_point(a: Balance, b: Balance) -> Bool {

@@ -11,17 +11,21 @@ import ./sea { Sea, cell_count, forecast_hours }
 
 part proofs/search
 
+// `best` is a route on this sea, and none that the rules allow is better at this balance. It's none
+// only if they allow no route.
+pub spec fn is_best_of_all(sea: Sea, balance: Balance, best: Route?) -> Bool {
+  (best is none or (best is some(route) and is_passage(sea, route.legs))) and every other: Route {
+    if is_passage(sea, other.legs) {
+      best is some(route) and not is_better(balance, other.score, route.score)
+    }
+  }
+}
+
 // The best of all the routes that can be sailed, or none if there aren't any.
 pub fn best_route(network: Network, balance: Balance) -> Route? {
-  claim if result is some(best) { is_passage(network.sea, best.legs) }
+  claim is_best_of_all(network.sea, balance, result)
   claim if result is some(best) {
     every leg in best.legs { is_safe(network.sea, leg.course) }
-  }
-
-  claim every other: Route {
-    if is_passage(network.sea, other.legs) {
-      result is some(best) and not is_better(balance, other.score, best.score)
-    }
   }
 
   // A captain is never offered a route when there's one that's better in every way.

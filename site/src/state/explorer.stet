@@ -22,9 +22,9 @@ const blank_atlas = Atlas()
 
 pub live atlas = @atlases.get(voyage.conditions) else blank_atlas
 pub live chosen_index = @atlas.best_at(@balance)
-pub live chosen = @chosen_index.map(index => @atlas.findings[index].route)
+pub live chosen = @atlas.route_at(@balance)
 pub live is_sure = @atlas.is_sure_at(@balance)
-pub live is_all_charted = not @atlas.findings.is_empty() and @atlas.question_anywhere() is none
+pub live is_all_charted = @atlas.is_all_charted()
 
 pub fn move_to(wanted: Balance) {
   @balance = wanted
