@@ -49,6 +49,17 @@ pub fn Logbook.add(edit self, entry: Entry) -> Outcome {
     else => @entries == old @entries
   }
 
+  // A route is turned away only if it's there already, or if every letter is taken.
+  claim match result {
+    :added(letter) => letter == entry.letter or not (old self).is_free(entry.letter)
+    :already_there(letter) => any it in @entries {
+      it.letter == letter and it.orders == entry.orders
+    }
+    :full => (every letter: Letter {
+      any it in @entries { it.letter == letter }
+    }) and every it in @entries { it.orders != entry.orders }
+  }
+
   if @letter_of(entry.orders) is some(letter) { return :already_there(letter) }
   letter = if @is_free(entry.letter) {
     entry.letter
