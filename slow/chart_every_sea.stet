@@ -1,24 +1,26 @@
-// Charts the whole triangle under every set of conditions that the page offers, and checks it.
-// It takes some minutes, so the gate doesn't run it. Run it with:
+// Charts the whole triangle under every set of conditions that the page offers, and compares it
+// with fresh searches at other balances. It takes some minutes, so the gate doesn't run it. Run
+// it with:
 //
 //     stet run slow/chart_every_sea.stet --release
 import parallel
 import ../site/src/rules/atlas { Atlas }
 import ../site/src/rules/network { Network }
-import ../site/src/rules/score { even }
+import ../site/src/rules/score { Balance, even }
 import ../site/src/rules/search { best_route }
 import ../site/src/world/conditions { Conditions, Timing, highest_limit, lowest_limit }
 import ../site/src/world/voyages { Voyage }
 
-fn chart(conditions: Conditions) -> Atlas {
-  network = Network(conditions.sea())
+data Report { routes: Int, fault: Text? }
+
+fn chart(network: Network) -> Atlas {
   var atlas = Atlas()
   atlas.record(even, best_route(network, even))
   while atlas.question_anywhere() is some(at) { atlas.record(at, best_route(network, at)) }
   atlas
 }
 
-fn fault(atlas: Atlas) -> Text? {
+fn fault_in_regions(atlas: Atlas) -> Text? {
   if atlas.has_no_route() { return none }
   if not atlas.settled_area().is_near(1.0, 1e-9) { return "the regions don't cover the triangle" }
   for index, finding in atlas.findings {
@@ -30,6 +32,48 @@ fn fault(atlas: Atlas) -> Text? {
   none
 }
 
+// A grid over the whole triangle, which owes nothing to the atlas. Then, for each region, its
+// middle and a point on one of its borders, where two routes tie.
+fn balances_to_try(atlas: Atlas) -> List<Balance> {
+  var balances = List<Balance>()
+  for fuel in 0..=10 {
+    for time in 0..=10 - fuel {
+      balances.push(Balance { fuel, time, calm: 10 - fuel - time })
+    }
+  }
+
+  for index, finding in atlas.findings {
+    corners = finding.region.corners
+    (a, b) = (corners[index % corners.size], corners[(index + 1) % corners.size])
+    balances.push(finding.region.middle())
+    balances.push(Balance { fuel: a.fuel + b.fuel, time: a.time + b.time, calm: a.calm + b.calm })
+  }
+
+  balances
+}
+
+fn fault_against_search(atlas: Atlas, network: Network) -> Text? {
+  for balance in balances_to_try(atlas) {
+    place = "{balance.fuel} fuel, {balance.time} time, {balance.calm} calm"
+    if not atlas.is_sure_at(balance) { return "it isn't sure at {place}" }
+    charted = atlas.route_at(balance).map(route => balance.cost(route.score))
+    if best_route(network, balance).map(route => balance.cost(route.score)) != charted {
+      return "a fresh search disagrees at {place}"
+    }
+  }
+
+  none
+}
+
+fn report_on(conditions: Conditions) -> Report {
+  network = Network(conditions.sea())
+  atlas = chart(network)
+  Report {
+    routes: atlas.findings.size,
+    fault: fault_in_regions(atlas) else fault_against_search(atlas, network),
+  }
+}
+
 fn main() -> u8 {
   var all = List<Conditions>()
   for voyage in Voyage.all {
@@ -38,13 +82,13 @@ fn main() -> u8 {
     }
   }
 
-  atlases = parallel.map(all, conditions => chart(conditions))
+  reports = parallel.map(all, conditions => report_on(conditions))
   for i, it in all {
-    verdict = fault(atlases[i]) else "ok"
+    verdict = reports[i].fault else "ok"
     Console.print(
-      "{it.voyage.name} {it.timing.name} {it.limit} m: {atlases[i].findings.size} routes, {verdict}"
+      "{it.voyage.name} {it.timing.name} {it.limit} m: {reports[i].routes} routes, {verdict}"
     )
   }
 
-  if atlases.all(atlas => fault(atlas) is none) { 0 } else { 1 }
+  if reports.all(report => report.fault is none) { 0 } else { 1 }
 }
