@@ -3,6 +3,7 @@ import ../rules/atlas { Atlas }
 import ../rules/model
 import ../rules/network { Network }
 import ../rules/score { Balance, Score, even, only_calm, only_fuel, only_time }
+import ../rules/sea { cell_count }
 import ../rules/search { best_route }
 
 test "on each ocean, the plain model allows the best routes' legs, and gives them the same costs" {
@@ -36,4 +37,13 @@ test "on a real ocean, a finished triangle agrees with fresh searches" {
     expect atlas.route_at(balance).map(route => model.cost(balance, route.score))
       == best_route(network, balance).map(route => model.cost(balance, route.score))
   }
+}
+
+test "an early or a late storm brings each hour's weather 18 hours sooner or later" {
+  (early, on_time, late) =
+    (Conditions { timing: :early }.sea(), Conditions {}.sea(), Conditions { timing: :late }.sea())
+  shift = 18 * cell_count
+  expect early.forecast[..early.forecast.size - shift] == on_time.forecast[shift..]
+  expect late.forecast[shift..] == on_time.forecast[..on_time.forecast.size - shift]
+  expect early.forecast[..cell_count] != on_time.forecast[..cell_count]
 }
