@@ -1,5 +1,11 @@
 import test_tabs { BrowserTab, becomes_true, css, open_blank_tab, wait }
-import ./page_steps { attribute, figures, go_all_for, open_planner, wait_for_search }
+import ./page_steps {
+  attribute, figures, figures_for, go_all_for, go_off_center, off_center, open_planner,
+  wait_for_search,
+}
+import ./rules/network { Network }
+import ./rules/search { best_route }
+import ./world/conditions { Conditions }
 
 with test_tabs
 
@@ -36,6 +42,29 @@ test "a lower limit takes the old routes off the chart at once, and raising it b
   expect figures(tab)[1] != bold[1]
   tab.type("Wave limit", "7 m")
   expect figures(tab) == bold
+}
+
+fn best_figures(conditions: Conditions) -> List<Text>? {
+  best_route(Network(conditions.sea()), off_center).map(route => figures_for(route.score))
+}
+
+test "a change of conditions in the middle of a search leaves each sea with its own best route" {
+  set_time_limit(120s)
+  (control, before, after, changed) = each(
+    ("Storm", "As forecast", "18 hours early", Conditions { timing: :early }),
+    ("Wave limit", "7 m", "3 m", Conditions { limit: 3 }),
+    ("Voyage", "The Long Crossing", "Three Straits", Conditions { voyage: :straits }),
+  )
+  tab = open_planner()
+  go_off_center(tab)
+  expect tab.is_visible("Searching…")
+  tab.type(control, after)
+  wait_for_search(tab)
+  shown = figures(tab)
+  expect shown == best_figures(changed)
+  tab.type(control, before)
+  wait_for_search(tab)
+  expect figures(tab) == best_figures(Conditions {}) and figures(tab) != shown
 }
 
 test "a limit that leaves no route says so" {

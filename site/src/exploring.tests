@@ -1,9 +1,11 @@
-import test_tabs { css, open_tab, wait }
-import ./page_steps { attribute, figures, go_all_for, open_planner, percents, wait_for_search }
+import test_tabs { becomes_true, css, open_tab, wait }
+import ./page_steps {
+  attribute, figures, figures_for, go_all_for, go_off_center, off_center, open_planner, percents,
+  wait_for_search,
+}
 import ./rules/sea { Cell }
 import ./drawing/shapes { Point }
 import ./rules/network { Network }
-import ./rules/score { Balance }
 import ./rules/search { best_route }
 import ./world/conditions { Conditions }
 
@@ -14,17 +16,12 @@ const triangle = ".balances"
 test "the page shows the figures and the line of the best route at the point" {
   set_time_limit(120s)
   tab = open_planner()
-  tab.point_at(css(triangle), 162.8, 207.2)
-  tab.pointer_down()
-  tab.pointer_up()
+  go_off_center(tab)
   wait_for_search(tab)
   expect percents(tab) == ["Time 40%", "Fuel 40%", "Calm 20%"]
 
-  best = best_route(Network(Conditions {}.sea()), Balance { fuel: 2, time: 2, calm: 1 })
-    else panic("the ocean can be crossed")
-  (fuel, roughness) = (F64(best.score.fuel) / 10.0, F64(best.score.roughness) / 10.0)
-  expect figures(tab)
-    == ["{fuel.to_fixed(1)} t", "{best.score.hours} h", "{roughness.to_fixed(1)} pts"]
+  best = best_route(Network(Conditions {}.sea()), off_center) else panic("the ocean can be crossed")
+  expect figures(tab) == figures_for(best.score)
   ends = best.legs.map(leg => "{leg.course.end().x * 40 + 20},{leg.course.end().y * 40 + 20}")
   expect attribute(tab, ".chosen .track", "points") == "100,420 {ends.join(" ")}"
 }
@@ -92,6 +89,16 @@ test "a place that the point only passed through lights up too" {
   tab.point_at(css(triangle), 160.0, 310.0)
   tab.pointer_down()
   expect tab.count(css(".chosen-region")) == 1 and tab.is_visible("Best at this balance")
+}
+
+test "a route isn't called best, or outlined, until the searches have shown that it is" {
+  set_time_limit(120s)
+  tab = open_planner()
+  go_off_center(tab)
+  expect tab.texts(css(".verdict")) == ["Searching…"] and tab.count(css(".marker.searching")) == 1
+  expect tab.count(css(".chosen-region")) == 0
+  expect becomes_true(5s, () => tab.count(css(".chosen-region")) == 1)
+  expect tab.is_visible("Best at this balance") and tab.count(css(".marker.searching")) == 0
 }
 
 test "a point that's moved while the forecast is being read is searched for" {

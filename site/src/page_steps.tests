@@ -1,5 +1,6 @@
 // Steps and questions that the page's tests share.
 import test_tabs { BrowserTab, becomes_true, css, open_tab }
+import ./rules/score { Balance, Score }
 
 pub fn open_planner() -> BrowserTab {
   tab = open_tab("/")
@@ -17,6 +18,21 @@ pub fn go_all_for(tab: BrowserTab, measure: Str) {
 }
 
 pub fn figures(tab: BrowserTab) -> List<Text> { tab.texts(css(".choice dd")) }
+
+// How `figures` should read for a route with these measures.
+pub fn figures_for(score: Score) -> List<Text> {
+  (fuel, roughness) = (F64(score.fuel) / 10.0, F64(score.roughness) / 10.0)
+  ["{fuel.to_fixed(1)} t", "{score.hours} h", "{roughness.to_fixed(1)} pts"]
+}
+
+// Moves the point to 40% fuel, 40% time and 20% calm, where no search goes by itself.
+pub fn go_off_center(tab: BrowserTab) {
+  tab.point_at(css(".balances"), 162.8, 207.2)
+  tab.pointer_down()
+  tab.pointer_up()
+}
+
+pub const off_center = Balance { fuel: 2, time: 2, calm: 1 }
 
 pub fn percents(tab: BrowserTab) -> List<Text> { tab.texts(css(".corner")) }
 

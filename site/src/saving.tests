@@ -1,5 +1,10 @@
-import test_tabs { BrowserTab, css, open_blank_tab, open_tab, wait }
-import ./page_steps { attribute, figures, go_all_for, open_planner, wait_for_search }
+import json
+import test_tabs { BrowserTab, becomes_true, css, open_blank_tab, open_tab, wait }
+import ./page_steps { attribute, figures, go_all_for, off_center, open_planner, wait_for_search }
+import ./rules/logbook { Entry }
+import ./rules/network { Network }
+import ./rules/search { best_route }
+import ./world/conditions { Conditions }
 
 with test_tabs
 
@@ -80,6 +85,33 @@ test "a route that another beats on all three is marked, with what the other sav
   ]
   expect tab.texts(css(".pin")) == ["B"]
   expect tab.texts(css(".beaten .letter")) == ["A"]
+}
+
+test "the winner is named by its own letter, whatever order the routes were saved in" {
+  tab = open_with([
+    entry("f", "{most_of_the_way} e e"),
+    entry("a", "w"),
+    entry("c", "{most_of_the_way} ne se"),
+  ])
+  expect letters(tab) == ["A", "C", "F"] and tab.texts(css(".beaten .letter")) == ["C"]
+  expect tab.texts(css(".beaten .badge")) == ["Beaten by F"]
+  tab.click("Remove F")
+  expect not tab.has_text(css(".shelf"), "Beaten by F")
+}
+
+test "a saved route is marked once a later search finds a route that beats it" {
+  set_time_limit(120s)
+  best = best_route(Network(Conditions {}.sea()), off_center) else panic("the ocean can be crossed")
+  var dawdling = best.orders()
+  dawdling.insert(dawdling.size - 1, :wait)
+  tab = open_with([json.encode(Entry { orders: dawdling })])
+  expect letters(tab) == ["A"] and tab.count(css(".beaten")) == 0
+  expect becomes_true(4s, () => tab.texts(css(".beaten .letter")) == ["A"])
+
+  // None of the first few routes that the page finds beats it.
+  rival = tab.texts(css(".beaten .badge"))[0].replace("Beaten by route ", "").to_int()
+    else panic("not a number")
+  expect rival > 4
 }
 
 test "a route from the triangle can beat a saved one, and can be shown" {
