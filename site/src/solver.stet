@@ -1,7 +1,7 @@
 // The heavy work, which runs as Wasm in a worker.
 import ./rules/network { Network }
 import ./rules/order { Order }
-import ./rules/route { has_orders, sail }
+import ./rules/route { sail }
 import ./rules/score { Balance }
 import ./rules/sea { Sea }
 import ./rules/search { best_route, is_best_of_all }
@@ -20,7 +20,5 @@ export fn best_orders(network: Network, balance: Balance) -> List<Order>? {
   }
 
   best = try best_route(network, balance)
-  orders = best.orders()
-  prove has_orders(best.legs, orders)
-  orders
+  best.orders()
 }

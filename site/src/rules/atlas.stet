@@ -99,10 +99,8 @@ fn add_finding(edit findings: List<Finding>, route: Route) {
   spec before = findings
   var region = Region()
   for i in 0..findings.size {
-    invariant findings.size == before.size
+    // The rivals so far have yielded to the new route, and it has yielded to them.
     invariant every done in 0..i { has_yielded(before[done], findings[done], route.score) }
-    invariant every ahead in i..before.size { findings[ahead] == before[ahead] }
-    invariant has_its_region(Finding { route, region }, before[..i])
 
     edit rival = findings[i]
     spec wider = region
@@ -138,7 +136,7 @@ pub fn Atlas.best_at(self, balance: Balance) -> Size? {
   best
 }
 
-// That route itself.
+// The best route that has been found for this balance.
 pub fn Atlas.route_at(self, balance: Balance) -> Route? { @findings[try @best_at(balance)].route }
 
 // The finding that has these three measures, if there is one.

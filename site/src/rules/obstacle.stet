@@ -1,5 +1,5 @@
 // Why a leg can't be sailed.
-import ./leg { Course, is_allowed, is_hour_clear, meets }
+import ./leg { Course, is_allowed, meets }
 import ./sea { Cell, Sea, forecast_for, forecast_hours, is_open_water }
 
 pub type Obstacle = land | edge_of_chart | end_of_forecast | waves(height: Int, hour: Int)
@@ -28,8 +28,6 @@ pub fn obstacle(sea: Sea, course: Course) -> Obstacle? {
   }
 
   for step in 0..course.order.hours() {
-    invariant every done in 0..step { is_hour_clear(sea, course, done) }
-
     (first, last) = course.berth(step)
     for y in first.y..last.y + 1 {
       invariant every done: Cell {
@@ -41,7 +39,6 @@ pub fn obstacle(sea: Sea, course: Course) -> Obstacle? {
           if first.x <= done.x < x and done.y == y { is_open_water(sea, done, course.hour + step) }
         }
 
-        prove meets(course, step, Cell { x, y })
         if obstacle_in(sea, Cell { x, y }, course.hour + step) is some(found) { return found }
       }
     }

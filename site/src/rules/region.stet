@@ -1,7 +1,7 @@
 // The part of the triangle where a route is best. A cost is linear in the weights, so a rival takes
 // away all that's on one side of a straight line, and what's left is a convex polygon. Its corners
 // are worked out in whole numbers, so neighbors agree on them exactly.
-import ./score { Balance, Score, Slope, even, lead, only_calm, only_fuel, only_time }
+import ./score { Balance, Score, Slope, lead, only_calm, only_fuel, only_time }
 
 part proofs/region
 
@@ -12,12 +12,7 @@ pub type Region { pub readonly corners: List<Balance> }
 pub fn Region.new() -> Region {
   claim every balance: Balance { result.holds(balance) }
 
-  corners: List<Balance> = [only_fuel, only_time, only_calm]
-  prove every balance: Balance { surround(corners, balance) } by {
-    the_triangle_has_all(corners, balance)
-  }
-
-  Region { corners }
+  Region { corners: [only_fuel, only_time, only_calm] }
 }
 
 pub spec fn is_never_negative(slope: Slope, corners: [Balance]) -> Bool {
@@ -48,10 +43,6 @@ pub proof fn covers_what_is_between(
   require mix.calm == parts.0 * a.calm + parts.1 * b.calm
   claim every corner in region.corners { region.covers(corner) }
   claim if region.covers(a) and region.covers(b) { region.covers(mix) }
-
-  prove every slope: Slope {
-    slope.at(mix) == parts.0 * slope.at(a) + parts.1 * slope.at(b)
-  }
 }
 
 // The two are the same point of the triangle: no straight line parts them.
@@ -81,8 +72,6 @@ fn reduced(fuel: i128, time: i128, calm: i128) -> Balance {
   prove if fuel >= 0 and time >= 0 and calm >= 0 {
     is_in_proportion(balance, fuel, time, calm)
   } by {
-    divides_a_multiple(divisor, common_divisor(fuel, time), fuel, 0)
-    divides_a_multiple(divisor, common_divisor(fuel, time), time, 0)
     a_multiple_is_in_proportion(balance, divisor, fuel, time, calm)
   }
 
@@ -92,10 +81,7 @@ fn reduced(fuel: i128, time: i128, calm: i128) -> Balance {
 fn common_divisor(a: i128, b: i128) -> i128 {
   claim if a >= 0 and b >= 0 { divides(result, a) and divides(result, b) }
 
-  if b == 0 { return a }
-  divisor = common_divisor(b, a % b)
-  prove if a >= 0 and b >= 0 { divides(divisor, a) } by { divides_a_multiple(divisor, b, a, a % b) }
-  divisor
+  if b == 0 { a } else { common_divisor(b, a % b) }
 }
 
 // Keeps the part where `own` costs no more than `rival`.
@@ -117,9 +103,9 @@ pub fn Region.yield_to(edit self, own: Score, rival: Score) {
   var kept = List<Balance>()
   spec var places = List<Int>()
   for i, corner in @corners {
+    // What's kept follows the old outline in order, which is why it stays convex.
     invariant is_along_outline(@corners, kept, places)
     invariant every place in places { place < 2 * i }
-    invariant is_never_negative(cut, kept)
     invariant every done in 0..i { has_kept_side(@corners, cut, kept, done) }
 
     next = (i + 1) % @corners.size

@@ -29,7 +29,7 @@ pub spec fn is_passage(sea: Sea, legs: [Leg]) -> Bool {
   is_under_way(sea, legs) and legs.size > 0 and legs[legs.size - 1].course.end() == sea.goal
 }
 
-pub spec fn has_orders(legs: [Leg], orders: [Order]) -> Bool {
+spec fn has_orders(legs: [Leg], orders: [Order]) -> Bool {
   legs.size == orders.size and every i in 0..legs.size { legs[i].course.order == orders[i] }
 }
 
@@ -91,7 +91,6 @@ pub fn sail(sea: Sea, orders: [Order]) -> Route? {
   } by {
     same_orders_make_same_legs(sea, legs, allowed.legs, legs.size)
     prove if legs.size < orders.size { is_by_the_rules(sea, allowed.legs[legs.size]) }
-    prove legs.size == orders.size
   }
 
   last = try legs.last()

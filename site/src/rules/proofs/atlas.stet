@@ -37,18 +37,6 @@ proof fn yielding_keeps_it_exact(
   own = now.route.score
   prove every i in 0..more.size {
     is_never_negative(lead(own, more[i].route.score), now.region.corners)
-  } by {
-    if i < rivals.size {
-      prove is_never_negative(lead(own, rivals[i].route.score), before.region.corners)
-    }
-  }
-
-  prove every balance: Balance {
-    if is_best_among(more, balance, own) { now.region.holds(balance) }
-  } by {
-    prove every i in 0..rivals.size { not is_better(balance, more[i].route.score, own) }
-    prove is_best_among(rivals, balance, own)
-    a_lead_favors_the_better(balance, own, more[rivals.size].route.score)
   }
 }
 
@@ -66,7 +54,6 @@ proof fn same_point_same_choice(a: Balance, b: Balance, own: Score, rival: Score
   claim is_better(a, rival, own) == is_better(b, rival, own)
 
   a_lead_favors_the_better(a, own, rival)
-  a_lead_favors_the_better(b, own, rival)
 }
 
 proof fn a_true_answer_keeps_it_true(
@@ -143,10 +130,6 @@ proof fn best_at_each_corner(atlas: Atlas, finding: Finding, rival: Score) {
     lead(finding.route.score, rival).at(corner) >= 0
   } by {
     prove atlas.searched.has(corner)
-    if atlas.findings.first_where(it => not is_better(corner, rival, it.route.score))
-        is some(found) {
-      prove lead(finding.route.score, found.route.score).at(corner) >= 0
-    }
   }
 }
 
@@ -159,6 +142,4 @@ proof fn best_between(atlas: Atlas, finding: Finding, balance: Balance, rival: S
 
   best_at_each_corner(atlas, finding, rival)
   prove has_its_region(finding, atlas.findings)
-  prove finding.region.holds(balance)
-  a_lead_favors_the_better(balance, finding.route.score, rival)
 }

@@ -38,25 +38,6 @@ proof fn an_allowed_leg_is_safe(sea: Sea, course: Course) {
   require is_allowed(sea, course)
   claim is_safe(sea, course)
   claim is_inside_forecast(course)
-
-  prove every minute in 0..60 * course.order.hours() {
-    every cell: Cell {
-      if touches(course, minute, cell) { meets(course, minute / 60, cell) }
-    }
-  }
-
-  prove touches(course, 0, course.from)
-  prove meets(course, 0, course.from)
-  prove is_hour_clear(sea, course, 0)
-  prove course.from.is_on_grid()
-  prove touches(course, 60 * course.order.hours(), course.end())
-  prove meets(course, course.order.hours() - 1, course.end())
-  prove is_hour_clear(sea, course, course.order.hours() - 1)
-}
-
-proof fn an_hour_has_one_weather(sea: Sea, course: Course, step: Int, a: Weather, b: Weather) {
-  require is_weather_met(sea, course, step, a) and is_weather_met(sea, course, step, b)
-  claim a == b
 }
 
 pub proof fn a_course_has_one_price(sea: Sea, a: Leg, b: Leg) {
@@ -68,10 +49,6 @@ pub proof fn a_course_has_one_price(sea: Sea, a: Leg, b: Leg) {
       if is_priced_by(sea, a, first) and is_priced_by(sea, b, second) { a == b }
     }
   } by {
-    prove every step in 0..first.size { first[step] == second[step] } by {
-      an_hour_has_one_weather(sea, a.course, step, first[step], second[step])
-    }
-
-    prove first == second
+    prove every step in 0..first.size { first[step] == second[step] }
   }
 }

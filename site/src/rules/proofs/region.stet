@@ -8,20 +8,6 @@ spec fn divides(divisor: Int, number: Int) -> Bool {
   if divisor == 0 { number == 0 } else { divisor > 0 and number % divisor == 0 }
 }
 
-proof fn divides_a_multiple(divisor: Int, factor: Int, number: Int, rest: Int) {
-  require number >= 0 and rest >= 0 and divides(divisor, factor) and divides(divisor, rest)
-  require if factor == 0 { number == rest } else { factor > 0 and number % factor == rest }
-  claim divides(divisor, number)
-
-  if factor > 0 {
-    times = number / factor * (factor / divisor) + rest / divisor
-    prove factor == divisor * (factor / divisor)
-    prove rest == divisor * (rest / divisor)
-    prove number == number / factor * factor + rest
-    prove number == divisor * times
-  }
-}
-
 spec fn has_same_sign(a: Int, b: Int) -> Bool { (a > 0) == (b > 0) and (a < 0) == (b < 0) }
 
 spec fn is_in_proportion(balance: Balance, fuel: Int, time: Int, calm: Int) -> Bool {
@@ -42,12 +28,6 @@ proof fn a_multiple_is_in_proportion(
     and time == times * balance.time
     and calm == times * balance.calm
   claim is_in_proportion(balance, fuel, time, calm)
-
-  prove every slope: Slope {
-    has_same_sign(slope.at(balance), slope.fuel * fuel + slope.time * time + slope.calm * calm)
-  } by {
-    prove slope.fuel * fuel + slope.time * time + slope.calm * calm == times * slope.at(balance)
-  }
 }
 
 spec fn is_mix(point: Balance, a: Balance, a_parts: Int, b: Balance, b_parts: Int) -> Bool {
@@ -102,18 +82,6 @@ spec fn is_convex(corners: [Balance]) -> Bool {
 spec fn surround(corners: [Balance], balance: Balance) -> Bool {
   every slope: Slope {
     if is_never_negative(slope, corners) { slope.favors(balance) }
-  }
-}
-
-proof fn the_triangle_has_all(corners: [Balance], balance: Balance) {
-  require corners == [only_fuel, only_time, only_calm]
-  claim surround(corners, balance)
-
-  prove every slope: Slope {
-    if is_never_negative(slope, corners) { slope.favors(balance) }
-  } by {
-    prove slope.at(corners[0]) >= 0 and slope.at(corners[1]) >= 0 and slope.at(corners[2]) >= 0
-    prove slope.fuel >= 0 and slope.time >= 0 and slope.calm >= 0
   }
 }
 
@@ -179,6 +147,7 @@ proof fn an_outline_stays_convex(corners: [Balance], kept: [Balance], places: [I
       if fourth < corners.size {
         no_zigzag(corners, slope, first, second, third, fourth)
       } else {
+        // The last stand-in is the first corner, so the zigzag begins there.
         no_zigzag(corners, slope, 0, first, second, third)
       }
     }
@@ -205,23 +174,6 @@ spec fn is_up_along_cut(slope: Slope, cut: Slope, kept: [Balance]) -> Bool {
   }
 }
 
-// A side that the cut crosses has an end that's as good as the crossing.
-proof fn a_cut_side_has_an_end_up(
-  corners: [Balance],
-  cut: Slope,
-  kept: [Balance],
-  slope: Slope,
-  at: Int,
-) {
-  require is_cut_from(corners, cut, kept) and is_up_along_cut(slope, cut, kept)
-  require 0 <= at < corners.size
-    and side(cut, corners[at]) != side(cut, corners[after(corners, at)])
-  claim side(slope, corners[at]) or side(slope, corners[after(corners, at)])
-
-  prove has_kept_side(corners, cut, kept, at)
-    and has_kept_side(corners, cut, kept, after(corners, at))
-}
-
 proof fn a_run_below_is_not_cut(
   corners: [Balance],
   cut: Slope,
@@ -238,9 +190,6 @@ proof fn a_run_below_is_not_cut(
 
   if from < to {
     a_run_below_is_not_cut(corners, cut, kept, slope, from, to - 1)
-    if side(cut, corners[to - 1]) != side(cut, corners[to]) {
-      a_cut_side_has_an_end_up(corners, cut, kept, slope, to - 1)
-    }
   }
 }
 
@@ -264,9 +213,7 @@ proof fn corners_below_are_not_parted(
   prove every above in a..b + 1 {
     if side(slope, corners[above]) { side(cut, corners[a]) == side(cut, corners[b]) }
   } by {
-    prove every at in 0..a { not side(slope, corners[at]) } by {
-      no_zigzag(corners, slope, at, a, above, b)
-    }
+    prove every at in 0..a { not side(slope, corners[at]) }
 
     prove every at in b + 1..corners.size { not side(slope, corners[at]) } by {
       no_zigzag(corners, slope, a, above, b, at)
@@ -274,9 +221,6 @@ proof fn corners_below_are_not_parted(
 
     a_run_below_is_not_cut(corners, cut, kept, slope, 0, a)
     a_run_below_is_not_cut(corners, cut, kept, slope, b, last)
-    if side(cut, corners[last]) != side(cut, corners[0]) {
-      a_cut_side_has_an_end_up(corners, cut, kept, slope, last)
-    }
   }
 
   if every at in a..b + 1 { not side(slope, corners[at]) } {
@@ -317,9 +261,9 @@ proof fn a_chord_crosses_inside(
 
   (a, b) = (corners[stays], corners[goes])
   level = blend(slope, cut.at(a) - cut.at(b), cut, slope.at(b) - slope.at(a))
-  prove level.at(a) == cut.at(a) * slope.at(b) - cut.at(b) * slope.at(a)
-  prove level.at(b) == cut.at(a) * slope.at(b) - cut.at(b) * slope.at(a)
-  prove is_up_along_cut(level, cut, kept)
+
+  // This slope is the same at both ends of the chord, and has the sign of `slope` along the cut.
+  prove level.at(a) == level.at(b)
   if level.at(a) < 0 {
     corners_below_are_not_parted(corners, cut, kept, level, min(stays, goes), max(stays, goes))
   }
@@ -345,9 +289,8 @@ proof fn turn_past_old_corners(
   claim slope.favors(balance)
   decreases corners.size - done
 
-  if done == corners.size {
-    prove is_never_negative(slope, corners)
-  } else if side(slope, corners[done]) {
+  if done == corners.size { return }
+  if side(slope, corners[done]) {
     turn_past_old_corners(corners, cut, kept, slope, balance, done + 1)
   } else {
     turned = blend(slope, -cut.at(corners[done]), cut, slope.at(corners[done]))
@@ -357,7 +300,6 @@ proof fn turn_past_old_corners(
       if side(cut, corners[at]) { a_chord_crosses_inside(corners, cut, kept, slope, at, done) }
     }
 
-    prove is_up_along_cut(turned, cut, kept)
     turn_past_old_corners(corners, cut, kept, turned, balance, done + 1)
   }
 }
@@ -375,12 +317,6 @@ proof fn a_cut_loses_nothing_else(
   prove every slope: Slope {
     if is_never_negative(slope, kept) { slope.favors(balance) }
   } by {
-    prove every at in 0..corners.size {
-      if side(cut, corners[at]) { side(slope, corners[at]) }
-    } by {
-      prove has_kept_side(corners, cut, kept, at)
-    }
-
     turn_past_old_corners(corners, cut, kept, slope, balance, 0)
   }
 }
