@@ -130,6 +130,12 @@ proof fn best_at_each_corner(atlas: Atlas, finding: Finding, rival: Score) {
     lead(finding.route.score, rival).at(corner) >= 0
   } by {
     prove atlas.searched.has(corner)
+
+    // This is the route that the search there found, or one that's as good.
+    if atlas.findings.first_where(it => not is_better(corner, rival, it.route.score))
+        is some(found) {
+      prove lead(finding.route.score, found.route.score).at(corner) >= 0
+    }
   }
 }
 
