@@ -101,3 +101,22 @@ test "a plot waits while another voyage is shown, and is gone once it's discarde
   tab.click("Plot your own")
   expect line(tab) == ""
 }
+
+test "beginning a plot on another voyage leaves the first one as it was" {
+  tab = start_plotting()
+  for key in ["right", "enter"] { tab.press(key) }
+  tab.type("Voyage", "Two Sisters")
+  tab.click("Plot your own")
+  expect line(tab) == ""
+  tab.type("Voyage", "The Long Crossing")
+  expect tab.count(css(chart)) == 1 and line(tab) == "100,420 140,420"
+}
+
+test "a plot outlasts a reload, and its steps can still be taken back" {
+  tab = start_plotting()
+  for key in ["right", "enter", "up", "enter"] { tab.press(key) }
+  tab.reload()
+  expect tab.count(css(chart)) == 1 and line(tab) == "100,420 140,420 140,380"
+  tab.click("Take back")
+  expect line(tab) == "100,420 140,420"
+}
