@@ -1,5 +1,6 @@
-import test_tabs { BrowserTab, css, wait }
+import test_tabs { BrowserTab, css, open_tab, wait }
 import ./page_steps { attribute, figures, open_planner }
+import ./world/voyages { Voyage }
 
 with test_tabs
 
@@ -119,4 +120,46 @@ test "a plot outlasts a reload, and its steps can still be taken back" {
   expect tab.count(css(chart)) == 1 and line(tab) == "100,420 140,420 140,380"
   tab.click("Take back")
   expect line(tab) == "100,420 140,420"
+}
+
+type PlotStep = steer | pause | take_back | discard | reload | choose(Voyage) | change_tabs
+type PlotSteps = List<PlotStep> where it.size <= 10
+
+test "each voyage's plot changes only by what's done to it, in any tab" (steps: PlotSteps) {
+  set_time_limit(120s)
+  tabs = [open_tab("/"), open_tab("/")]
+
+  // How many hours each step of each voyage's plot takes.
+  var plots = Map<Voyage, List<Int>>(), voyage = Voyage.crossing, in_use = 0
+  for step in steps {
+    tab = tabs[in_use]
+    if step is :steer | :pause and not plots.has(voyage) { tab.click("Plot your own") }
+    match step {
+      :steer => {
+        // Out of port and back again, which keeps the ship clear of the storms.
+        edit hours = plots.get_or_insert(voyage, [])
+        is_outward = hours.count(it => it == 4) % 2 == 0
+        tab.press_in(css(chart), if is_outward == (voyage is :straits) { "left" } else { "right" })
+        tab.press("enter")
+        hours.push(4)
+      }
+      :pause => {
+        tab.click("Wait 3 hours")
+        plots.get_or_insert(voyage, []).push(3)
+      }
+      :take_back => if edit plots.get(voyage) is some(hours) and hours.pop() is not none {
+        tab.click("Take back")
+      }
+      :discard => if plots.swap_remove(voyage) is not none { tab.click("Discard") }
+      :reload => tab.reload()
+      :choose(other) => {
+        tab.type("Voyage", other.label)
+        voyage = other
+      }
+      :change_tabs => in_use = 1 - in_use
+    }
+
+    shown = tabs[in_use].texts(css(".plotting dd")).get(1)
+    expect shown == plots.get(voyage).map(hours => "{hours.sum()} h")
+  }
 }
