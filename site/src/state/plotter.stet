@@ -1,4 +1,7 @@
-// The route that's being plotted by hand.
+// The routes that are being plotted by hand. Each voyage has its own, which stays in this browser
+// until it's saved or discarded.
+import json { Json }
+import storage
 import ../rules/logbook { Entry }
 import ../rules/order { Order, Pace }
 import ../rules/plot { Attempt, attempt, orders_toward }
@@ -9,11 +12,12 @@ import ./clock
 import ./saved
 import ./voyage
 
-// The voyage that's being plotted. Choosing another puts the plot aside until this one is back.
-var plotting_on: Voyage? = none
+// A plot is its orders as they stood after each step, so that steps can be taken back.
+data Plots { by_voyage: Map<Voyage, List<List<Order>>> = Map() }
+Plots is Json
 
-// The orders as they stood after each step, for Undo.
-var versions = List<List<Order>>()
+live stored = storage.slot("plots", Plots {})
+live versions = @stored.value.by_voyage.get(voyage.conditions.voyage) else []
 
 // The step that would come next: a line to the cell under the pointer, or a wait that was refused.
 type Intent = go(Cell) | wait
@@ -21,7 +25,7 @@ var intent: Intent? = none
 
 pub var pace = Pace.cruise
 
-pub live is_plotting = @plotting_on == voyage.conditions.voyage
+pub live is_plotting = @stored.value.by_voyage.has(voyage.conditions.voyage)
 pub live can_undo = not @versions.is_empty()
 
 // If the conditions change, the plot is cut back to the part that's still safe.
@@ -41,13 +45,18 @@ fn orders_for(wanted: Intent) -> List<Order> {
 }
 
 pub fn begin() {
-  @plotting_on = voyage.conditions.voyage
-  @versions = []
+  shown = voyage.conditions.voyage
+  @stored.change(it => if not it.by_voyage.has(shown) { it.by_voyage[shown] = [] })
   look_away()
 }
 
+fn end() {
+  shown = voyage.conditions.voyage
+  _ = @stored.change(it => it.by_voyage.swap_remove(shown))
+}
+
 pub fn discard() {
-  @plotting_on = none
+  end()
   Window.focus("plot")
 }
 
@@ -77,7 +86,8 @@ pub fn wait() {
 pub fn commit() {
   next = @preview else return
   if next.obstacle is none and next.legs.size > @plot.legs.size {
-    @versions.push(next.legs.map(leg => leg.course.order))
+    (shown, version) = (voyage.conditions.voyage, next.legs.map(leg => leg.course.order))
+    @stored.change(it => it.by_voyage.get_or_insert(shown, []).push(version))
     @intent = none
   }
 
@@ -85,13 +95,14 @@ pub fn commit() {
 }
 
 pub fn undo() {
-  _ = @versions.pop()
+  shown = voyage.conditions.voyage
+  @stored.change(it => if edit it.by_voyage.get(shown) is some(steps) { _ = steps.pop() })
   look_away()
 }
 
 pub fn save() {
   if @route is none or not saved.save(Entry { orders: @orders }) { return }
-  @plotting_on = none
+  end()
   clock.show(0)
   Window.focus("shelf")
 }
