@@ -1,3 +1,4 @@
+import random
 import test_tabs { BrowserTab, css, open_tab, wait }
 import ./page_steps { attribute, figures, open_planner }
 import ./world/voyages { Voyage }
@@ -123,15 +124,21 @@ test "a plot outlasts a reload, and its steps can still be taken back" {
 }
 
 type PlotStep = steer | pause | take_back | discard | reload | choose(Voyage) | change_tabs
-type PlotSteps = List<PlotStep> where it.size <= 10
 
-test "each voyage's plot changes only by what's done to it, in any tab" (steps: PlotSteps) {
+fn drawn_steps(seed: Int) -> List<PlotStep> {
+  var kinds: List<PlotStep> = [:steer, :steer, :pause, :take_back, :discard, :reload, :change_tabs]
+  for voyage in Voyage.all { kinds.push(:choose(voyage)) }
+  var rng = random.new(seed)
+  List.filled_by(60, _ => kinds[rng.below(kinds.size)])
+}
+
+test "each voyage's plot changes only by what's done to it, in any tab" {
   set_time_limit(120s)
   tabs = [open_tab("/"), open_tab("/")]
 
   // How many hours each step of each voyage's plot takes.
   var plots = Map<Voyage, List<Int>>(), voyage = Voyage.crossing, in_use = 0
-  for step in steps {
+  for step in drawn_steps(each(0..4)) {
     tab = tabs[in_use]
     if step is :steer | :pause and not plots.has(voyage) { tab.click("Plot your own") }
     match step {
