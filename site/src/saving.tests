@@ -1,7 +1,7 @@
 import json
 import test_tabs { BrowserTab, becomes_true, css, open_blank_tab, open_tab, wait }
 import ./page_steps { attribute, figures, go_all_for, off_center, open_planner, wait_for_search }
-import ./rules/logbook { Entry }
+import ./rules/logbook { Entry, Letter }
 import ./rules/network { Network }
 import ./rules/search { best_route }
 import ./world/conditions { Conditions }
@@ -160,11 +160,27 @@ test "Undo puts a route back in its own voyage, under its own letter" {
   expect letters(tab) == ["C"]
 }
 
-test "a ninth route is refused, with the reason" {
-  tab = open_with(
-    "a b c d e f g h".words().list().map(it => entry(it, "e ".repeat(Int(it[0]) - 96)))
-  )
+fn open_with_many(count: Int) -> BrowserTab {
+  tab = open_with(List.filled_by(count, i => entry(Letter.all[i].name, "e ".repeat(i + 1))))
   wait_for_search(tab)
+  tab
+}
+
+test "a route that Undo has no room for can be put back once there is some" {
+  tab = open_with_many(8)
+  line = attribute(tab, "[aria-label='Route C'] .stopped", "points")
+  tab.click("Remove C")
+  tab.click("Save this route")
+  tab.click("Undo")
+  wait(1m)
+  expect tab.is_visible("Put it back")
+  tab.click("Remove C")
+  tab.click("Put it back")
+  expect attribute(tab, "[aria-label='Route C'] .stopped", "points") == line
+}
+
+test "a ninth route is refused, with the reason" {
+  tab = open_with_many(8)
   tab.click("Save this route")
   expect tab.has_text(css(".toast"), "Eight routes are saved already") and letters(tab).size == 8
 }
