@@ -179,6 +179,21 @@ test "a route that Undo has no room for can be put back once there is some" {
   expect attribute(tab, "[aria-label='Route C'] .stopped", "points") == line
 }
 
+test "every route that Undo was pressed for is on the shelf, or still on offer" {
+  (count, removed, added) = (each(7, 8), each(1, 2), each(0..3))
+  tab = open_with_many(count)
+  for letter in Letter.all[..removed] { tab.click("Remove {letter.text}") }
+  for measure in ["time", "fuel"][..added] {
+    go_all_for(tab, measure)
+    tab.click("Save this route")
+  }
+
+  wanted = letters(tab).size + removed
+  for _ in 0..removed { tab.click(css(".toast:first-of-type button", text: "Undo")) }
+  expect letters(tab).size == min(wanted, 8)
+  expect letters(tab).size + tab.count(css("button", text: "Put it back")) == wanted
+}
+
 test "a ninth route is refused, with the reason" {
   tab = open_with_many(8)
   tab.click("Save this route")
