@@ -189,7 +189,7 @@ test "every route that Undo was pressed for is on the shelf, or still on offer" 
   }
 
   wanted = letters(tab).size + removed
-  for _ in 0..removed { tab.click(css(".toast:first-of-type button", text: "Undo")) }
+  for _ in 0..removed { tab.click(css(".toast:last-of-type button", text: "Undo")) }
   expect letters(tab).size == min(wanted, 8)
   expect letters(tab).size + tab.count(css("button", text: "Put it back")) == wanted
 }

@@ -19,15 +19,14 @@ pub live entries = @logbook.entries.sorted_by(entry => Int(entry.letter))
 pub live routes = @entries.map(entry => sail(voyage.sea, entry.orders))
 
 // Returns false if there was no room.
-pub fn save(entry: Entry) -> Bool { add_to(voyage.conditions.voyage, entry) }
+pub fn save(entry: Entry) -> Bool {
+  if add_to(voyage.conditions.voyage, entry) { return true }
+  toasts.show("Eight routes are saved already. Remove one to make room.", kind: :warning)
+  false
+}
 
 fn add_to(book: Voyage, entry: Entry) -> Bool {
-  outcome = @stored.change(it => it.by_voyage.get_or_insert(book, Logbook()).add(entry))
-  if outcome is :full {
-    toasts.show("Eight routes are saved already. Remove one to make room.", kind: :warning)
-  }
-
-  outcome is not :full
+  @stored.change(it => it.by_voyage.get_or_insert(book, Logbook()).add(entry)) is not :full
 }
 
 pub action remove(entry: Entry) {
@@ -35,7 +34,11 @@ pub action remove(entry: Entry) {
 
   book = voyage.conditions.voyage
   @stored.change(it => it.by_voyage.get_or_insert(book, Logbook()).remove(entry.orders))
-  if await toasts.show_with_button("Removed route {entry.letter.text}.", "Undo") {
-    _ = add_to(book, entry)
+  if not await toasts.show_with_button("Removed route {entry.letter.text}.", "Undo") { return }
+
+  // This is the route's only copy, so the offer stays until it's taken or dismissed.
+  notice = "{book.label} has no room for the old route {entry.letter.text}. Remove one first."
+  while not add_to(book, entry) {
+    if not await toasts.show_with_button(notice, "Put it back", kind: :warning, duration: 0s) { return }
   }
 }
