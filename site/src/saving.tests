@@ -3,6 +3,7 @@ import test_tabs { BrowserTab, becomes_true, css, open_blank_tab, open_tab, wait
 import ./page_steps { attribute, figures, go_all_for, off_center, open_planner, wait_for_search }
 import ./rules/logbook { Entry, Letter }
 import ./rules/network { Network }
+import ./rules/score { Balance }
 import ./rules/search { best_route }
 import ./world/conditions { Conditions }
 
@@ -14,6 +15,11 @@ const most_of_the_way = "ene ene ene e ene e e e e e e e ese e e e e e"
 fn entry(letter: Str, headings: Str) -> Text {
   orders = headings.words().map(heading => `{"steam":["` + heading + `","full"]}`).list()
   `{"letter":"` + letter + `","orders":[` + orders.join(",") + "]}"
+}
+
+fn entry_found_at(balance: Balance) -> Text {
+  best = best_route(Network(Conditions {}.sea()), balance) else panic("the ocean can be crossed")
+  json.encode(Entry { orders: best.orders(), balance })
 }
 
 fn open_with(entries: [Text]) -> BrowserTab {
@@ -112,6 +118,17 @@ test "a saved route is marked once a later search finds a route that beats it" {
   rival = tab.texts(css(".beaten .badge"))[0].replace("Beaten by route ", "").to_int()
     else panic("not a number")
   expect rival > 4
+}
+
+test "a route that was marked as beaten is marked again after a reload" {
+  set_time_limit(120s)
+  tab = open_with([entry_found_at(Balance { fuel: 2, time: 1, calm: 7 })])
+  tab.type("Storm", "18 hours late")
+  wait_for_search(tab)
+  tab.click("Chart the rest")
+  expect becomes_true(20s, () => tab.texts(css(".beaten .letter")) == ["A"])
+  tab.reload()
+  expect becomes_true(20s, () => tab.texts(css(".beaten .letter")) == ["A"])
 }
 
 test "a route from the triangle can beat a saved one, and can be shown" {
