@@ -1,7 +1,8 @@
 import json
+import random
 import test_tabs { BrowserTab, becomes_true, css, open_blank_tab, open_tab, wait }
 import ./page_steps { attribute, figures, go_all_for, off_center, open_planner, wait_for_search }
-import ./rules/logbook { Entry, Letter }
+import ./rules/logbook { Entry, Letter, Logbook }
 import ./rules/network { Network }
 import ./rules/score { Balance }
 import ./rules/search { best_route }
@@ -129,6 +130,27 @@ test "a route that was marked as beaten is marked again after a reload" {
   expect becomes_true(20s, () => tab.texts(css(".beaten .letter")) == ["A"])
   tab.reload()
   expect becomes_true(20s, () => tab.texts(css(".beaten .letter")) == ["A"])
+}
+
+test "left alone, the page marks and pins the same saved routes as charting everything does" {
+  set_time_limit(120s)
+  network = Network(Conditions { limit: 3 }.sea())
+  var book = Logbook(), rng = random.new(1)
+  while book.entries.size < 8 {
+    balance = Balance { fuel: rng.below(100), time: rng.below(100), calm: 1 + rng.below(100) }
+    best = best_route(network, balance) else panic("the ocean can be crossed")
+    _ = book.add(Entry { orders: best.orders(), balance })
+  }
+
+  tab = open_with(book.entries.map(it => json.encode(it)))
+  tab.type("Wave limit", "4 m")
+  tab.type("Storm", each("18 hours early", "As forecast", "18 hours late"))
+  wait(30s)
+  (marked, pinned) = (tab.texts(css(".beaten .letter")), tab.texts(css(".pin")))
+  if not tab.is_disabled("Chart the rest") { tab.click("Chart the rest") }
+  wait(30s)
+  expect tab.has_text(css(".progress"), "100% charted")
+  expect marked == tab.texts(css(".beaten .letter")) and pinned == tab.texts(css(".pin"))
 }
 
 test "a route from the triangle can beat a saved one, and can be shown" {
