@@ -132,6 +132,15 @@ test "a route that was marked as beaten is marked again after a reload" {
   expect becomes_true(20s, () => tab.texts(css(".beaten .letter")) == ["A"])
 }
 
+test "a route that's saved after the searches have stopped sets them off again" {
+  set_time_limit(120s)
+  tab = open_planner()
+  tab.type("Storm", "18 hours late")
+  wait(10s)
+  _ = open_with([entry_found_at(Balance { fuel: 2, time: 1, calm: 7 })])
+  expect becomes_true(20s, () => tab.texts(css(".beaten .letter")) == ["A"])
+}
+
 test "left alone, the page marks and pins the same saved routes as charting everything does" {
   set_time_limit(120s)
   network = Network(Conditions { limit: 3 }.sea())
@@ -247,14 +256,16 @@ test "two tabs save into the same list" {
   expect letters(first) == ["A", "B"] and second.is_visible("Saved as B")
 }
 
-test "a route that ties on time isn't beaten, and the page offers to look further" {
+test "a route that ties on time isn't beaten, and the page looks further" {
+  set_time_limit(120s)
+
   // This takes the same legs as the fastest route in another order, and so as many hours.
   tab = open_with([entry("a", "ene ene ene e ene e e e e e e e e e e e e e e ese")])
   go_all_for(tab, "time")
   expect numbers(tab, "A")[1] == 80.0 and tab.count(css(".beaten, .pin")) == 0
-  tab.click("Look further")
   expect tab.texts(css(".standing")) == ["No route found so far beats it on all three. Looking…"]
-  expect tab.is_visible("Stop charting")
+  wait(30s)
+  expect tab.texts(css(".standing")) == ["No route in the triangle beats it on all three."]
 }
 
 test "a saved route's letter is in the region that gives that route" {

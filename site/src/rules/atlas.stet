@@ -266,11 +266,14 @@ pub fn Atlas.question_near(self, balance: Balance) -> Balance? {
 
 // Where to search next, to settle the whole triangle. The largest regions go first.
 pub fn Atlas.question_anywhere(self) -> Balance? {
-  var question: Balance? = none, largest = -1.0
+  // Charting never stops while a patch is dim.
+  claim (result is none) == every finding in @findings { @has_searched_round(finding) }
+
+  var question: Balance? = none, largest = 0.0
   for finding in @findings {
     corner = @open_corner(finding) else continue
     area = finding.region.area()
-    if area > largest { (question, largest) = (corner, area) }
+    if question is none or area > largest { (question, largest) = (corner, area) }
   }
 
   question

@@ -1,7 +1,8 @@
 // Whether a saved route is beaten, and by what.
-import ./atlas { Finding }
-import ./route { Route }
-import ./score { Score }
+import ./atlas { Atlas, Finding }
+import ./route { Route, is_passage }
+import ./score { Balance, Score }
+import ./sea { Sea }
 
 // A position among the saved routes, or among those that the searches have found.
 pub type Rival = saved(Size) | found(Size)
@@ -27,4 +28,31 @@ pub fn beaten_by(score: Score, saved: [Route?], found: [Finding]) -> Rival? {
   }
 
   :found(try found.find_where(other => other.route.score.beats(score)))
+}
+
+// Where to search next, while a route that's still to be found could beat a saved one.
+pub fn question_about(saved: [Route?], atlas: Atlas) -> Balance? {
+  // Until every patch is lit, it gives up only if each route is marked, or can't be beaten.
+  claim every sea: Sea {
+    if result is none and atlas.is_true_of(sea) and atlas.findings.size > 0 and not atlas.is_all_charted() {
+      every route in saved {
+        if route is some(own) and beaten_by(own.score, saved, atlas.findings) is none {
+          is_unbeatable(sea, own.score)
+        }
+      }
+    }
+  }
+
+  is_in_doubt = saved.any(route => {
+    own = route else return false
+    beaten_by(own.score, saved, atlas.findings) is none and atlas.finding_for(own.score) is none
+  })
+
+  if is_in_doubt { atlas.question_anywhere() } else { none }
+}
+
+spec fn is_unbeatable(sea: Sea, score: Score) -> Bool {
+  every other: Route {
+    if is_passage(sea, other.legs) { not is_less_in_all(other.score, score) }
+  }
 }

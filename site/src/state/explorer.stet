@@ -3,8 +3,10 @@ import worker
 import ../rules/atlas { Atlas, Finding }
 import ../rules/route { Route, sail }
 import ../rules/score { Balance, only_calm, only_fuel, only_time }
+import ../rules/standing { question_about }
 import ../solver
 import ../world/conditions { Conditions }
+import ./saved
 import ./voyage
 
 pub var balance = Balance { fuel: 20, time: 55, calm: 25 }
@@ -25,6 +27,7 @@ pub live chosen_index = @atlas.best_at(@balance)
 pub live chosen = @atlas.route_at(@balance)
 pub live is_sure = @atlas.is_sure_at(@balance)
 pub live is_all_charted = @atlas.is_all_charted()
+live question_for_saved = question_about(saved.routes, @atlas)
 
 pub fn move_to(wanted: Balance) {
   @balance = wanted
@@ -47,14 +50,14 @@ fn next_question() -> Balance? {
     _ = @trail.pop()
   }
 
-  if @is_charting_all { @atlas.question_anywhere() } else { none }
+  if @is_charting_all { @atlas.question_anywhere() } else { @question_for_saved }
 }
 
 task explore {
   restart on voyage.conditions
 
   (conditions, sea) = (voyage.conditions, voyage.sea)
-  @trail = [only_calm, only_fuel, only_time]
+  @trail = saved.entries.filter_map(entry => entry.balance) + [only_calm, only_fuel, only_time]
   @is_charting_all = false
   @has_failed = false
   var network = await worker.keep(() => solver.prepare(sea)) else {
@@ -65,7 +68,7 @@ task explore {
   loop {
     question = next_question() else {
       @is_charting_all = false
-      await until not @trail.is_empty() or @is_charting_all
+      await until not @trail.is_empty() or @is_charting_all or @question_for_saved is not none
       continue
     }
 

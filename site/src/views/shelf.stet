@@ -136,13 +136,10 @@ view Standing(route: Route, rival: Rival?) {
 view Unbeaten(route: Route) {
   if explorer.atlas.finding_for(route.score) is not none {
     "It's the best at some balance, so nothing beats it."
+  } else if explorer.is_all_charted {
+    "No route in the triangle beats it on all three."
   } else {
-    "No route found so far beats it on all three. "
-    if explorer.is_charting_all {
-      "Looking…"
-    } else if explorer.chosen is not none and not explorer.is_all_charted {
-      <button class="link" on.click={explorer.start_or_stop_charting()}>"Look further"</button>
-    }
+    "No route found so far beats it on all three. Looking…"
   }
 }
 
