@@ -74,15 +74,30 @@ class Tab:
         }}""")
         self.wait_for(f"Over the {meters} m limit")
 
+    def press_in_triangle(self, key):
+        event = f"new KeyboardEvent('keydown', {{ key: '{key}', bubbles: true }})"
+        self.run(f"document.querySelector('.balances').dispatchEvent({event})")
+
 
 def check(tab):
     tab.wait_for("Best at this balance", "338.6 t")
+    tab.run("document.querySelector('.choice .primary').click()")
+    tab.wait_for("Saved as A")
     Site.is_down = True
 
     # Nothing has been found for the first limit, and the second has its routes from before.
     for meters in [8, 7]:
         tab.set_limit(meters)
         tab.wait_for(NOTICE)
+
+        # Wherever the point goes, nothing says that a search is at work, or offers one.
+        for key in ["ArrowDown", "ArrowLeft", "ArrowUp", "ArrowRight"]:
+            for _ in range(10):
+                tab.press_in_triangle(key)
+            tab.wait_for(NOTICE)
+            for words in ["Searching…", "Looking…", "Reading the forecast…"]:
+                assert words not in tab.text(), f"The page still says {words}"
+            assert tab.run("document.querySelectorAll('.searching, .progress :enabled').length") == 0
 
 
 def main():
