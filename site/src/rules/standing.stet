@@ -34,7 +34,10 @@ pub fn beaten_by(score: Score, saved: [Route?], found: [Finding]) -> Rival? {
 pub fn question_about(saved: [Route?], atlas: Atlas) -> Balance? {
   // Until every patch is lit, it gives up only if each route is marked, or can't be beaten.
   claim every sea: Sea {
-    if result is none and atlas.is_true_of(sea) and atlas.findings.size > 0 and not atlas.is_all_charted() {
+    if result is none
+        and atlas.is_true_of(sea)
+        and atlas.findings.size > 0
+        and not atlas.is_all_charted() {
       every route in saved {
         if route is some(own) and beaten_by(own.score, saved, atlas.findings) is none {
           is_unbeatable(sea, own.score)

@@ -26,6 +26,7 @@ pub live atlas = @atlases.get(voyage.conditions) else blank_atlas
 pub live chosen_index = @atlas.best_at(@balance)
 pub live chosen = @atlas.route_at(@balance)
 pub live is_sure = @atlas.is_sure_at(@balance)
+pub live is_searching_here = not @is_sure and not @has_failed
 pub live is_all_charted = @atlas.is_all_charted()
 live question_for_saved = question_about(saved.routes, @atlas)
 

@@ -39,6 +39,8 @@ pub action remove(entry: Entry) {
   // This is the route's only copy, so the offer stays until it's taken or dismissed.
   notice = "{book.label} has no room for the old route {entry.letter.text}. Remove one first."
   while not add_to(book, entry) {
-    if not await toasts.show_with_button(notice, "Put it back", kind: :warning, duration: 0s) { return }
+    if not await toasts.show_with_button(notice, "Put it back", kind: :warning, duration: 0s) {
+      return
+    }
   }
 }

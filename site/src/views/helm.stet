@@ -18,9 +18,14 @@ pub view Helm() {
     <Triangle/>
     <Progress/>
     <div class="choice">
+      if explorer.has_failed {
+        <p class="waiting" role="alert">
+          "The search couldn't be loaded. Reload the page to try again."
+        </p>
+      }
       if explorer.chosen is some(route) {
         <Choice route={route} number={(explorer.chosen_index else 0) + 1}/>
-      } else {
+      } else if not explorer.has_failed {
         <p class="waiting" role="status">{why_no_route()}</p>
       }
     </div>
@@ -28,10 +33,6 @@ pub view Helm() {
 }
 
 fn why_no_route() -> Text {
-  if explorer.has_failed {
-    return "The search couldn't be loaded. Reload the page to try again."
-  }
-
   if not explorer.atlas.has_no_route() { return "Reading the forecast…" }
   "No route gets there this week within the ship's wave limit. Try a higher one."
 }
@@ -44,7 +45,7 @@ view Progress() {
     <span>"{@found} found · {if explorer.is_all_charted { 100 } else { @percent }}% charted"</span>
     <button
       class="small"
-      disabled={explorer.chosen is none or explorer.is_all_charted}
+      disabled={explorer.chosen is none or explorer.is_all_charted or explorer.has_failed}
       on.click={explorer.start_or_stop_charting()}
     >
       if explorer.is_charting_all { "Stop charting" } else { "Chart the rest" }
@@ -56,13 +57,16 @@ view Choice(route: Route, number: Int) {
   <header>
     <span class="swatch" style.background-color="{tint(route)}"></span>
     <h2>"Route {number}"</h2>
-    <span class="verdict" class.searching={not explorer.is_sure}>
-      if explorer.is_sure { "Best at this balance" } else { "Searching…" }
-    </span>
+    <span class="verdict" class.searching={explorer.is_searching_here}>{verdict()}</span>
   </header>
   <Figures score={route.score}/>
   <p class="summary">{summary(route)}</p>
   <SaveButton route={route}/>
+}
+
+fn verdict() -> Text {
+  if explorer.is_searching_here { return "Searching…" }
+  if explorer.is_sure { "Best at this balance" } else { "Best found so far" }
 }
 
 view SaveButton(route: Route) {

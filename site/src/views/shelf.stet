@@ -139,7 +139,8 @@ view Unbeaten(route: Route) {
   } else if explorer.is_all_charted {
     "No route in the triangle beats it on all three."
   } else {
-    "No route found so far beats it on all three. Looking…"
+    "No route found so far beats it on all three."
+    if not explorer.has_failed { " Looking…" }
   }
 }
 

@@ -88,7 +88,7 @@ view Picture() {
     <SavedLetters/>
     <g
       class="marker"
-      class.searching={not explorer.is_sure}
+      class.searching={explorer.is_searching_here}
       transform="translate({@marker.text()})"
     >
       <circle class="halo" r="15"/>
