@@ -123,6 +123,23 @@ test "a plot outlasts a reload, and its steps can still be taken back" {
   expect line(tab) == "100,420 140,420"
 }
 
+test "a line that ends in port doesn't say that the ship would get to the land beyond" {
+  tab = start_plotting()
+  tab.click("Full")
+  for (x, y) in [(12, 15), (17, 15), (19, 7), (26, 7)] { steer_for(tab, x, y) }
+  point_at_cell(tab, 29, 7)
+  expect advice(tab) == "Clear. The ship would be in Saltholm on Fri 04:00."
+}
+
+test "a place that the keys chose doesn't hide that the plot was cut short" {
+  tab = start_plotting()
+  for _ in 0..8 { tab.press("right") }
+  tab.press("enter")
+  for _ in 0..7 { tab.press("left") }
+  tab.type("Wave limit", "3 m")
+  expect advice(tab).starts_with("The plot was cut short.") and tab.value("Hour") == "24"
+}
+
 type PlotStep = steer | pause | take_back | discard | reload | choose(Voyage) | change_tabs
 
 fn drawn_steps(seed: Int) -> List<PlotStep> {
