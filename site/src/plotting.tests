@@ -137,7 +137,8 @@ test "a place that the keys chose doesn't hide that the plot was cut short" {
   tab.press("enter")
   for _ in 0..7 { tab.press("left") }
   tab.type("Wave limit", "3 m")
-  expect advice(tab).starts_with("The plot was cut short.") and tab.value("Hour") == "24"
+  expect advice(tab).starts_with("The plot was cut short.")
+  expect advice(tab).ends_with("{tab.texts(css(".now"))[0]}.")
 }
 
 type PlotStep = steer | pause | take_back | discard | reload | choose(Voyage) | change_tabs
@@ -185,5 +186,26 @@ test "each voyage's plot changes only by what's done to it, in any tab" {
 
     shown = tabs[in_use].texts(css(".plotting dd")).get(1)
     expect shown == plots.get(voyage).map(hours => "{hours.sum()} h")
+  }
+}
+
+test "after any step, the chart has the weather of the hour that the advice names" {
+  set_time_limit(120s)
+  tab = start_plotting()
+  var rng = random.new(each(0..2))
+  for _ in 0..40 {
+    match rng.below(10) {
+      0..=2 => tab.press_in(css(chart), ["right", "right", "up", "down"][rng.below(4)])
+      3 => tab.press_in(css(chart), "enter")
+      4 | 5 => tab.click(["Slow", "Cruise", "Full", "Wait 3 hours"][rng.below(4)])
+      6 => tab.type("Wave limit", ["2 m", "7 m"][rng.below(2)])
+      7 => tab.type("Storm", ["18 hours early", "18 hours late"][rng.below(2)])
+      8 => tab.type("Voyage", Voyage.all[rng.below(2)].label)
+      else => tab.reload()
+    }
+
+    if tab.count(css(chart)) == 0 { tab.click("Plot your own") }
+    says = advice(tab)
+    if says.ends_with(":00.") { expect says.ends_with("{tab.texts(css(".now"))[0]}.") }
   }
 }
