@@ -47,6 +47,13 @@ fn orders_for(wanted: Intent) -> List<Order> {
 pub fn begin() {
   shown = voyage.conditions.voyage
   @stored.change(it => if not it.by_voyage.has(shown) { it.by_voyage[shown] = [] })
+}
+
+// A plot may end somewhere else on another sea, so the aim and the hour start afresh.
+task take_up_plot {
+  run while @is_plotting
+  restart on voyage.conditions
+
   look_away()
 }
 
@@ -60,7 +67,10 @@ pub fn discard() {
   Window.focus("plot")
 }
 
-pub fn set_pace(chosen: Pace) { @pace = chosen }
+pub fn set_pace(chosen: Pace) {
+  @pace = chosen
+  show_weather()
+}
 
 pub fn aim_at(cell: Cell) {
   @intent = :go(Cell { x: cell.x.clamp(0, columns - 1), y: cell.y.clamp(0, rows - 1) })

@@ -4,7 +4,7 @@ import ../drawing/chart { cell_size, land_squares, middle_of }
 import ../drawing/shapes { point_list }
 import ../drawing/track { waypoints }
 import ../rules/order { Order, Pace, wait_hours }
-import ../rules/route { score_of }
+import ../rules/route { position_after, score_of }
 import ../rules/sea { cell_miles }
 import ../state/plotter
 import ../state/voyage
@@ -60,7 +60,9 @@ fn advice() -> Text {
 
   if plotter.preview is some(preview) {
     if preview.obstacle is some(found) { return obstacle_text(found) }
-    return "Clear. The ship would be there on {day_and_time(score_of(preview.legs).hours)}."
+    (end, hour) = position_after(voyage.sea, preview.legs)
+    place = if end == voyage.sea.goal { "in {voyage.ocean.goal.name}" } else { "there" }
+    return "Clear. The ship would be {place} on {day_and_time(hour)}."
   }
 
   if plotter.plot.obstacle is some(found) {
