@@ -141,6 +141,9 @@ pub fn Atlas.route_at(self, balance: Balance) -> Route? { @findings[try @best_at
 
 // The finding that has these three measures, if there is one.
 pub fn Atlas.finding_for(self, score: Score) -> read Finding? {
+  claim (result is none) == every finding in @findings { finding.route.score != score }
+  claim if result is some(finding) { finding.route.score == score }
+
   // The page says of such a route that nothing beats it.
   claim every sea: Sea {
     every other: Route {

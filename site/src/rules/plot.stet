@@ -1,5 +1,5 @@
 // Plotting by hand: turns "go there" into legs, and says how far they get.
-import ./leg { Course, Leg, is_safe }
+import ./leg { Course, Leg, is_allowed, is_safe }
 import ./obstacle { Obstacle, obstacle }
 import ./order { Heading, Order, Pace }
 import ./route { follow, is_under_way, position_after }
@@ -11,6 +11,14 @@ pub data Attempt { legs: List<Leg>, obstacle: Obstacle? }
 pub fn attempt(sea: Sea, orders: [Order]) -> Attempt {
   claim every leg in result.legs { is_safe(sea, leg.course) }
   claim is_under_way(sea, result.legs)
+
+  // The legs are the ones ordered, and stop only in port or at one that isn't allowed.
+  claim result.legs.size <= orders.size
+  claim every i in 0..result.legs.size { result.legs[i].course.order == orders[i] }
+  claim if result.legs.size < orders.size {
+    (from, hour) = position_after(sea, result.legs)
+    from == sea.goal or not is_allowed(sea, Course { from, hour, order: orders[result.legs.size] })
+  }
 
   // Orders are never cut short without a reason to show, and none is shown if they weren't.
   claim (result.obstacle is none)
