@@ -39,3 +39,20 @@ pub fn percents(tab: BrowserTab) -> List<Text> { tab.texts(css(".corner")) }
 pub fn attribute(tab: BrowserTab, selector: Str, name: Str) -> Text {
   tab.attribute(css(selector), name) else panic("{selector} has no {name}")
 }
+
+pub fn letters(tab: BrowserTab) -> List<Text> { tab.texts(css(".saved .letter")) }
+
+pub fn point_at_cell(tab: BrowserTab, x: Int, y: Int) {
+  tab.point_at(css(".plot-chart"), F64(x * 40 + 20), F64(y * 40 + 20))
+}
+
+pub fn steer_for(tab: BrowserTab, x: Int, y: Int) {
+  point_at_cell(tab, x, y)
+  tab.pointer_down()
+  tab.pointer_up()
+}
+
+pub fn steer_through(tab: BrowserTab, pace: Str, cells: [(Int, Int)]) {
+  tab.click(pace)
+  for (x, y) in cells { steer_for(tab, x, y) }
+}

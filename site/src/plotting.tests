@@ -1,6 +1,6 @@
 import random
 import test_tabs { BrowserTab, css, open_tab, wait }
-import ./page_steps { attribute, figures, open_planner }
+import ./page_steps { attribute, figures, open_planner, point_at_cell, steer_for }
 import ./world/voyages { Voyage }
 
 with test_tabs
@@ -11,16 +11,6 @@ fn start_plotting() -> BrowserTab {
   tab = open_planner()
   tab.click("Plot your own")
   tab
-}
-
-fn point_at_cell(tab: BrowserTab, x: Int, y: Int) {
-  tab.point_at(css(chart), F64(x * 40 + 20), F64(y * 40 + 20))
-}
-
-fn steer_for(tab: BrowserTab, x: Int, y: Int) {
-  point_at_cell(tab, x, y)
-  tab.pointer_down()
-  tab.pointer_up()
 }
 
 fn line(tab: BrowserTab) -> Text { attribute(tab, ".plot .track", "points") }

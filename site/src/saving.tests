@@ -1,7 +1,9 @@
 import json
 import random
 import test_tabs { BrowserTab, becomes_true, css, open_blank_tab, open_tab, wait }
-import ./page_steps { attribute, figures, go_all_for, off_center, open_planner, wait_for_search }
+import ./page_steps {
+  attribute, figures, go_all_for, letters, off_center, open_planner, wait_for_search,
+}
 import ./rules/logbook { Entry, Letter, Logbook }
 import ./rules/network { Network }
 import ./rules/score { Balance }
@@ -33,8 +35,6 @@ fn open_with(entries: [Text]) -> BrowserTab {
   tab.visit("/")
   tab
 }
-
-fn letters(tab: BrowserTab) -> List<Text> { tab.texts(css(".saved .letter")) }
 
 fn numbers(tab: BrowserTab, letter: Str) -> List<F64> {
   texts = tab.texts(css("[aria-label='Route {letter}'] dd"))
