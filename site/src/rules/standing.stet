@@ -7,8 +7,10 @@ import ./sea { Sea }
 // A position among the saved routes, or among those that the searches have found.
 pub type Rival = saved(Size) | found(Size)
 
-spec fn is_less_in_all(a: Score, b: Score) -> Bool {
-  a.fuel < b.fuel and a.hours < b.hours and a.roughness < b.roughness
+// `a` is no higher on any measure, and is lower on at least one.
+spec fn is_plainly_better(a: Score, b: Score) -> Bool {
+  (a.fuel <= b.fuel and a.hours <= b.hours and a.roughness <= b.roughness)
+    and (a.fuel < b.fuel or a.hours < b.hours or a.roughness < b.roughness)
 }
 
 // A saved route is none if it can't be sailed on this sea, and then it beats nothing. A saved rival
@@ -16,11 +18,17 @@ spec fn is_less_in_all(a: Score, b: Score) -> Bool {
 pub fn beaten_by(score: Score, saved: [Route?], found: [Finding]) -> Rival? {
   claim match result {
     some(:saved(at)) =>
-      at < saved.size and saved[at] is some(it) and is_less_in_all(it.score, score)
-    some(:found(at)) => at < found.size and is_less_in_all(found[at].route.score, score)
+      at < saved.size and saved[at] is some(it) and is_plainly_better(it.score, score)
+    some(:found(at)) => at < found.size and is_plainly_better(found[at].route.score, score)
     none => (every other in saved {
-      if other is some(it) { not is_less_in_all(it.score, score) }
-    }) and (every other in found { not is_less_in_all(other.route.score, score) })
+      if other is some(it) { not is_plainly_better(it.score, score) }
+    }) and (every other in found { not is_plainly_better(other.route.score, score) })
+  }
+
+  claim if result is some(:found(_)) {
+    every other in saved {
+      if other is some(it) { not is_plainly_better(it.score, score) }
+    }
   }
 
   if saved.find_where(other => other is some(it) and it.score.beats(score)) is some(at) {
@@ -56,6 +64,6 @@ pub fn question_about(saved: [Route?], atlas: Atlas) -> Balance? {
 
 spec fn is_unbeatable(sea: Sea, score: Score) -> Bool {
   every other: Route {
-    if is_passage(sea, other.legs) { not is_less_in_all(other.score, score) }
+    if is_passage(sea, other.legs) { not is_plainly_better(other.score, score) }
   }
 }
