@@ -81,7 +81,7 @@ test "saved routes play side by side, each at its own speed" {
   expect tab.attribute(css(".token", text: "A"), "transform") == "translate(1100,300)"
 }
 
-test "a route that another beats on all three is marked, with what the other saves" {
+test "a route that another beats is marked, with what the other saves" {
   tab = open_with([entry("a", "{most_of_the_way} ne se"), entry("b", "{most_of_the_way} e e")])
   (detour, direct) = (numbers(tab, "A"), numbers(tab, "B"))
   (fuel, roughness) = ((detour[0] - direct[0]).to_fixed(1), (detour[2] - direct[2]).to_fixed(1))
@@ -256,16 +256,24 @@ test "two tabs save into the same list" {
   expect letters(first) == ["A", "B"] and second.is_visible("Saved as B")
 }
 
-test "a route that ties on time isn't beaten, and the page looks further" {
-  set_time_limit(120s)
-
+test "a route that ties on time is beaten on the other two measures" {
   // This takes the same legs as the fastest route in another order, and so as many hours.
   tab = open_with([entry("a", "ene ene ene e ene e e e e e e e e e e e e e e ese")])
   go_all_for(tab, "time")
-  expect numbers(tab, "A")[1] == 80.0 and tab.count(css(".beaten, .pin")) == 0
-  expect tab.texts(css(".standing")) == ["No route found so far beats it on all three. Looking…"]
+  expect numbers(tab, "A")[1] == 80.0 and tab.texts(css(".beaten .letter")) == ["A"]
+}
+
+test "for a route that's neither beaten nor the best at some balance, the page looks further" {
+  set_time_limit(120s)
+
+  // This is the fastest route, but with its last leg at Cruise.
+  eased = entry("a", "{most_of_the_way} e e").replace(`"full"]}]`, `"cruise"]}]`)
+  tab = open_with([eased])
+  go_all_for(tab, "time")
+  expect numbers(tab, "A")[1] == 81.0 and tab.count(css(".beaten, .pin")) == 0
+  expect tab.texts(css(".standing")) == ["No route found so far beats it. Looking…"]
   wait(30s)
-  expect tab.texts(css(".standing")) == ["No route in the triangle beats it on all three."]
+  expect tab.texts(css(".standing")) == ["No route in the triangle beats it."]
 }
 
 test "a saved route's letter is in the region that gives that route" {

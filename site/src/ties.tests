@@ -15,7 +15,8 @@ fn save_plot(tab: BrowserTab, stretches: [(Str, List<(Int, Int)>)]) {
 }
 
 // No found route is ever dropped, so one that has no mark by then never had one.
-fn wait_for_whole_triangle(tab: BrowserTab) {
+fn chart_the_rest(tab: BrowserTab) {
+  tab.click("Chart the rest")
   expect becomes_true(40s, () => tab.has_text(css(".progress"), "100% charted"))
 }
 
@@ -54,7 +55,7 @@ test "of three routes that take as long, only the one that's worse on both the r
   tab.click("Save this route")
   save_plot(tab, [("Full", [(8, 7), (9, 7), (11, 6), (25, 6), (27, 7)])])
   save_plot(tab, [("Full", [(8, 7), (9, 7), (11, 6), (17, 6), (19, 7), (27, 7)])])
-  wait_for_whole_triangle(tab)
+  chart_the_rest(tab)
   expect card(tab, "A", "dd") == "358.9 t / 80 h / 230.3 pts"
   expect card(tab, "B", "dd") == "360.6 t / 80 h / 231.7 pts"
   expect card(tab, "C", "dd") == "358.1 t / 80 h / 234.1 pts"
@@ -72,6 +73,6 @@ test "two routes with the same three figures don't beat each other" {
     expect card(tab, letter, "dd") == "177.1 t / 124 h / 77.6 pts"
   }
 
-  wait_for_whole_triangle(tab)
+  chart_the_rest(tab)
   expect tab.count(css(".beaten")) == 0
 }

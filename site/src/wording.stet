@@ -26,9 +26,28 @@ pub fn knots(order: Order) -> Text { (F64(order.miles()) / F64(order.hours())).t
 expect knots(:steam(:e, :full)) == "20.0"
 expect knots(:steam(:nne, :cruise)) == "14.9"
 
+// What a winner saves, leaving out any measure that ties.
 pub fn savings(winner: Score, loser: Score) -> Text {
-  (fuel, roughness) = (tenths(loser.fuel - winner.fuel), tenths(loser.roughness - winner.roughness))
-  "{fuel} t, {loser.hours - winner.hours} h and {roughness} pts"
+  var parts = List<Text>()
+  if winner.fuel < loser.fuel { parts.push("{tenths(loser.fuel - winner.fuel)} t") }
+  if winner.hours < loser.hours { parts.push("{loser.hours - winner.hours} h") }
+  if winner.roughness < loser.roughness {
+    parts.push("{tenths(loser.roughness - winner.roughness)} pts")
+  }
+
+  last = parts.pop() else panic("a winner is lower on some measure")
+  if parts.is_empty() { last } else { "{parts.join(", ")} and {last}" }
+}
+
+test "savings name just the measures that the winner is lower on" {
+  loser = Score { fuel: 500, hours: 90, roughness: 70 }
+  expect savings(Score { fuel: 483, hours: 88, roughness: 66 }, loser) == "1.7 t, 2 h and 0.4 pts"
+  expect savings(Score { fuel: 483, hours: 88, roughness: 70 }, loser) == "1.7 t and 2 h"
+  expect savings(Score { fuel: 483, hours: 90, roughness: 66 }, loser) == "1.7 t and 0.4 pts"
+  expect savings(Score { fuel: 500, hours: 88, roughness: 66 }, loser) == "2 h and 0.4 pts"
+  expect savings(Score { ..loser, fuel: 499 }, loser) == "0.1 t"
+  expect savings(Score { ..loser, hours: 89 }, loser) == "1 h"
+  expect savings(Score { ..loser, roughness: 69 }, loser) == "0.1 pts"
 }
 
 pub fn obstacle_text(obstacle: Obstacle) -> Text {

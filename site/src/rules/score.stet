@@ -83,11 +83,12 @@ pub fn Balance.prefers(self, score: Score, other: Score) -> Bool {
   @cost(score).is_below(@cost(other))
 }
 
-// A tie on any measure isn't a win on it.
+// It's no higher on any measure, and lower on at least one.
 pub fn Score.beats(self, other: Score) -> Bool {
-  @fuel < other.fuel and @hours < other.hours and @roughness < other.roughness
+  @fuel <= other.fuel and @hours <= other.hours and @roughness <= other.roughness and self != other
 }
 
+// If it wins only on a measure that has no weight, it wins the tie-break.
 pub proof fn a_winner_is_better_at_any_balance(balance: Balance, winner: Score, loser: Score) {
   require winner.beats(loser)
   claim is_better(balance, winner, loser)
@@ -104,11 +105,9 @@ test "a measure that has no weight still breaks a tie" {
   expect only_calm.prefers(direct, detour) and not only_calm.prefers(detour, direct)
 }
 
-test "beating takes a win on each of the three measures" {
+test "beating takes a win on one measure, and a loss on none" {
+  changes = [each(-1, 0, 1), each(-1, 0, 1), each(-1, 0, 1)]
   score = Score { fuel: 10, hours: 10, roughness: 10 }
-  winner = Score { fuel: 9, hours: 9, roughness: 9 }
-  expect winner.beats(score) and not score.beats(winner) and not score.beats(score)
-  expect not Score { ..winner, fuel: 10 }.beats(score)
-  expect not Score { ..winner, hours: 10 }.beats(score)
-  expect not Score { ..winner, roughness: 10 }.beats(score)
+  other = Score { fuel: 10 + changes[0], hours: 10 + changes[1], roughness: 10 + changes[2] }
+  expect other.beats(score) == (changes.has(-1) and not changes.has(1))
 }

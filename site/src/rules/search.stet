@@ -28,7 +28,7 @@ pub fn best_route(network: Network, balance: Balance) -> Route? {
     every leg in best.legs { is_safe(network.sea, leg.course) }
   }
 
-  // A captain is never offered a route when there's one that's better in every way.
+  // A captain is never offered a route when there's one that beats it.
   claim every other: Route {
     if is_passage(network.sea, other.legs) and result is some(best) {
       not other.score.beats(best.score)

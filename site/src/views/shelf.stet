@@ -137,9 +137,9 @@ view Unbeaten(route: Route) {
   if explorer.atlas.finding_for(route.score) is not none {
     "It's the best at some balance, so nothing beats it."
   } else if explorer.is_all_charted {
-    "No route in the triangle beats it on all three."
+    "No route in the triangle beats it."
   } else {
-    "No route found so far beats it on all three."
+    "No route found so far beats it."
     if not explorer.has_failed { " Looking…" }
   }
 }
