@@ -1,0 +1,84 @@
+#!/usr/bin/env python3
+"""Runs the built site in Chromium, and kills the browser two seconds after the adviser's last step.
+
+A page test's storage never goes to a disk, so it can't see what a real crash takes.
+"""
+import time
+
+from browser import begin, new_profile, open_until_killed
+
+PLOT = ["111.4 t", "63 h", "56.2 pts"]
+
+
+def click(tab, label):
+    assert tab.run(f"""{{
+      const button = [...document.querySelectorAll('button')]
+        .find(it => (it.ariaLabel ?? it.innerText.trim()) == '{label}');
+      button.click();
+      true
+    }}"""), f"There's no button for {label}."
+
+
+def save_corner(tab, measure, letter):
+    tab.wait_for("Best at this balance")
+    click(tab, f"All for {measure}")
+    tab.wait_for("Best at this balance", "Save this route")
+    click(tab, "Save this route")
+    tab.wait_for(f"Saved as {letter}")
+
+
+def plot(tab):
+    click(tab, "Plot your own")
+    tab.wait_for("Where to?")
+    for x, y in [(8, 14), (16, 15)]:
+        tab.run(f"""{{
+          const chart = document.querySelector('.plot-chart'), box = chart.getBoundingClientRect();
+          chart.dispatchEvent(new PointerEvent('click', {{
+            clientX: box.x + box.width * {x + 0.5} / 30,
+            clientY: box.y + box.height * {y + 0.5} / 18,
+            bubbles: true,
+          }}));
+        }}""")
+
+
+def expect_work(tab, letters, figures):
+    """The page comes to have just these saved routes and this plot, and goes on having them."""
+
+    def work():
+        script = "[...document.querySelectorAll('{}')].map(it => it.textContent)"
+        return [tab.run(script.format(it)) for it in [".saved .letter", ".plotting dd"]]
+
+    tab.wait_for("Saved routes")
+    deadline = time.monotonic() + 20
+    while work() != [letters, figures] and time.monotonic() < deadline:
+        time.sleep(0.1)
+    time.sleep(2)
+    assert work() == [letters, figures], f"The page has {work()}, and not {[letters, figures]}."
+
+
+def check_changes(profile):
+    with open_until_killed(profile, url) as tab:
+        save_corner(tab, "time", "A")
+
+        # Chromium writes its first change within seconds, and then puts off the next for a minute.
+        time.sleep(7)
+        save_corner(tab, "fuel", "B")
+        save_corner(tab, "calm", "C")
+        click(tab, "Remove B")
+        plot(tab)
+        time.sleep(2)
+
+    with open_until_killed(profile, url) as tab:
+        expect_work(tab, ["A", "C"], PLOT)
+        time.sleep(5)
+        click(tab, "Remove A")
+        click(tab, "Discard")
+        time.sleep(2)
+
+    with open_until_killed(profile, url) as tab:
+        expect_work(tab, ["C"], [])
+
+
+url = begin()
+with new_profile() as profile:
+    check_changes(profile)
