@@ -3,6 +3,7 @@
 
 A page test's storage never goes to a disk, so it can't see what a real crash takes.
 """
+import json
 import time
 
 from browser import begin, new_profile, open_until_killed
@@ -79,6 +80,29 @@ def check_changes(profile):
         expect_work(tab, ["C"], [])
 
 
+def check_older_page(profile):
+    """The crash leaves only what an older page stored, so the page starts to take that in again."""
+    entries = [{"letter": "a", "orders": ["wait"]}, {"letter": "b", "orders": ["wait", "wait"]}]
+    stored = {"logbooks": {"entries": entries}, "plots": [["wait"]]}
+    with open_until_killed(profile, url + "no-page") as tab:
+        tab.wait_for("404")
+        for key, value in stored.items():
+            text = json.dumps({"by_voyage": [["crossing", value]]})
+            tab.run(f"localStorage.setItem('{key}', '{text}')")
+        time.sleep(7)
+        tab.call("Page.navigate", url=url)
+        tab.wait_for("Plotted by hand", "It's Mon 03:00.")
+        click(tab, "Remove A")
+        click(tab, "Discard")
+        time.sleep(2)
+
+    with open_until_killed(profile, url) as tab:
+        expect_work(tab, ["B"], [])
+        tab.call("Page.reload")
+        expect_work(tab, ["B"], [])
+
+
 url = begin()
-with new_profile() as profile:
-    check_changes(profile)
+for check in [check_changes, check_older_page]:
+    with new_profile() as profile:
+        check(profile)

@@ -1,6 +1,7 @@
 // Fuel, Time or Calm Seas: the page's frame.
 import site
 import widgets/toasts
+import ./state/older_page
 import ./state/plotter
 import ./views/helm { Helm }
 import ./views/main_chart { MainChart }

@@ -1,7 +1,7 @@
-// An adviser's routes and plots, through crashes.
+// An adviser's routes and plots, through crashes and an update of the page.
 import random
-import test_tabs { BrowserTab, css, wait }
-import ./page_steps { letters, open_planner }
+import test_tabs { BrowserTab, TabStorageArea, css, open_blank_tab, open_tab }
+import ./page_steps { attribute, letters, open_planner, wait_for_search }
 
 with test_tabs
 
@@ -34,6 +34,120 @@ test "whatever has been pressed, a crash changes nothing on the shelf or in the 
     before = work(tab)
     crash(tab)
     expect work(tab) == before
-    wait(1s)
+    if before.1 is none { wait_for_search(tab) }
   }
+}
+
+test "when steps that a crash took come back, the chart has the weather where they end" {
+  tab = open_tab("/")
+  store_plot(tab, :unsent, 1)
+  store_plot(tab, :unsent, 3)
+  expect work(tab).1 == "9 h" and tab.value("Hour") == "9"
+}
+
+// Each route is as many legs due east as its letter is far into the alphabet.
+fn shelf_text(voyage: Str, shelf: Str) -> Text {
+  entries = shelf.bytes.map(letter => {
+    orders = List.filled(Int(letter) - 96, `{"steam":["e","full"]}`).join(",")
+    `{"letter":"` + "{Char(letter)}" + `","orders":[` + orders + "]}"
+  })
+
+  `["` + voyage + `",{"entries":[` + entries.join(",") + "]}]"
+}
+
+fn store_routes(tab: BrowserTab, area: TabStorageArea, crossing: Str, sisters: Str = "") {
+  shelves = [shelf_text("crossing", crossing), shelf_text("sisters", sisters)]
+  tab.store(area, "logbooks", `{"by_voyage":[` + shelves.join(",") + "]}")
+}
+
+// Each step is a wait of three hours.
+fn store_plot(tab: BrowserTab, area: TabStorageArea, waits: Int) {
+  steps = List.filled_by(waits, i => "[" + List.filled(i + 1, `"wait"`).join(",") + "]")
+  tab.store(area, "plots", `{"by_voyage":[["crossing",[` + steps.join(",") + "]]]}")
+}
+
+// An older page kept its routes and plots in `:local`.
+fn open_after_older_page(shelf: Str, waits: Int) -> BrowserTab {
+  tab = open_blank_tab()
+  store_routes(tab, :local, shelf, sisters: "d")
+  store_plot(tab, :local, waits)
+  tab.visit("/")
+  tab
+}
+
+test "an older page's routes and plot are all there, and outlast a crash from then on" {
+  tab = open_after_older_page("fb", 2)
+  expect work(tab) == (["B", "F"], "6 h")
+  crash(tab)
+  expect work(tab) == (["B", "F"], "6 h")
+  tab.click("Take back")
+  expect work(tab).1 == "3 h"
+  tab.type("Voyage", "Two Sisters")
+  expect work(tab) == (["D"], none)
+}
+
+test "an older page's routes and plot never come back once they're removed" {
+  tab = open_after_older_page("ab", 2)
+  for control in ["Remove A", "Remove B", "Discard"] { tab.click(control) }
+  tab.reload()
+  expect work(tab) == ([], none)
+
+  // A crash can leave the older page's plot as it was a minute before.
+  store_plot(tab, :local, 1)
+  tab.reload()
+  expect work(tab) == ([], none)
+}
+
+test "nor do they come back when the new page's storage is damaged" {
+  tab = open_after_older_page("ab", 2)
+  for control in ["Remove A", "Remove B", "Discard"] { tab.click(control) }
+  tab.store(:unsent, each("logbooks", "plots", "taken-in"), "damaged")
+  tab.reload()
+  wait_for_search(tab)
+  tab.click("Save this route")
+  tab.click("Plot your own")
+  tab.reload()
+  expect work(tab) == (["A"], "0 h")
+}
+
+test "what an older page saves in a tab that's still open is taken in too" {
+  tab = open_after_older_page("ab", 2)
+  tab.click("Remove A")
+  store_routes(tab, :local, "abc")
+  store_plot(tab, :local, 3)
+  expect work(tab) == (["B", "C"], "9 h")
+}
+
+test "an older page's route or plot waits for room, and takes nothing's place" {
+  tab = open_tab("/")
+  store_routes(tab, :unsent, "abcdefgh")
+  tab.click("Plot your own")
+  for key in ["right", "enter"] { tab.press(key) }
+  tab.store(:local, "logbooks", `{"by_voyage":[["crossing",{"entries":[{"orders":["wait"]}]}]]}`)
+  store_plot(tab, :local, 2)
+  tab.reload()
+  expect work(tab) == (["A", "B", "C", "D", "E", "F", "G", "H"], "4 h")
+
+  for control in ["Remove C", "Discard"] { tab.click(control) }
+  expect work(tab) == (["A", "B", "C", "D", "E", "F", "G", "H"], "6 h")
+  expect attribute(tab, "[aria-label='Route C'] .stopped", "points") == "100,420 100,420"
+}
+
+test "what couldn't be taken in while storage was full is taken in later" {
+  tab = open_blank_tab()
+  store_routes(tab, :local, "ab")
+  store_plot(tab, :local, 2)
+  tab.set_storage_full(true)
+  tab.visit("/")
+  tab.set_storage_full(false)
+  tab.reload()
+  expect work(tab) == (["A", "B"], "6 h")
+}
+
+test "two tabs that are both open take an older page's work in just once" {
+  (first, second) = (open_planner(), open_planner())
+  store_routes(first, :local, "ab")
+  store_plot(first, :local, 2)
+  for control in ["Remove A", "Take back"] { second.click(control) }
+  expect work(first) == (["B"], "3 h") and work(second) == work(first)
 }

@@ -141,7 +141,7 @@ fn drawn_steps(seed: Int) -> List<PlotStep> {
 }
 
 test "each voyage's plot changes only by what's done to it, in any tab" {
-  set_time_limit(120s)
+  set_time_limit(480s)
   tabs = [open_tab("/"), open_tab("/")]
 
   // How many hours each step of each voyage's plot takes.

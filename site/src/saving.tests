@@ -1,6 +1,6 @@
 import json
 import random
-import test_tabs { BrowserTab, becomes_true, css, open_blank_tab, open_tab, wait }
+import test_tabs { BrowserTab, becomes_true, css, open_tab, wait }
 import ./page_steps {
   attribute, figures, go_all_for, letters, off_center, open_planner, wait_for_search,
 }
@@ -26,13 +26,13 @@ fn entry_found_at(balance: Balance) -> Text {
 }
 
 fn open_with(entries: [Text]) -> BrowserTab {
-  tab = open_blank_tab()
+  tab = open_tab("/")
   tab.store(
-    :local,
+    :unsent,
     "logbooks",
     `{"by_voyage":[["crossing",{"entries":[` + entries.join(",") + "]}]]}",
   )
-  tab.visit("/")
+  tab.reload()
   tab
 }
 

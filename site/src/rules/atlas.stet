@@ -1,8 +1,8 @@
 // Every route that has been found best at some balance, and the region of the triangle where it is.
 //
 // A route's region starts as the part where it's the best of those that have been found. Searching
-// at one of its corners either turns up a better route, which shrinks it, or shows that the route is
-// best there. Once it's best at every corner it's best all through, and the region is settled.
+// at one of its corners either turns up a better route, which shrinks it, or shows that the route
+// is best there. Once it's best at every corner it's best all through, and the region is settled.
 import ./region { Region, is_never_negative, is_same_point, lowest_terms }
 import ./route { Route, is_passage }
 import ./score { Balance, Score, Slope, a_winner_is_better_at_any_balance, is_better, lead }

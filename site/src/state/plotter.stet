@@ -1,6 +1,5 @@
 // The routes that are being plotted by hand. Each voyage has its own, which stays in this browser
 // until it's saved or discarded.
-import json { Json }
 import storage
 import ../rules/logbook { Entry }
 import ../rules/order { Order, Pace }
@@ -9,15 +8,16 @@ import ../rules/route { position_after, sail }
 import ../rules/sea { Cell, columns, rows }
 import ../world/voyages { Voyage }
 import ./clock
+import ./plots { Plots, Steps }
 import ./saved
 import ./voyage
 
-// A plot is its orders as they stood after each step, so that steps can be taken back.
-data Plots { by_voyage: Map<Voyage, List<List<Order>>> = Map() }
-Plots is Json
+// Only `:unsent` outlasts a crash.
+live stored = storage.slot("plots", Plots {}, area: :unsent)
 
-live stored = storage.slot("plots", Plots {})
-live versions = @stored.value.by_voyage.get(voyage.conditions.voyage) else []
+pub live is_unreadable = @stored.is_unreadable
+pub live plots = @stored.value
+live versions = @plots.steps_of(voyage.conditions.voyage)
 
 // The step that would come next: a line to the cell under the pointer, or a wait that was refused.
 type Intent = go(Cell) | wait
@@ -25,7 +25,7 @@ var intent: Intent? = none
 
 pub var pace = Pace.cruise
 
-pub live is_plotting = @stored.value.by_voyage.has(voyage.conditions.voyage)
+pub live is_plotting = @plots.by_voyage.has(voyage.conditions.voyage)
 pub live can_undo = not @versions.is_empty()
 
 // If the conditions change, the plot is cut back to the part that's still safe.
@@ -49,10 +49,16 @@ pub fn begin() {
   @stored.change(it => if not it.by_voyage.has(shown) { it.by_voyage[shown] = [] })
 }
 
-// A plot may end somewhere else on another sea, so the aim and the hour start afresh.
+// Returns whether the voyage's stored plot now has these steps.
+pub fn take_in(owner: Voyage, steps: Steps) -> Bool {
+  @stored.change(it => it.take_in(owner, steps)) and not @stored.has_failed
+}
+
+// A plot may end somewhere else on another sea, or once steps have been put back in it, so the aim
+// and the hour start afresh.
 task take_up_plot {
   run while @is_plotting
-  restart on voyage.conditions
+  restart on voyage.conditions, @versions
 
   look_away()
 }

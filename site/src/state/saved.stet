@@ -7,12 +7,15 @@ import ../rules/route { sail }
 import ../world/voyages { Voyage }
 import ./voyage
 
-data Logbooks { by_voyage: Map<Voyage, Logbook> = Map() }
-Logbooks is Json
+pub data Logbooks { by_voyage: Map<Voyage, Logbook> = Map() }
+pub Logbooks is Json
 
-live stored = storage.slot("logbooks", Logbooks {})
+// Only `:unsent` outlasts a crash.
+live stored = storage.slot("logbooks", Logbooks {}, area: :unsent)
 
-pub live logbook = @stored.value.by_voyage.get(voyage.conditions.voyage) else Logbook()
+pub live is_unreadable = @stored.is_unreadable
+pub live logbooks = @stored.value
+pub live logbook = @logbooks.by_voyage.get(voyage.conditions.voyage) else Logbook()
 pub live entries = @logbook.entries.sorted_by(entry => Int(entry.letter))
 
 // Each entry's route on the sea that's showing, or none if it isn't safe there.
@@ -23,6 +26,11 @@ pub fn save(entry: Entry) -> Bool {
   if add_to(voyage.conditions.voyage, entry) { return true }
   toasts.show("Eight routes are saved already. Remove one to make room.", kind: :warning)
   false
+}
+
+// Returns whether the route is now stored.
+pub fn take_in(book: Voyage, entry: Entry) -> Bool {
+  add_to(book, entry) and not @stored.has_failed
 }
 
 fn add_to(book: Voyage, entry: Entry) -> Bool {
