@@ -1,5 +1,7 @@
+import random
 import test_tabs { BrowserTab, css, wait }
 import ./page_steps { attribute, figures, open_planner, steer_through }
+import ./world/voyages { Voyage }
 
 with test_tabs
 
@@ -67,4 +69,47 @@ test "discarding a plot that has no steps offers nothing" {
   plot_waits(tab, 0)
   tab.click("Discard")
   expect hours(tab) is none and tab.count(css(".toast")) == 0
+}
+
+test "every plot that has steps is in its voyage, or on offer" {
+  set_time_limit(120s)
+  tab = open_planner()
+
+  // Each plot is a number of waits. The offers are in the order of their toasts.
+  var plots = Map<Voyage, Int>(), offers = List<(Voyage, Int)>(), voyage = Voyage.crossing
+  var rng = random.new(each(0..3))
+  for _ in 0..40 {
+    match rng.below(9) {
+      0..=2 => {
+        if not plots.has(voyage) { tab.click("Plot your own") }
+        tab.click("Wait 3 hours")
+        plots.get_or_insert(voyage, 0) += 1
+      }
+      3 => if edit plots.get(voyage) is some(waits) and waits > 0 {
+        tab.click("Take back")
+        waits -= 1
+      }
+      4 | 5 => if plots.swap_remove(voyage) is some(waits) {
+        tab.click("Discard")
+        if waits > 0 { offers.push((voyage, waits)) }
+      }
+      6 | 7 => if not offers.is_empty() {
+        at = rng.below(offers.size)
+        tab.click(css(".toast:nth-of-type({at + 1}) button:not([aria-label])"))
+        (owner, waits) = offers.remove(at)
+        if (plots.get(owner) else 0) == 0 {
+          plots[owner] = waits
+        } else {
+          offers.push((owner, waits))
+        }
+      }
+      else => {
+        voyage = Voyage.all[rng.below(2)]
+        tab.type("Voyage", voyage.label)
+      }
+    }
+
+    expect hours(tab) == plots.get(voyage).map(waits => "{waits * 3} h")
+    expect tab.count(css(".toast")) == offers.size
+  }
 }
