@@ -64,6 +64,19 @@ test "a plot that another is in the way of stays on offer, until it's dismissed 
   expect hours(tab) == "0 h" and tab.count(css(".toast")) == 0
 }
 
+test "an offer doesn't hide the buttons that would make room for it" {
+  set_time_limit(120s)
+  tab = open_planner()
+  plot_waits(tab, 1)
+  tab.click("Discard")
+  plot_waits(tab, 1)
+  tab.click("Undo")
+  for width in [900, 1280, 1920] {
+    tab.resize(width, 800)
+    expect not tab.bounding_box(css(".toast")).overlaps(tab.bounding_box(css(".plotting")))
+  }
+}
+
 test "discarding a plot that has no steps offers nothing" {
   tab = open_planner()
   plot_waits(tab, 0)
@@ -75,7 +88,7 @@ test "every plot that has steps is in its voyage, or on offer" {
   set_time_limit(120s)
   tab = open_planner()
 
-  // Each plot is a number of waits. The offers are in the order of their toasts.
+  // Each plot is a number of waits. The oldest offer is first here, and its toast is last.
   var plots = Map<Voyage, Int>(), offers = List<(Voyage, Int)>(), voyage = Voyage.crossing
   var rng = random.new(each(0..3))
   for _ in 0..40 {
@@ -95,7 +108,7 @@ test "every plot that has steps is in its voyage, or on offer" {
       }
       6 | 7 => if not offers.is_empty() {
         at = rng.below(offers.size)
-        tab.click(css(".toast:nth-of-type({at + 1}) button:not([aria-label])"))
+        tab.click(css(".toast:nth-last-of-type({at + 1}) button:not([aria-label])"))
         (owner, waits) = offers.remove(at)
         if (plots.get(owner) else 0) == 0 {
           plots[owner] = waits

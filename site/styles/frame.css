@@ -59,6 +59,11 @@ p { margin: 0; }
   gap: 14px;
 }
 
+/* Toasts stand to the left of the side panel, since they'd hide its buttons. */
+@media (min-width: 861px) {
+  .toasts { --toasts-inset: auto calc(max(0px, 50vw - 780px) + clamp(330px, 29vw, 430px) + 48px) 16px auto; }
+}
+
 .panel {
   border: 1px solid var(--edge);
   border-radius: 12px;

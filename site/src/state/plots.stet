@@ -18,8 +18,24 @@ pub fn Plots.take_in(edit self, voyage: Voyage, steps: Steps) -> Bool {
   claim result or not steps.starts_with((old self).steps_of(voyage))
 
   // No voyage loses a step.
-  claim every each: Voyage { @steps_of(each).starts_with((old self).steps_of(each)) }
+  claim every other: Voyage { @steps_of(other).starts_with((old self).steps_of(other)) }
 
   if steps.starts_with(@steps_of(voyage)) { @by_voyage[voyage] = steps }
   @steps_of(voyage).starts_with(steps)
+}
+
+// Returns false, and changes nothing, if the voyage has a plot with steps.
+pub fn Plots.put_back(edit self, voyage: Voyage, steps: Steps) -> Bool {
+  claim result == (old self).steps_of(voyage).is_empty()
+  claim if result { @by_voyage.get(voyage) == steps } else { identical(self, old self) }
+
+  // No plot that has steps is replaced, in this voyage or any other.
+  claim every other: Voyage {
+    before = (old self).steps_of(other)
+    before.is_empty() or @steps_of(other) == before
+  }
+
+  if not @steps_of(voyage).is_empty() { return false }
+  @by_voyage[voyage] = steps
+  true
 }

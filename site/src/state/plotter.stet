@@ -1,6 +1,7 @@
 // The routes that are being plotted by hand. Each voyage has its own, which stays in this browser
 // until it's saved or discarded.
 import storage
+import widgets/toasts
 import ../rules/logbook { Entry }
 import ../rules/order { Order, Pace }
 import ../rules/plot { Attempt, attempt, orders_toward }
@@ -63,14 +64,29 @@ task take_up_plot {
   look_away()
 }
 
-fn end() {
+// Returns the steps that the plot had.
+fn end() -> Steps {
   shown = voyage.conditions.voyage
-  _ = @stored.change(it => it.by_voyage.swap_remove(shown))
+  @stored.change(it => it.by_voyage.swap_remove(shown)) else []
 }
 
-pub fn discard() {
-  end()
+pub action discard() {
+  overlap if running
+
+  (owner, steps) = (voyage.conditions.voyage, end())
   Window.focus("plot")
+  if steps.is_empty() { return }
+  plot_name = "plot of {steps.size.with_noun("step", "steps")}"
+  if not await toasts.show_with_button("Discarded a {plot_name}.", "Undo") { return }
+
+  // This is the plot's only copy, so the offer stays until it's taken or dismissed.
+  notice =
+    "{owner.label} has another plot. Save or discard it to make room for the old {plot_name}."
+  while not @stored.change(it => it.put_back(owner, steps)) {
+    if not await toasts.show_with_button(notice, "Put it back", kind: :warning, duration: 0s) {
+      return
+    }
+  }
 }
 
 pub fn set_pace(chosen: Pace) {
@@ -118,7 +134,7 @@ pub fn undo() {
 
 pub fn save() {
   if @route is none or not saved.save(Entry { orders: @orders }) { return }
-  end()
+  _ = end()
   clock.show(0)
   Window.focus("shelf")
 }
