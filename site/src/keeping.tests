@@ -1,7 +1,7 @@
-// An adviser's routes and plots, through crashes and an update of the page.
+// An adviser's routes and plots, through crashes, damage and an update of the page.
 import random
 import test_tabs { BrowserTab, TabStorageArea, css, open_blank_tab, open_tab }
-import ./page_steps { attribute, letters, open_planner, wait_for_search }
+import ./page_steps { attribute, go_all_for, letters, open_planner, wait_for_search }
 
 with test_tabs
 
@@ -150,4 +150,23 @@ test "two tabs that are both open take an older page's work in just once" {
   store_plot(first, :local, 2)
   for control in ["Remove A", "Take back"] { second.click(control) }
   expect work(first) == (["B"], "3 h") and work(second) == work(first)
+}
+
+const routes_notice = "The stored routes couldn't be read"
+
+test "stored routes that can't be read are reported, and saving still works" {
+  tab = open_planner()
+  tab.click("Save this route")
+  expect not tab.screen().contains(routes_notice)
+  text = tab.stored(:unsent, "logbooks") else panic("the route was saved")
+  (before, after) = text.cut_text(`"full"`)
+  tab.store(:unsent, "logbooks", before + `"brisk"` + (after else panic("it has a leg at Full")))
+  tab.reload()
+  expect tab.screen().contains(routes_notice) and not tab.screen().contains("Save a few routes")
+
+  go_all_for(tab, "fuel")
+  tab.click("Save this route")
+  tab.reload()
+  expect tab.texts(css(".saved .origin")) == ["100% fuel, 0% time, 0% calm"]
+  expect not tab.screen().contains(routes_notice)
 }
