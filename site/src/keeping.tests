@@ -1,6 +1,6 @@
 // An adviser's routes and plots, through crashes, damage and an update of the page.
 import random
-import test_tabs { BrowserTab, TabStorageArea, css, open_blank_tab, open_tab }
+import test_tabs { BrowserTab, TabStorageArea, css, open_blank_tab, open_tab, role }
 import ./page_steps { attribute, go_all_for, letters, open_planner, wait_for_search }
 
 with test_tabs
@@ -169,4 +169,23 @@ test "stored routes that can't be read are reported, and saving still works" {
   tab.reload()
   expect tab.texts(css(".saved .origin")) == ["100% fuel, 0% time, 0% calm"]
   expect not tab.screen().contains(routes_notice)
+}
+
+test "any damage to the routes or the plots is reported, whichever page stored them" {
+  (area, key) = (each(TabStorageArea.local, :unsent), each("logbooks", "plots"))
+  tab = open_tab("/")
+  (part, notice) = if key == "plots" {
+    (`["crossing",[["wait"]]]`, "The stored plots couldn't be read")
+  } else {
+    (shelf_text("crossing", "ab"), routes_notice)
+  }
+
+  whole = `{"by_voyage":[` + part + "]}"
+  for damaged in ["", "null", whole[..whole.size / 2], whole.replace("crossing", "atlantis")] {
+    tab.store(area, key, damaged)
+    expect tab.texts(role(:alert)).map(text => text.starts_with(notice)) == [true]
+  }
+
+  tab.store(area, key, whole)
+  expect tab.texts(role(:alert)).is_empty() and work(tab) != ([], none)
 }
