@@ -1,8 +1,8 @@
 // Fuel, Time or Calm Seas: the page's frame.
 import site
 import widgets/toasts
-import ./state/older_page
 import ./state/plotter
+import ./views/damage { DamageNotices }
 import ./views/helm { Helm }
 import ./views/main_chart { MainChart }
 import ./views/ocean { Patterns }
@@ -20,6 +20,7 @@ view Page() {
       <h1>"Fuel, Time " <i>"or"</i> " Calm Seas"</h1>
       <Settings/>
     </header>
+    <DamageNotices/>
     <div class="bridge" id="bridge">
       <MainChart/>
       if plotter.is_plotting { <PlotPanel/> } else { <Helm/> }

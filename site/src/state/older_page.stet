@@ -11,6 +11,10 @@ import ./saved { Logbooks }
 live logbooks = storage.slot("logbooks", Logbooks {})
 live plots = storage.slot("plots", Plots {})
 
+// The older page's damage is never mended, so it's only news until this page has stored its own.
+pub live has_unreadable_routes = @logbooks.is_unreadable and not saved.has_stored_any
+pub live has_unreadable_plots = @plots.is_unreadable and not plotter.has_stored_any
+
 // What has been taken in is never taken again, or it would come back after a removal. This has its
 // own slot, so that it outlasts damage to the others.
 data Sighting { voyage: Voyage, orders: List<Order> }

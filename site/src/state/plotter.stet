@@ -17,6 +17,7 @@ import ./voyage
 live stored = storage.slot("plots", Plots {}, area: :unsent)
 
 pub live is_unreadable = @stored.is_unreadable
+pub live has_stored_any = @stored.found is not none
 pub live plots = @stored.value
 live versions = @plots.steps_of(voyage.conditions.voyage)
 

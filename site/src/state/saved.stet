@@ -14,6 +14,7 @@ pub Logbooks is Json
 live stored = storage.slot("logbooks", Logbooks {}, area: :unsent)
 
 pub live is_unreadable = @stored.is_unreadable
+pub live has_stored_any = @stored.found is not none
 pub live logbooks = @stored.value
 pub live logbook = @logbooks.by_voyage.get(voyage.conditions.voyage) else Logbook()
 pub live entries = @logbook.entries.sorted_by(entry => Int(entry.letter))

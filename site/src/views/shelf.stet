@@ -15,6 +15,7 @@ import ../state/plotter
 import ../state/saved
 import ../state/voyage
 import ../wording { day_and_time, obstacle_text, savings }
+import ./damage
 import ./figures { Figures }
 import ./ocean { Land, Waters }
 import ./profile { Profile, Report }
@@ -28,7 +29,11 @@ pub view Shelf() {
     </header>
     if saved.entries.is_empty() {
       <p class="panel empty-shelf">
-        "Save a few routes for the captain, and they'll sail here side by side."
+        if damage.are_routes_unreadable {
+          "The routes that were saved here couldn't be read."
+        } else {
+          "Save a few routes for the captain, and they'll sail here side by side."
+        }
       </p>
     }
     <div class="cards">
