@@ -1,6 +1,6 @@
 import random
 import test_tabs { BrowserTab, css, open_tab, wait }
-import ./page_steps { attribute, figures, open_planner, point_at_cell, steer_for }
+import ./page_steps { attribute, figures, open_planner, point_at_cell, steer_for, steer_through }
 import ./world/voyages { Voyage }
 
 with test_tabs
@@ -198,4 +198,20 @@ test "after any step, the chart has the weather of the hour that the advice name
     says = advice(tab)
     if says.ends_with(":00.") { expect says.ends_with("{tab.texts(css(".now"))[0]}.") }
   }
+}
+
+test "a finished plot is kept for as long as its route can't be stored" {
+  set_time_limit(120s)
+  tab = start_plotting()
+  steer_through(tab, "Full", [(12, 15), (17, 15), (19, 7), (27, 7)])
+  tab.set_storage_full(true)
+  for _ in 0..2 {
+    tab.click("Save and compare")
+    expect tab.count(css(chart)) == 1
+  }
+
+  tab.set_storage_full(false)
+  tab.click("Save and compare")
+  tab.reload()
+  expect tab.texts(css(".saved .origin")) == ["Plotted by hand"] and tab.count(css(chart)) == 0
 }
