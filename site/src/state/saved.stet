@@ -22,9 +22,9 @@ pub live entries = @logbook.entries.sorted_by(entry => Int(entry.letter))
 // Each entry's route on the sea that's showing, or none if it isn't safe there.
 pub live routes = @entries.map(entry => sail(voyage.sea, entry.orders))
 
-// Returns false if there was no room.
+// Returns false if there was no room, on the shelf or in the browser's storage.
 pub fn save(entry: Entry) -> Bool {
-  if add_to(voyage.conditions.voyage, entry) { return true }
+  if add_to(voyage.conditions.voyage, entry) { return not @stored.has_failed }
   toasts.show("Eight routes are saved already. Remove one to make room.", kind: :warning)
   false
 }
