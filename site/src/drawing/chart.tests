@@ -1,4 +1,5 @@
-import ../rules/test_seas { add_waves, flat_sea }
+import ../rules/sea { Weather }
+import ../rules/test_seas { add_waves, flat_sea, set_weather }
 
 test "the hatched squares are the cells that are over the limit at that hour" {
   var sea = flat_sea()
@@ -18,6 +19,6 @@ test "a cell is shaded for each height that its waves pass" {
 
 test "an arrow points the way that the wind blows" {
   var sea = flat_sea()
-  sea.forecast[Cell { x: 2, y: 0 }.index()].wind_south = 20
+  set_weather(edit sea, 2, 0, 0, Weather { wind_south: 20 })
   expect wind_arrows(sea, 0).starts_with("M100,13L100,27M") and wind_arrows(sea, 1) == ""
 }

@@ -43,7 +43,7 @@ fn cells_touched(from: Cell, move: Move, step: Int) -> List<Cell> {
 // The weather in a cell, or none if a ship may not be there at that hour.
 fn open_water(sea: Sea, cell: Cell, hour: Int) -> Weather? {
   if not (0 <= cell.x < 30 and 0 <= cell.y < 18 and 0 <= hour < 168) { return none }
-  weather = sea.forecast[540 * hour + 30 * cell.y + cell.x]
+  weather = sea.forecast[540 * (18 + hour - sea.hours_late) + 30 * cell.y + cell.x]
   if sea.land[30 * cell.y + cell.x] or weather.waves > sea.limit { none } else { weather }
 }
 

@@ -8,6 +8,13 @@ pub const cell_miles = 60
 // Hours count from the moment of sailing. A ship has to be in port when the forecast ends.
 pub const forecast_hours = 168
 
+// A timing is how many hours late all the weather comes, and is negative if it comes early.
+pub const most_hours_off = 18
+pub type HoursLate = Int where -most_hours_off <= it <= most_hours_off
+
+// The forecast runs past both ends of the week, so that it has the weather for every timing.
+pub const forecast_size = cell_count * (forecast_hours + 2 * most_hours_off)
+
 // x runs east and y runs south.
 pub data Cell { x: Int, y: Int }
 
@@ -18,10 +25,12 @@ pub data Sea {
   start: Cell,
   goal: Cell,
   land: List<Bool>,
-  forecast: List<Weather>,
+  forecast: Frozen<List<Weather>>,
+  // The timing that's showing.
+  hours_late: HoursLate,
   // The highest waves that the ship may meet, in tenths of a meter.
   limit: Int,
-} where land.size == cell_count and forecast.size == cell_count * forecast_hours
+} where land.size == cell_count and forecast.size == forecast_size
 
 pub fn Cell.is_on_grid(self) -> Bool { 0 <= @x < columns and 0 <= @y < rows }
 
@@ -33,7 +42,11 @@ pub fn Sea.is_land(self, cell: Cell) -> Bool { @land[cell.index()] }
 
 // The weather from `hour` until the next hour begins.
 pub fn Sea.weather(self, cell: Cell, hour: Int) -> Weather {
-  @forecast[hour * cell_count + cell.index()]
+  @forecast[forecast_index(cell, hour - @hours_late)]
+}
+
+pub fn forecast_index(cell: Cell, hour: Int) -> Int {
+  (hour + most_hours_off) * cell_count + cell.index()
 }
 
 // The claims say where a ship may be in these words of their own, so that a slip in `is_clear`
@@ -44,9 +57,11 @@ pub spec fn is_open_water(sea: Sea, cell: Cell, hour: Int) -> Bool {
   not sea.land[cell.y * columns + cell.x] and forecast_for(sea, cell, hour).waves <= sea.limit
 }
 
-// The forecast runs through each hour's rows from the north, and each row from the west.
+// The forecast begins 18 hours before the week. It runs through each hour's rows from the north,
+// and each row from the west.
 pub spec fn forecast_for(sea: Sea, cell: Cell, hour: Int) -> Weather {
-  sea.forecast.get((hour * rows + cell.y) * columns + cell.x) else Weather {}
+  sea.forecast.get(((18 + hour - sea.hours_late) * rows + cell.y) * columns + cell.x)
+    else Weather {}
 }
 
 // Whether a ship may be in this cell during this hour.

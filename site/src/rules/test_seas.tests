@@ -2,7 +2,7 @@
 import random
 import ./leg { Course }
 import ./model { all_orders }
-import ./sea { Cell, Sea, Weather, cell_count, forecast_hours }
+import ./sea { Cell, Sea, Weather, cell_count, forecast_hours, forecast_index, forecast_size }
 
 // Flat water with no land, and a limit of 6 m.
 pub fn flat_sea(start: Cell = Cell { x: 2, y: 5 }, goal: Cell = Cell { x: 6, y: 5 }) -> Sea {
@@ -10,7 +10,8 @@ pub fn flat_sea(start: Cell = Cell { x: 2, y: 5 }, goal: Cell = Cell { x: 6, y: 
     start,
     goal,
     land: List.filled(cell_count, false),
-    forecast: List.filled(cell_count * forecast_hours, Weather {}),
+    forecast: Frozen.of(List.filled(forecast_size, Weather {})),
+    hours_late: 0,
     limit: 60,
   }
 }
@@ -18,7 +19,7 @@ pub fn flat_sea(start: Cell = Cell { x: 2, y: 5 }, goal: Cell = Cell { x: 6, y: 
 pub fn add_land(edit sea: Sea, x: Int, y: Int) { sea.land[Cell { x, y }.index()] = true }
 
 pub fn set_weather(edit sea: Sea, x: Int, y: Int, hour: Int, weather: Weather) {
-  sea.forecast[hour * cell_count + Cell { x, y }.index()] = weather
+  sea.forecast.edit_value((edit all) => all[forecast_index(Cell { x, y }, hour)] = weather)
 }
 
 // Raises waves in one cell, from hour `from` until hour `until` begins.
@@ -30,9 +31,9 @@ pub fn add_waves(
   from: Int = 0,
   until: Int = forecast_hours,
 ) {
-  for hour in from..until {
-    sea.forecast[hour * cell_count + Cell { x, y }.index()].waves = waves
-  }
+  sea.forecast.edit_value((edit all) => {
+    for hour in from..until { all[forecast_index(Cell { x, y }, hour)].waves = waves }
+  })
 }
 
 // A pond of 4 by 3 cells, which a gale closes at `closing_hour`. It has few enough routes to list.
@@ -63,10 +64,13 @@ pub fn squally_pond(seed: Int) -> Sea {
 // The same pond, with a wind of its own in each cell at each hour.
 pub fn windy_pond(seed: Int) -> Sea {
   var sea = squally_pond(seed), rng = random.new(seed)
-  for edit weather in sea.forecast[..17 * cell_count] {
-    weather.wind_east = i8(rng.below(121) - 60)
-    weather.wind_south = i8(rng.below(121) - 60)
-  }
+  week_start = forecast_index(Cell { x: 0, y: 0 }, 0)
+  sea.forecast.edit_value((edit all) => {
+    for edit weather in all[week_start..week_start + 17 * cell_count] {
+      weather.wind_east = i8(rng.below(121) - 60)
+      weather.wind_south = i8(rng.below(121) - 60)
+    }
+  })
 
   sea
 }
@@ -76,13 +80,11 @@ pub fn windy_pond(seed: Int) -> Sea {
 pub fn wild_sea(seed: Int) -> Sea {
   var sea = flat_sea(), rng = random.new(seed)
   for edit is_land in sea.land { is_land = rng.below(25) == 0 }
-  for edit weather in sea.forecast {
-    weather = Weather {
-      waves: if rng.below(40) == 0 { 61 } else { u8(5 * rng.below(13)) },
-      wind_east: i8(rng.below(121) - 60),
-      wind_south: i8(rng.below(121) - 60),
-    }
-  }
+  sea.forecast = Frozen.of(List.filled_by(forecast_size, _ => Weather {
+    waves: if rng.below(40) == 0 { 61 } else { u8(5 * rng.below(13)) },
+    wind_east: i8(rng.below(121) - 60),
+    wind_south: i8(rng.below(121) - 60),
+  }))
 
   sea
 }

@@ -31,7 +31,8 @@ pub fn Conditions.sea(self) -> Sea {
     start: ocean.start.roads,
     goal: ocean.goal.roads,
     land: land_cells(ocean),
-    forecast: forecast(ocean, @timing.hours_late),
+    forecast: Frozen.of(forecast(ocean)),
+    hours_late: @timing.hours_late,
     limit: @limit * 10,
   }
 }

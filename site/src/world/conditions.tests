@@ -3,7 +3,7 @@ import ../rules/atlas { Atlas }
 import ../rules/model
 import ../rules/network { Network }
 import ../rules/score { Balance, Score, even, only_calm, only_fuel, only_time }
-import ../rules/sea { cell_count }
+import ../rules/sea { Cell, Weather, cell_count, forecast_hours }
 import ../rules/search { best_route }
 
 test "on each ocean, the plain model allows the best routes' legs, and gives them the same costs" {
@@ -39,11 +39,18 @@ test "on a real ocean, a finished triangle agrees with fresh searches" {
   }
 }
 
+fn week_of(timing: Timing) -> List<Weather> {
+  sea = Conditions { timing }.sea()
+  List.filled_by(
+    cell_count * forecast_hours,
+    at => sea.weather(Cell.from_index(at % cell_count), at / cell_count),
+  )
+}
+
 test "an early or a late storm brings each hour's weather 18 hours sooner or later" {
-  (early, on_time, late) =
-    (Conditions { timing: :early }.sea(), Conditions {}.sea(), Conditions { timing: :late }.sea())
+  (early, on_time, late) = (week_of(:early), week_of(:on_time), week_of(:late))
   shift = 18 * cell_count
-  expect early.forecast[..early.forecast.size - shift] == on_time.forecast[shift..]
-  expect late.forecast[shift..] == on_time.forecast[..on_time.forecast.size - shift]
-  expect early.forecast[..cell_count] != on_time.forecast[..cell_count]
+  expect early[..early.size - shift] == on_time[shift..]
+  expect late[shift..] == on_time[..on_time.size - shift]
+  expect early[..cell_count] != on_time[..cell_count]
 }

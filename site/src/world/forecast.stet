@@ -1,6 +1,6 @@
 // The moving weather: a swell that drifts east, and storms on top of it.
 import extra/perlin
-import ../rules/sea { Cell, Weather, cell_count, forecast_hours }
+import ../rules/sea { Cell, Weather, cell_count, forecast_hours, most_hours_off }
 import ./voyages { Ocean, Storm }
 
 const westerly_knots = 9.0
@@ -26,13 +26,13 @@ fn strength(storm: Storm, hour: F64) -> F64 {
   storm.meters * (-age * age).exp()
 }
 
-// The weather in every cell at every hour, if the storms run `hours_late` behind their tracks.
-pub fn forecast(ocean: Ocean, hours_late: Int) -> List<Weather> {
+// The weather in every cell, at every hour that some timing brings into the week.
+pub fn forecast(ocean: Ocean) -> List<Weather> {
   var all = List<Weather>()
-  for hour in 0..forecast_hours {
+  for hour in -most_hours_off..forecast_hours + most_hours_off {
     for index in 0..cell_count {
       cell = Cell.from_index(index)
-      all.push(weather_at(ocean, F64(cell.x), F64(cell.y), F64(hour - hours_late)))
+      all.push(weather_at(ocean, F64(cell.x), F64(cell.y), F64(hour)))
     }
   }
 
