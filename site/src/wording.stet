@@ -56,7 +56,23 @@ pub fn obstacle_text(obstacle: Obstacle) -> Text {
     :edge_of_chart => "It would leave the chart."
     :end_of_forecast => "It would still be at sea when the forecast ends."
     :waves(height, hour) => "It would meet {tenths(height)} m waves on {day_and_time(hour)}."
+    :waves_if(hours_late, height, hour) =>
+      "{supposing(hours_late)}, it would meet {tenths(height)} m waves on {day_and_time(hour)}."
   }
+}
+
+fn supposing(hours_late: Int) -> Text {
+  if hours_late == 0 { return "As forecast" }
+  side = if hours_late < 0 { "early" } else { "late" }
+  "If the storm is {hours_late.abs().with_noun("hour", "hours")} {side}"
+}
+
+test "a reason names any timing but the one that's showing" {
+  waves = "would meet 7.1 m waves on Tue 23:00."
+  expect obstacle_text(:waves(71, 47)) == "It {waves}"
+  expect obstacle_text(:waves_if(0, 71, 47)) == "As forecast, it {waves}"
+  expect obstacle_text(:waves_if(-6, 71, 47)) == "If the storm is 6 hours early, it {waves}"
+  expect obstacle_text(:waves_if(1, 71, 47)) == "If the storm is 1 hour late, it {waves}"
 }
 
 pub fn heading_text(order: Order) -> Text {

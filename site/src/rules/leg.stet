@@ -24,7 +24,7 @@ pub spec fn touches(course: Course, minute: Int, cell: Cell) -> Bool {
 }
 
 // At no minute of the leg is the ship off the chart, on land, or in waves that are over its limit
-// at that hour.
+// at that hour in any timing that counts.
 pub spec fn is_safe(sea: Sea, course: Course) -> Bool {
   every minute in 0..60 * course.order.hours() {
     every cell: Cell {

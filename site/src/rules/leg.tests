@@ -1,7 +1,9 @@
 import ./model
 import ./order { Pace }
 import ./score { Score }
-import ./test_seas { add_land, add_waves, flat_sea, many_courses, set_weather, wild_sea }
+import ./test_seas {
+  add_land, add_waves, flat_sea, many_courses, set_weather, uncertain_sea, wild_sea, with_margin,
+}
 
 const here = Cell { x: 2, y: 5 }
 
@@ -79,6 +81,44 @@ test "the wind comes from the cell that has the highest waves" {
 
 test "every order is allowed just where the plain model allows it, and costs the same" {
   (sea, courses) = (wild_sea(each(0..3)), many_courses())
+  for course in courses {
+    score = judge(sea, course).map(leg => {
+      Score { fuel: leg.fuel, hours: leg.course.order.hours(), roughness: leg.roughness }
+    })
+
+    expect score == model.leg_score(sea, course.from, course.hour, course.order)
+  }
+
+  expect courses.size / 10 < courses.count(course => judge(sea, course) is not none)
+}
+
+test "a margin counts every hour from that many early to that many late, and no further" {
+  // The ship is in this cell in hours 12 to 15, so waves at hour 6 are in its way if 6 hours late.
+  (hour, is_in_the_way) =
+    each((5, false), (6, true), (9, true), (19, true), (21, true), (22, false))
+  var sea = flat_sea()
+  add_waves(edit sea, 3, 5, 61, from: hour, until: hour + 1)
+  expect judge(sea, slow_east) is not none
+  expect (judge(with_margin(sea, 6), slow_east) is none) == is_in_the_way
+}
+
+test "the timing that's showing always counts, and the forecast's own only with a margin" {
+  var sea = flat_sea()
+  add_waves(edit sea, 3, 5, 61, from: 14, until: 15)
+  expect judge(sea.in_timing(18), slow_east) is not none
+  expect judge(with_margin(sea.in_timing(18), 6), slow_east) is none
+
+  later = Course { ..slow_east, hour: 10 + 18 }
+  expect judge(with_margin(sea, 6), later) is not none
+  expect judge(with_margin(sea.in_timing(18), 6), later) is none
+
+  // Nor do the timings between the margin and the one that's showing.
+  expect judge(with_margin(sea.in_timing(18), 6), Course { ..slow_east, hour: 22 }) is not none
+}
+
+test "with a margin too, the plain model allows the same orders, and gives them the same costs" {
+  (hours_late, margin) = each((0, 6), (-18, 6), (18, 12), (0, 18), (18, 0))
+  (sea, courses) = (uncertain_sea(margin, hours_late, margin), many_courses())
   for course in courses {
     score = judge(sea, course).map(leg => {
       Score { fuel: leg.fuel, hours: leg.course.order.hours(), roughness: leg.roughness }

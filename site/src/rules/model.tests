@@ -40,11 +40,41 @@ fn cells_touched(from: Cell, move: Move, step: Int) -> List<Cell> {
   cells
 }
 
+// The timings that count: the one that's showing, and then the rest from the forecast's outward.
+fn timings(sea: Sea) -> List<Int> {
+  var all: List<Int> = [sea.hours_late]
+  if sea.forecast.margin > 0 { all.push(0) }
+  for off in 1..=sea.forecast.margin { all.append([-off, off]) }
+  all
+}
+
+// A storm that's late brings the weather that was forecast for that many hours before.
+fn weather_if(sea: Sea, hours_late: Int, cell: Cell, hour: Int) -> Weather {
+  sea.forecast.weather[540 * (18 + hour - hours_late) + 30 * cell.y + cell.x]
+}
+
 // The weather in a cell, or none if a ship may not be there at that hour.
 fn open_water(sea: Sea, cell: Cell, hour: Int) -> Weather? {
   if not (0 <= cell.x < 30 and 0 <= cell.y < 18 and 0 <= hour < 168) { return none }
-  weather = sea.forecast[540 * (18 + hour - sea.hours_late) + 30 * cell.y + cell.x]
-  if sea.land[30 * cell.y + cell.x] or weather.waves > sea.limit { none } else { weather }
+  if sea.land[30 * cell.y + cell.x] { return none }
+  if timings(sea).any(it => weather_if(sea, it, cell, hour).waves > sea.limit) { return none }
+  weather_if(sea, sea.hours_late, cell, hour)
+}
+
+// The first hour at which a leg is over the limit, and the timing that the reason should name. The
+// leg has to be clear of land, and inside the chart and the week.
+pub fn first_breach(sea: Sea, from: Cell, hour: Int, order: Order) -> (Int, Int)? {
+  move = move_for(order)
+  for step in 0..move.hours {
+    cells = cells_touched(from, move, step)
+    for hours_late in timings(sea) {
+      if cells.any(cell => weather_if(sea, hours_late, cell, hour + step).waves > sea.limit) {
+        return (hour + step, hours_late)
+      }
+    }
+  }
+
+  none
 }
 
 // The weather that counts for each hour of a leg, or none if the leg isn't allowed.

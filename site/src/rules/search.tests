@@ -1,6 +1,6 @@
 import ./model
 import ./score { only_calm, only_fuel, only_time }
-import ./test_seas { add_land, add_waves, pond, squally_pond, windy_pond }
+import ./test_seas { add_land, add_waves, pond, squally_pond, windy_pond, with_margin }
 
 const slow = Order.steam(:e, :slow)
 const full = Order.steam(:e, :full)
@@ -57,5 +57,18 @@ test "in wind too, the search's route is the model's best, and breaks ties as it
     best = best_route(network, balance) else panic("the pond can be crossed")
     expect scores.has(best.score)
     expect model.cost(balance, best.score) == scores.map(score => model.cost(balance, score)).min()
+  }
+}
+
+test "with a margin, the search's route is the best of those that the model allows in every timing" {
+  (seed, hours_late) = each((0, 0), (1, 3), (2, 0), (3, -1))
+  sea = with_margin(windy_pond(seed).in_timing(hours_late), 2)
+  scores = model.every_score(sea, sea.start)
+  expect 0 < scores.size < model.every_score(with_margin(sea, 0), sea.start).size
+  network = Network(sea)
+  for (fuel, time, calm) in [(1, 0, 0), (0, 1, 0), (0, 0, 1), (5, 2, 1)] {
+    balance = Balance { fuel, time, calm }
+    expect best_route(network, balance).map(route => model.cost(balance, route.score))
+      == scores.map(score => model.cost(balance, score)).min()
   }
 }

@@ -2,7 +2,10 @@
 import random
 import ./leg { Course }
 import ./model { all_orders }
-import ./sea { Cell, Sea, Weather, cell_count, forecast_hours, forecast_index, forecast_size }
+import ./sea {
+  Cell, Forecast, HoursLate, HoursOff, Sea, Weather, cell_count, forecast_hours, forecast_index,
+  forecast_size,
+}
 
 // Flat water with no land, and a limit of 6 m.
 pub fn flat_sea(start: Cell = Cell { x: 2, y: 5 }, goal: Cell = Cell { x: 6, y: 5 }) -> Sea {
@@ -10,7 +13,7 @@ pub fn flat_sea(start: Cell = Cell { x: 2, y: 5 }, goal: Cell = Cell { x: 6, y: 
     start,
     goal,
     land: List.filled(cell_count, false),
-    forecast: Frozen.of(List.filled(forecast_size, Weather {})),
+    forecast: Forecast(List.filled(forecast_size, Weather {})),
     hours_late: 0,
     limit: 60,
   }
@@ -18,8 +21,18 @@ pub fn flat_sea(start: Cell = Cell { x: 2, y: 5 }, goal: Cell = Cell { x: 6, y: 
 
 pub fn add_land(edit sea: Sea, x: Int, y: Int) { sea.land[Cell { x, y }.index()] = true }
 
+pub fn with_margin(sea: Sea, margin: HoursOff) -> Sea {
+  Sea { ..sea, forecast: Forecast(sea.forecast.weather.value, margin: margin) }
+}
+
+fn change_weather(edit sea: Sea, change: fn(edit List<Weather>)) {
+  var all = sea.forecast.weather.value
+  change(edit all)
+  sea.forecast = Forecast(all, margin: sea.forecast.margin)
+}
+
 pub fn set_weather(edit sea: Sea, x: Int, y: Int, hour: Int, weather: Weather) {
-  sea.forecast.edit_value((edit all) => all[forecast_index(Cell { x, y }, hour)] = weather)
+  change_weather(edit sea, (edit all) => all[forecast_index(Cell { x, y }, hour)] = weather)
 }
 
 // Raises waves in one cell, from hour `from` until hour `until` begins.
@@ -31,7 +44,7 @@ pub fn add_waves(
   from: Int = 0,
   until: Int = forecast_hours,
 ) {
-  sea.forecast.edit_value((edit all) => {
+  change_weather(edit sea, (edit all) => {
     for hour in from..until { all[forecast_index(Cell { x, y }, hour)].waves = waves }
   })
 }
@@ -65,7 +78,7 @@ pub fn squally_pond(seed: Int) -> Sea {
 pub fn windy_pond(seed: Int) -> Sea {
   var sea = squally_pond(seed), rng = random.new(seed)
   week_start = forecast_index(Cell { x: 0, y: 0 }, 0)
-  sea.forecast.edit_value((edit all) => {
+  change_weather(edit sea, (edit all) => {
     for edit weather in all[week_start..week_start + 17 * cell_count] {
       weather.wind_east = i8(rng.below(121) - 60)
       weather.wind_south = i8(rng.below(121) - 60)
@@ -80,13 +93,25 @@ pub fn windy_pond(seed: Int) -> Sea {
 pub fn wild_sea(seed: Int) -> Sea {
   var sea = flat_sea(), rng = random.new(seed)
   for edit is_land in sea.land { is_land = rng.below(25) == 0 }
-  sea.forecast = Frozen.of(List.filled_by(forecast_size, _ => Weather {
+  sea.forecast = Forecast(List.filled_by(forecast_size, _ => Weather {
     waves: if rng.below(40) == 0 { 61 } else { u8(5 * rng.below(13)) },
     wind_east: i8(rng.below(121) - 60),
     wind_south: i8(rng.below(121) - 60),
   }))
 
   sea
+}
+
+// A wild sea with so few waves over the limit that many legs are clear of them in every timing.
+pub fn uncertain_sea(seed: Int, hours_late: HoursLate, margin: HoursOff) -> Sea {
+  var sea = wild_sea(seed), rng = random.new(seed)
+  change_weather(edit sea, (edit all) => {
+    for edit weather in all {
+      if weather.waves > 60 and rng.below(3) > 0 { weather.waves = 60 }
+    }
+  })
+
+  with_margin(sea.in_timing(hours_late), margin)
 }
 
 // Every order, from each edge and corner of the chart and from its middle, at the first hours of

@@ -1,6 +1,6 @@
 // What the planner can choose about a voyage, and the sea that comes of it.
 import json { Json }
-import ../rules/sea { Sea }
+import ../rules/sea { Forecast, Sea }
 import ./forecast { forecast }
 import ./land { land_cells }
 import ./voyages { Voyage }
@@ -31,7 +31,7 @@ pub fn Conditions.sea(self) -> Sea {
     start: ocean.start.roads,
     goal: ocean.goal.roads,
     land: land_cells(ocean),
-    forecast: Frozen.of(forecast(ocean)),
+    forecast: Forecast(forecast(ocean)),
     hours_late: @timing.hours_late,
     limit: @limit * 10,
   }
