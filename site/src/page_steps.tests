@@ -56,3 +56,13 @@ pub fn steer_through(tab: BrowserTab, pace: Str, cells: [(Int, Int)]) {
   tab.click(pace)
   for (x, y) in cells { steer_for(tab, x, y) }
 }
+
+pub fn save_plot(tab: BrowserTab, stretches: [(Str, List<(Int, Int)>)]) {
+  tab.click("Plot your own")
+  for (pace, cells) in stretches { steer_through(tab, pace, cells) }
+  tab.click("Save and compare")
+}
+
+pub fn card(tab: BrowserTab, letter: Str, part: Str) -> Text {
+  tab.texts(css("[aria-label='Route {letter}'] {part}")).join(" / ")
+}

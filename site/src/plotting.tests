@@ -184,13 +184,14 @@ test "after any step, the chart has the weather of the hour that the advice name
   tab = start_plotting()
   var rng = random.new(each(0..2))
   for _ in 0..40 {
-    match rng.below(10) {
+    match rng.below(11) {
       0..=2 => tab.press_in(css(chart), ["right", "right", "up", "down"][rng.below(4)])
       3 => tab.press_in(css(chart), "enter")
       4 | 5 => tab.click(["Slow", "Cruise", "Full", "Wait 3 hours"][rng.below(4)])
       6 => tab.type("Wave limit", ["2 m", "7 m"][rng.below(2)])
       7 => tab.type("Storm", ["18 hours early", "18 hours late"][rng.below(2)])
       8 => tab.type("Voyage", Voyage.all[rng.below(2)].label)
+      9 => tab.type("Storm margin", ["None", "18 hours"][rng.below(2)])
       else => tab.reload()
     }
 

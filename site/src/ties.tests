@@ -1,18 +1,8 @@
 // Saved routes that tie with another on some of the three measures, or on all of them.
 import test_tabs { BrowserTab, becomes_true, css }
-import ./page_steps { figures, go_all_for, open_planner, steer_through }
+import ./page_steps { card, figures, go_all_for, open_planner, save_plot }
 
 with test_tabs
-
-fn card(tab: BrowserTab, letter: Str, part: Str) -> Text {
-  tab.texts(css("[aria-label='Route {letter}'] {part}")).join(" / ")
-}
-
-fn save_plot(tab: BrowserTab, stretches: [(Str, List<(Int, Int)>)]) {
-  tab.click("Plot your own")
-  for (pace, cells) in stretches { steer_through(tab, pace, cells) }
-  tab.click("Save and compare")
-}
 
 // No found route is ever dropped, so one that has no mark by then never had one.
 fn chart_the_rest(tab: BrowserTab) {

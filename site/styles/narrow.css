@@ -11,7 +11,7 @@
 
 /* The chart is drawn at under half its size here, so its lines and words are heavier. */
 @media (max-width: 600px) {
-  .settings { display: grid; grid-template-columns: 1.5fr 1.3fr auto; gap: 8px; width: 100%; }
+  .settings { display: grid; grid-template-columns: 1fr 1fr; gap: 8px; width: 100%; }
   .settings label { display: grid; gap: 2px; font-size: 0.8rem; }
   .settings select { width: 100%; min-width: 0; padding-left: 8px; font-size: 0.85rem; }
 

@@ -144,7 +144,7 @@ pub fn save() {
 fn show_weather() {
   shown = @preview else @plot
   clock.show(
-    if shown.obstacle is some(:waves(_, hour)) {
+    if shown.obstacle is some(:waves(_, hour) | :waves_if(_, _, hour)) {
       hour
     } else {
       position_after(voyage.sea, shown.legs).1

@@ -1,6 +1,6 @@
 // The voyage that's being planned.
 import storage
-import ../world/conditions { Conditions, LimitMeters, Timing }
+import ../world/conditions { Conditions, LimitMeters, MarginHours, Timing }
 import ../world/voyages { Voyage }
 
 live stored = storage.slot("conditions", Conditions {})
@@ -14,3 +14,5 @@ pub fn choose(voyage: Voyage) { @stored.change(it => it.voyage = voyage) }
 pub fn set_limit(limit: LimitMeters) { @stored.change(it => it.limit = limit) }
 
 pub fn set_timing(timing: Timing) { @stored.change(it => it.timing = timing) }
+
+pub fn set_margin(margin: MarginHours) { @stored.change(it => it.margin = margin) }

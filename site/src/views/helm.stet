@@ -34,6 +34,10 @@ pub view Helm() {
 
 fn why_no_route() -> Text {
   if not explorer.atlas.has_no_route() { return "Reading the forecast…" }
+  if voyage.conditions.margin > 0 {
+    return "No route gets there this week within the ship's wave limit in every timing. Try a smaller margin or a higher limit."
+  }
+
   "No route gets there this week within the ship's wave limit. Try a higher one."
 }
 

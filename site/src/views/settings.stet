@@ -1,6 +1,7 @@
 // The controls for the conditions.
+import ../rules/sea { most_hours_off }
 import ../state/voyage
-import ../world/conditions { Timing, highest_limit, lowest_limit }
+import ../world/conditions { Timing, highest_limit, lowest_limit, margin_step }
 import ../world/voyages { Voyage }
 
 pub view Settings() {
@@ -15,6 +16,14 @@ pub view Settings() {
       "Storm"
       <select value={voyage.conditions.timing} on.change={voyage.set_timing(value)}>
         for choice in Timing.all { <option value={choice.name}>{choice.label}</option> }
+      </select>
+    </label>
+    <label>
+      "Storm margin"
+      <select value={voyage.conditions.margin} on.change={voyage.set_margin(value)}>
+        for hours in 0..=most_hours_off by margin_step {
+          <option value={hours}>if hours == 0 { "None" } else { "{hours} hours" }</option>
+        }
       </select>
     </label>
     <label>

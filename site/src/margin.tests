@@ -1,0 +1,169 @@
+// Planning for a storm that may come early or late.
+import test_tabs { BrowserTab, becomes_true, css, open_tab }
+import ./page_steps {
+  attribute, card, figures, go_all_for, letters, open_planner, save_plot, steer_for, steer_through,
+  wait_for_search,
+}
+
+with test_tabs
+
+fn corner(tab: BrowserTab, measure: Str) -> Text {
+  go_all_for(tab, measure)
+  figures(tab).join(" / ")
+}
+
+test "a corner gives the best of the routes that are safe in every timing that counts" {
+  set_time_limit(120s)
+  (margin, storm, measure, best) = each(
+    ("None", "As forecast", "time", "358.9 t / 80 h / 230.3 pts"),
+    ("None", "As forecast", "fuel", "123.7 t / 159 h / 128.8 pts"),
+    ("None", "18 hours late", "time", "331.2 t / 78 h / 86.1 pts"),
+    ("6 hours", "As forecast", "time", "348.2 t / 82 h / 123.3 pts"),
+    ("12 hours", "As forecast", "time", "348.2 t / 82 h / 123.3 pts"),
+    ("18 hours", "As forecast", "time", "338.6 t / 84 h / 53.4 pts"),
+    ("18 hours", "As forecast", "fuel", "124.7 t / 165 h / 54.5 pts"),
+    ("6 hours", "18 hours early", "time", "388.4 t / 84 h / 281.4 pts"),
+  )
+  tab = open_tab("/")
+  tab.type("Storm margin", margin)
+  tab.type("Storm", storm)
+  expect corner(tab, measure) == best
+}
+
+test "raising the margin takes the routes that were found without it off the chart at once" {
+  tab = open_planner()
+  go_all_for(tab, "time")
+  tab.type("Storm margin", "18 hours")
+  expect tab.count(css(".track, .thread, .region")) == 0
+  wait_for_search(tab)
+  expect figures(tab) == ["338.6 t", "84 h", "53.4 pts"]
+  tab.type("Storm margin", "None")
+  expect figures(tab) == ["358.9 t", "80 h", "230.3 pts"]
+}
+
+test "a saved route that the margin rules out is kept, but isn't played and beats nothing" {
+  set_time_limit(120s)
+  tab = open_planner()
+  go_all_for(tab, "time")
+  tab.click("Save this route")
+  save_plot(tab, [("Full", [(8, 7), (12, 7), (16, 5), (17, 5), (19, 7), (27, 7)])])
+  expect card(tab, "B", "dd") == "380.1 t / 82 h / 236.3 pts"
+  expect card(tab, "B", ".badge") == "Beaten by A"
+  (cards, line) =
+    (tab.texts(css(".saved")), attribute(tab, "[aria-label='Route A'] .track", "points"))
+
+  tab.type("Storm margin", "6 hours")
+  expect card(tab, "A", ".standing")
+    == "Can't be sailed If the storm is 6 hours early, it would meet 7.1 m waves on Tue 23:00."
+  stopped = attribute(tab, ".stopped", "points")
+  expect stopped != "" and stopped != line and line.starts_with(stopped)
+  expect tab.texts(css(".token")) == ["B"] and tab.count(css(".saved .ship")) == 1
+  expect card(tab, "B", "dd") == "380.1 t / 82 h / 236.3 pts"
+  expect becomes_true(30s, () => card(tab, "B", ".badge").starts_with("Beaten by route "))
+
+  tab.type("Storm margin", "18 hours")
+  expect card(tab, "A", ".standing")
+    == "Can't be sailed If the storm is 16 hours early, it would meet 7.2 m waves on Tue 14:00."
+  tab.type("Storm margin", "None")
+  expect tab.texts(css(".saved")) == cards
+}
+
+const through_the_straits: List<(Int, Int)> = [(16, 9), (14, 8), (2, 8)]
+const five_hours_early = "If the storm is 5 hours early, it would meet 9.1 m waves on Tue 17:00."
+
+fn open_straits() -> BrowserTab {
+  tab = open_tab("/")
+  tab.type("Voyage", "Three Straits")
+  tab.type("Wave limit", "9 m")
+  tab
+}
+
+test "a margin catches what lies between the three Storm settings" {
+  set_time_limit(120s)
+  tab = open_straits()
+  save_plot(tab, [("Full", through_the_straits)])
+  for storm in ["18 hours early", "18 hours late", "As forecast"] {
+    tab.type("Storm", storm)
+    expect tab.count(css(".saved .ship")) == 1
+  }
+
+  expect card(tab, "A", "dd") == "401.3 t / 76 h / 433.9 pts"
+  for margin in ["6 hours", "12 hours", "18 hours"] {
+    tab.type("Storm margin", margin)
+    expect card(tab, "A", ".standing") == "Can't be sailed {five_hours_early}"
+  }
+
+  expect corner(tab, "time") == "341.0 t / 86 h / 55.7 pts"
+}
+
+test "a plot refuses a step that the margin rules out, and is cut short when it's raised" {
+  set_time_limit(120s)
+  tab = open_straits()
+  tab.type("Storm margin", "6 hours")
+  tab.click("Plot your own")
+  steer_through(tab, "Full", through_the_straits)
+  expect tab.texts(css(".advice")) == [five_hours_early] and tab.is_disabled("Save and compare")
+  expect attribute(tab, ".plot .track", "points").ends_with(" 580,340")
+  expect tab.texts(css(".now")) == ["Tue 17:00"]
+
+  tab.type("Storm margin", "None")
+  steer_for(tab, 2, 8)
+  expect tab.is_enabled("Save and compare")
+  tab.hover("Storm margin")
+  tab.type("Storm margin", "12 hours")
+  expect tab.texts(css(".advice")) == ["The plot was cut short. {five_hours_early}"]
+  expect tab.texts(css(".now")) == ["Tue 17:00"] and tab.is_disabled("Save and compare")
+}
+
+test "with a margin, the measures still come from the timing that's showing" {
+  set_time_limit(120s)
+  tab = open_tab("/")
+  tab.type("Storm margin", "18 hours")
+  go_all_for(tab, "time")
+  tab.click("Save this route")
+  tab.type("Storm", "18 hours early")
+  expect card(tab, "A", "dd") == "383.0 t / 84 h / 313.7 pts"
+  tab.type("Storm", "18 hours late")
+  expect card(tab, "A", "dd") == "318.2 t / 84 h / 9.4 pts"
+}
+
+test "a margin that leaves no route suggests a smaller one, or a higher limit" {
+  set_time_limit(120s)
+  tab = open_tab("/")
+  tab.type("Wave limit", "2 m")
+  tab.type("Storm margin", "12 hours")
+
+  // This is the middle of the triangle.
+  tab.point_at(css(".balances"), 200.0, 228.67)
+  tab.pointer_down()
+  tab.pointer_up()
+  wait_for_search(tab)
+  expect tab.texts(css(".corner")) == ["Time 33%", "Fuel 34%", "Calm 33%"]
+  expect figures(tab) == ["171.6 t", "168 h", "0.0 pts"]
+
+  tab.type("Storm margin", "18 hours")
+  expect becomes_true(2s, () => tab.has_text(css(".choice"), "a smaller margin or a higher limit"))
+  expect tab.count(css(".track")) == 0
+}
+
+test "what a page with no margin stored opens with None, and a margin is kept in every tab" {
+  tab = open_tab("/")
+  tab.store(:local, "conditions", `{"voyage":"sisters","limit":5,"timing":"late"}`)
+  tab.store(
+    :unsent,
+    "logbooks",
+    `{"by_voyage":[["sisters",{"entries":[{"letter":"a","orders":["wait"]}]}]]}`,
+  )
+  tab.store(:unsent, "plots", `{"by_voyage":[["sisters",[["wait"]]]]}`)
+  tab.reload()
+  controls = ["Voyage", "Storm", "Wave limit", "Storm margin"]
+  expect controls.map(it => tab.value(it)) == ["sisters", "late", "5", "0"]
+  expect letters(tab) == ["A"] and tab.texts(css(".plotting dd"))[1] == "3 h"
+
+  second = open_tab("/")
+  tab.type("Storm margin", "12 hours")
+  tab.reload()
+  for shown in [tab, second] {
+    expect controls.map(it => shown.value(it)) == ["sisters", "late", "5", "12"]
+  }
+}
