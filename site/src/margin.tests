@@ -1,5 +1,5 @@
 // Planning for a storm that may come early or late.
-import test_tabs { BrowserTab, becomes_true, css, open_tab }
+import test_tabs { BrowserTab, becomes_true, css, open_tab, role }
 import ./page_steps {
   attribute, card, figures, go_all_for, letters, open_planner, save_plot, steer_for, steer_through,
   wait_for_search,
@@ -125,6 +125,29 @@ test "with a margin, the measures still come from the timing that's showing" {
   expect card(tab, "A", "dd") == "383.0 t / 84 h / 313.7 pts"
   tab.type("Storm", "18 hours late")
   expect card(tab, "A", "dd") == "318.2 t / 84 h / 9.4 pts"
+}
+
+fn squares(tab: BrowserTab, selector: Str) -> Int {
+  attribute(tab, selector, "d").bytes.count(byte => byte == 'M')
+}
+
+test "every chart marks the cells that only the margin closes, and the page explains the mark" {
+  set_time_limit(120s)
+  tab = open_planner()
+  tab.click("Save this route")
+  tab.type("Hour", "52")
+  for (margin, marked) in [("6 hours", 6), ("12 hours", 12), ("18 hours", 19), ("None", 0)] {
+    tab.type("Storm margin", margin)
+    for chart in [".main-chart", ".small-chart"] {
+      expect squares(tab, "{chart} .closed") == 16
+      expect squares(tab, "{chart} .margin-closed") == marked
+    }
+
+    expect tab.has_text(css(".legend"), "Closed only by the") == (marked > 0)
+  }
+
+  tab.click(role(:tab, "How it works"))
+  expect tab.is_visible("The storm margin")
 }
 
 test "a margin that leaves no route suggests a smaller one, or a higher limit" {

@@ -28,6 +28,9 @@
 .closed { fill: url(#hatch); }
 .hatch-ground { fill: #d8321f4d; }
 .hatch-line { fill: #ff5340cc; }
+.margin-closed { fill: url(#dots); }
+.dots-ground { fill: #ffd23f2e; }
+.dot { fill: #ffd23f; stroke: #07111c80; }
 .cells { fill: url(#cells); }
 .cell-edge { fill: none; stroke: #ffffff12; }
 .wind { fill: none; stroke: #ffffff70; stroke-width: 1.4; stroke-linecap: round; }
@@ -60,9 +63,6 @@
 .scale > :last-child { margin-right: 6px; }
 .scale > :nth-child(n + 6) { color: var(--night); }
 
-.closed-key {
-  width: 16px;
-  height: 16px;
-  margin-right: 6px;
-  background: repeating-linear-gradient(135deg, #ff5340 0 2px, #6b3a48 2px 6px);
-}
+.closed-key, .margin-key { flex: none; width: 16px; height: 16px; margin-right: 6px; }
+.closed-key { background: repeating-linear-gradient(135deg, #ff5340 0 2px, #6b3a48 2px 6px); }
+.margin-key { background: radial-gradient(#ffd23f 1.5px, #4a6a6e 2px) 0 0 / 8px 8px; }

@@ -83,6 +83,12 @@ pub fn closed_cells(sea: Sea, hour: Int) -> Text {
   squares(cell => sea.weather(cell, hour).waves > sea.limit)
 }
 
+// A square for each cell that a ship could be in at this hour, but for the margin.
+pub fn margin_cells(sea: Sea, hour: Int) -> Text {
+  showing = sea.in_timing(sea.hours_late)
+  squares(cell => showing.is_clear(cell, hour) and not sea.is_clear(cell, hour))
+}
+
 pub fn land_squares(sea: Sea) -> Text { squares(cell => sea.is_land(cell)) }
 
 fn squares(is_wanted: fn(Cell) -> Bool) -> Text {

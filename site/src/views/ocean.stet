@@ -9,6 +9,7 @@ live terrain = chart.terrain(voyage.ocean)
 live forecast_hour = chart.whole_hour(clock.hour)
 live bands = chart.wave_bands(voyage.sea, clock.hour)
 live closed = chart.closed_cells(voyage.sea, @forecast_hour)
+live closed_by_margin = chart.margin_cells(voyage.sea, @forecast_hour)
 live wind = chart.wind_arrows(voyage.sea, @forecast_hour)
 
 // Draws the fills that the charts refer to by id.
@@ -23,6 +24,10 @@ pub view Patterns() {
     >
       <rect class="hatch-ground" width="10" height="10"/>
       <rect class="hatch-line" width="3" height="10"/>
+    </pattern>
+    <pattern id="dots" width="20" height="20" patternUnits="userSpaceOnUse">
+      <rect class="dots-ground" width="20" height="20"/>
+      <circle class="dot" cx="10" cy="10" r="3.5"/>
     </pattern>
     <pattern
       id="cells"
@@ -39,6 +44,7 @@ pub view Waters() {
   <rect class="water" width={chart.width} height={chart.height}/>
   for i, band in @bands key i { <path class="band waves-{chart.wave_levels[i]}" d={band}/> }
   <path class="closed" d={@closed}/>
+  <path class="margin-closed" d={@closed_by_margin}/>
 }
 
 pub view Land() {
@@ -94,6 +100,12 @@ pub view Legend() {
       "m"
     </span>
     <span><span class="closed-key"></span>"Over the {voyage.conditions.limit} m limit"</span>
+    if voyage.conditions.margin > 0 {
+      <span>
+        <span class="margin-key"></span>
+        "Closed only by the {voyage.conditions.margin} h storm margin"
+      </span>
+    }
     <span>"→ Strong wind"</span>
     <span>"○ Start of each day"</span>
     <span>"◆ Ship waits"</span>

@@ -47,6 +47,12 @@ view About() {
       </p>
     </div>
     <div>
+      <h3>"The storm margin"</h3>
+      <p>
+        "A storm may not keep to its forecast. With a margin, a route has to stay within the wave limit on the same orders at every whole hour from that many early to that many late, and in the timing that Storm is showing too. Yellow dots mark the squares that only the margin closes. The three measures, and the weather that's drawn, still come from the timing that's showing."
+      </p>
+    </div>
+    <div>
       <h3>"The triangle"</h3>
       <p>
         "Each search finds the best of all the routes for one balance. A dim patch is where a route is the best that has been found so far. It lights up when searches show that it's best at every corner, since it's then best all through. Routes that take a like way round the storm have a like color."
