@@ -30,6 +30,19 @@ test "a corner gives the best of the routes that are safe in every timing that c
   expect corner(tab, measure) == best
 }
 
+test "with no margin, the chosen route and its card say how far the storm may be off" {
+  (storm, measure, range) = each(
+    ("As forecast", "time", "Safe from 5 h early to 18 h late."),
+    ("As forecast", "fuel", "Safe from 18 h early to 10 h late."),
+    ("18 hours late", "time", "Not safe as forecast."),
+  )
+  tab = open_tab("/")
+  tab.type("Storm", storm)
+  go_all_for(tab, measure)
+  tab.click("Save this route")
+  expect tab.texts(css(".safe-range")) == [range, range]
+}
+
 test "raising the margin takes the routes that were found without it off the chart at once" {
   tab = open_planner()
   go_all_for(tab, "time")
@@ -49,12 +62,14 @@ test "a saved route that the margin rules out is kept, but isn't played and beat
   save_plot(tab, [("Full", [(8, 7), (12, 7), (16, 5), (17, 5), (19, 7), (27, 7)])])
   expect card(tab, "B", "dd") == "380.1 t / 82 h / 236.3 pts"
   expect card(tab, "B", ".badge") == "Beaten by A"
+  expect card(tab, "B", ".safe-range") == "Safe from 7 h early to 18 h late."
   (cards, line) =
     (tab.texts(css(".saved")), attribute(tab, "[aria-label='Route A'] .track", "points"))
 
   tab.type("Storm margin", "6 hours")
   expect card(tab, "A", ".standing")
     == "Can't be sailed If the storm is 6 hours early, it would meet 7.1 m waves on Tue 23:00."
+  expect card(tab, "A", ".safe-range") == "Safe from 5 h early to 18 h late."
   stopped = attribute(tab, ".stopped", "points")
   expect stopped != "" and stopped != line and line.starts_with(stopped)
   expect tab.texts(css(".token")) == ["B"] and tab.count(css(".saved .ship")) == 1
@@ -85,6 +100,7 @@ test "a margin catches what lies between the three Storm settings" {
   for storm in ["18 hours early", "18 hours late", "As forecast"] {
     tab.type("Storm", storm)
     expect tab.count(css(".saved .ship")) == 1
+    expect card(tab, "A", ".safe-range") == "Safe from 1 h early to 18 h late."
   }
 
   expect card(tab, "A", "dd") == "401.3 t / 76 h / 433.9 pts"

@@ -1,4 +1,5 @@
 // How figures and times are written.
+import ./rules/leeway { Leeway }
 import ./rules/obstacle { Obstacle }
 import ./rules/order { Order }
 import ./rules/score { Score }
@@ -73,6 +74,11 @@ test "a reason names any timing but the one that's showing" {
   expect obstacle_text(:waves_if(0, 71, 47)) == "As forecast, it {waves}"
   expect obstacle_text(:waves_if(-6, 71, 47)) == "If the storm is 6 hours early, it {waves}"
   expect obstacle_text(:waves_if(1, 71, 47)) == "If the storm is 1 hour late, it {waves}"
+}
+
+pub fn leeway_text(leeway: Leeway?) -> Text {
+  safe = leeway else return "Not safe as forecast."
+  "Safe from {safe.early} h early to {safe.late} h late."
 }
 
 pub fn heading_text(order: Order) -> Text {

@@ -8,6 +8,7 @@ import ../state/saved
 import ../state/voyage
 import ../wording { day_and_time, tenths }
 import ./figures { Figures }
+import ./leeway { SafeRange }
 import ./triangle { Triangle }
 
 pub view Helm() {
@@ -64,7 +65,10 @@ view Choice(route: Route, number: Int) {
     <span class="verdict" class.searching={explorer.is_searching_here}>{verdict()}</span>
   </header>
   <Figures score={route.score}/>
-  <p class="summary">{summary(route)}</p>
+  <div>
+    <p class="summary">{summary(route)}</p>
+    <SafeRange orders={route.orders()}/>
+  </div>
   <SaveButton route={route}/>
 }
 

@@ -17,6 +17,7 @@ import ../state/voyage
 import ../wording { day_and_time, obstacle_text, savings }
 import ./damage
 import ./figures { Figures }
+import ./leeway { SafeRange }
 import ./ocean { Land, Waters }
 import ./profile { Profile, Report }
 import ./tracks { Ship, Track }
@@ -86,6 +87,7 @@ view Card(entry: Entry, route: Route?) {
     </header>
     if route is some(own) {
       <Passage route={own}/>
+      <SafeRange orders={entry.orders}/>
       <Standing route={own} rival={@rival}/>
     } else {
       <Blocked entry={entry}/>
@@ -158,6 +160,7 @@ view Blocked(entry: Entry) {
     <polyline class="stopped" points={point_list(waypoints(@tried.legs))}/>
     <path class="stop" transform="translate({@stop.text()})" d="M-20,-20l40,40m0,-40l-40,40"/>
   </SmallChart>
+  <SafeRange orders={entry.orders}/>
   <p class="standing">
     <b class="badge danger">"Can't be sailed"</b>
     if @tried.obstacle is some(found) {
