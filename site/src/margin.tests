@@ -40,7 +40,29 @@ test "with no margin, the chosen route and its card say how far the storm may be
   tab.type("Storm", storm)
   go_all_for(tab, measure)
   tab.click("Save this route")
-  expect tab.texts(css(".safe-range")) == [range, range]
+  expect tab.texts(css(".safe-range")) == [range, range] and tab.count(css(".worst")) == 0
+}
+
+test "with a margin, the chosen route and its card give its worst too" {
+  set_time_limit(120s)
+  (margin, range, worst) = each(
+    ("6 hours", "13 h early to 18 h late", "362.4 t, 199.6 pts and 5.5 m"),
+    ("12 hours", "13 h early to 18 h late", "378.3 t, 322.2 pts and 6.7 m"),
+    ("18 hours", "18 h early to 18 h late", "383.0 t, 313.7 pts and 6.0 m"),
+  )
+  tab = open_tab("/")
+  tab.type("Storm margin", margin)
+  go_all_for(tab, "time")
+  tab.click("Save this route")
+  expect tab.texts(css(".safe-range")) == ["Safe from {range}.", "Safe from {range}."]
+  expect tab.texts(css(".worst")) == ["At worst {worst} waves.", "At worst {worst} waves."]
+}
+
+test "a route's worst waves may be exactly at the limit" {
+  tab = open_tab("/")
+  tab.type("Storm margin", "18 hours")
+  go_all_for(tab, "fuel")
+  expect tab.has_text(css(".worst"), " and 7.0 m waves.")
 }
 
 test "raising the margin takes the routes that were found without it off the chart at once" {
@@ -70,6 +92,7 @@ test "a saved route that the margin rules out is kept, but isn't played and beat
   expect card(tab, "A", ".standing")
     == "Can't be sailed If the storm is 6 hours early, it would meet 7.1 m waves on Tue 23:00."
   expect card(tab, "A", ".safe-range") == "Safe from 5 h early to 18 h late."
+  expect card(tab, "A", ".worst") == "" and card(tab, "B", ".worst") != ""
   stopped = attribute(tab, ".stopped", "points")
   expect stopped != "" and stopped != line and line.starts_with(stopped)
   expect tab.texts(css(".token")) == ["B"] and tab.count(css(".saved .ship")) == 1
@@ -137,10 +160,14 @@ test "with a margin, the measures still come from the timing that's showing" {
   tab.type("Storm margin", "18 hours")
   go_all_for(tab, "time")
   tab.click("Save this route")
-  tab.type("Storm", "18 hours early")
-  expect card(tab, "A", "dd") == "383.0 t / 84 h / 313.7 pts"
-  tab.type("Storm", "18 hours late")
-  expect card(tab, "A", "dd") == "318.2 t / 84 h / 9.4 pts"
+  for (storm, measures) in [
+    ("18 hours early", "383.0 t / 84 h / 313.7 pts"),
+    ("18 hours late", "318.2 t / 84 h / 9.4 pts"),
+  ] {
+    tab.type("Storm", storm)
+    expect card(tab, "A", "dd") == measures
+    expect card(tab, "A", ".worst") == "At worst 383.0 t, 313.7 pts and 6.0 m waves."
+  }
 }
 
 fn squares(tab: BrowserTab, selector: Str) -> Int {

@@ -1,5 +1,5 @@
 // How figures and times are written.
-import ./rules/leeway { Leeway }
+import ./rules/leeway { Leeway, Worst }
 import ./rules/obstacle { Obstacle }
 import ./rules/order { Order }
 import ./rules/score { Score }
@@ -79,6 +79,10 @@ test "a reason names any timing but the one that's showing" {
 pub fn leeway_text(leeway: Leeway?) -> Text {
   safe = leeway else return "Not safe as forecast."
   "Safe from {safe.early} h early to {safe.late} h late."
+}
+
+pub fn worst_text(worst: Worst) -> Text {
+  "At worst {tenths(worst.fuel)} t, {tenths(worst.roughness)} pts and {tenths(worst.waves)} m waves."
 }
 
 pub fn heading_text(order: Order) -> Text {

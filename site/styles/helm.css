@@ -61,7 +61,7 @@
 .verdict { margin-left: auto; color: var(--faint); font-size: 0.85rem; }
 .waiting { margin: auto; color: var(--faint); text-align: center; }
 .summary { color: var(--faint); font-size: 0.85rem; }
-.safe-range { font-size: 0.85rem; }
+.safe-range, .worst { font-size: 0.85rem; }
 .safe-range.unsafe { color: var(--danger-ink); }
 
 .figures { display: grid; grid-template-columns: 1.1fr 0.8fr 1.1fr; gap: 8px; margin: 0; }

@@ -26,4 +26,5 @@
 .saved .figures { padding: 8px 12px 0; }
 .saved .figures dd { font-size: 1.2rem; }
 .saved .safe-range { padding: 8px 12px 0; }
+.saved .worst { padding-inline: 12px; }
 .standing { padding: 8px 12px 12px; color: var(--faint); font-size: 0.85rem; line-height: 1.6; }

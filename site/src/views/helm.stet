@@ -8,7 +8,7 @@ import ../state/saved
 import ../state/voyage
 import ../wording { day_and_time, tenths }
 import ./figures { Figures }
-import ./leeway { SafeRange }
+import ./leeway { AtWorst, SafeRange }
 import ./triangle { Triangle }
 
 pub view Helm() {
@@ -68,6 +68,7 @@ view Choice(route: Route, number: Int) {
   <div>
     <p class="summary">{summary(route)}</p>
     <SafeRange orders={route.orders()}/>
+    <AtWorst route={route}/>
   </div>
   <SaveButton route={route}/>
 }

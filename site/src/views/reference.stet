@@ -49,7 +49,7 @@ view About() {
     <div>
       <h3>"The storm margin"</h3>
       <p>
-        "A storm may not keep to its forecast. With a margin, a route has to stay within the wave limit on the same orders at every whole hour from that many early to that many late, and in the timing that Storm is showing too. Yellow dots mark the squares that only the margin closes. The three measures, and the weather that's drawn, still come from the timing that's showing."
+        "A storm may not keep to its forecast. With a margin, a route has to stay within the wave limit on the same orders at every whole hour from that many early to that many late, and in the timing that Storm is showing too. Yellow dots mark the squares that only the margin closes. The three measures, and the weather that's drawn, still come from the timing that's showing. A route's worst takes each figure from whichever of those timings is hardest on it, and plays no part in choosing. Its safe range counts out from the forecast, up to 18 hours each way, whatever the margin."
       </p>
     </div>
     <div>

@@ -17,7 +17,7 @@ import ../state/voyage
 import ../wording { day_and_time, obstacle_text, savings }
 import ./damage
 import ./figures { Figures }
-import ./leeway { SafeRange }
+import ./leeway { AtWorst, SafeRange }
 import ./ocean { Land, Waters }
 import ./profile { Profile, Report }
 import ./tracks { Ship, Track }
@@ -88,6 +88,7 @@ view Card(entry: Entry, route: Route?) {
     if route is some(own) {
       <Passage route={own}/>
       <SafeRange orders={entry.orders}/>
+      <AtWorst route={own}/>
       <Standing route={own} rival={@rival}/>
     } else {
       <Blocked entry={entry}/>
