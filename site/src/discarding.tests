@@ -77,6 +77,28 @@ test "an offer doesn't hide the buttons that would make room for it" {
   }
 }
 
+test "on a wide screen, an offer is clear of the hour sliders and every other control" {
+  set_time_limit(120s)
+  tab = open_planner()
+  tab.click("Save this route")
+  plot_waits(tab, 1)
+  tab.click("Discard")
+  plot_waits(tab, 1)
+  tab.click("Undo")
+  tab.click("Take back")
+  tab.click("Discard")
+  for margin in ["None", "18 hours"] {
+    tab.type("Storm margin", margin)
+    for (width, height) in [(1366, 850), (1200, 700), (1920, 1080)] {
+      tab.resize(width, height)
+      offer = tab.bounding_box(css(".toast"))
+      for controls in [".timeline", ".shelf > header", ".settings", ".plot-button", ".helm"] {
+        expect not offer.overlaps(tab.bounding_box(css(controls)))
+      }
+    }
+  }
+}
+
 test "discarding a plot that has no steps offers nothing" {
   tab = open_planner()
   plot_waits(tab, 0)

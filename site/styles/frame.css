@@ -64,6 +64,11 @@ p { margin: 0; }
   .toasts { --toasts-inset: auto calc(max(0px, 50vw - 780px) + clamp(330px, 29vw, 430px) + 48px) 16px auto; }
 }
 
+/* A larger chart pushes the hour slider down to there, but has room for them beside "Plot your own". */
+@media (min-width: 1200px) {
+  .toasts { --toasts-inset: 62px auto auto calc(max(0px, 50vw - 780px) + 172px); }
+}
+
 .panel {
   border: 1px solid var(--edge);
   border-radius: 12px;
