@@ -1,6 +1,6 @@
 // Judges one leg, hour by hour, by the weather in the cells where the ship is during that hour.
 import ./order { Order }
-import ./sea { Cell, Sea, Weather, forecast_for, forecast_hours, is_open_water }
+import ./sea { Cell, HoursLate, Sea, Weather, counts, forecast_for, forecast_hours, is_open_water }
 import ./toll
 
 part proofs/leg

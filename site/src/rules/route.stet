@@ -1,11 +1,12 @@
 // A route is a run of legs from port to port. Only `sail` makes one, so every route on the page has
 // been judged here, whether it was searched for, plotted by hand or read from storage.
 import ./leg {
-  Course, Leg, a_course_has_one_price, is_allowed, is_by_the_rules, is_safe, judge, weather_met,
+  Course, Leg, a_course_has_one_price, is_allowed, is_by_the_rules, is_safe, judge, meets,
+  weather_met,
 }
 import ./order { Order }
 import ./score { Score }
-import ./sea { Cell, Sea }
+import ./sea { Cell, Sea, forecast_for }
 
 pub type Route { pub readonly legs: List<Leg>, pub readonly score: Score }
   claim @legs.size > 0
@@ -29,7 +30,7 @@ pub spec fn is_passage(sea: Sea, legs: [Leg]) -> Bool {
   is_under_way(sea, legs) and legs.size > 0 and legs[legs.size - 1].course.end() == sea.goal
 }
 
-spec fn has_orders(legs: [Leg], orders: [Order]) -> Bool {
+pub spec fn has_orders(legs: [Leg], orders: [Order]) -> Bool {
   legs.size == orders.size and every i in 0..legs.size { legs[i].course.order == orders[i] }
 }
 
@@ -109,8 +110,27 @@ pub fn score_of(legs: [Leg]) -> Score {
 
 pub fn Route.orders(self) -> List<Order> { @legs.map(leg => leg.course.order) }
 
+// At some hour of these legs, the ship touches a cell whose waves are this high.
+pub spec fn meets_waves(sea: Sea, legs: [Leg], height: Int) -> Bool {
+  any leg in legs {
+    any step in 0..leg.course.order.hours() {
+      any cell: Cell {
+        meets(leg.course, step, cell)
+          and forecast_for(sea, cell, leg.course.hour + step).waves == height
+      }
+    }
+  }
+}
+
 // The waves that the ship meets in each hour of these legs, which have to be safe on this sea.
 pub fn waves_met(sea: Sea, legs: [Leg]) -> List<Int> {
+  claim every height in result { meets_waves(sea, legs, height) }
+  claim every height: Int {
+    if meets_waves(sea, legs, height) {
+      any it in result { height <= it }
+    }
+  }
+
   var waves = List<Int>()
   for leg in legs {
     for step in 0..leg.course.order.hours() {

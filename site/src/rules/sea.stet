@@ -30,7 +30,9 @@ pub data Forecast {
   // The highest waves that those timings bring to each cell at each hour, so that a search needn't
   // go through them all for each leg.
   highest_waves: List<u8> = [],
-} where weather.size == forecast_size and (margin == 0 or highest_waves == highest_within(weather, margin))
+}
+  where weather.size == forecast_size
+    and (margin == 0 or highest_waves == highest_within(weather, margin))
 
 pub fn Forecast.new(take weather: List<Weather>, margin: HoursOff = 0) -> Forecast {
   highest: List<u8> = if margin == 0 { [] } else { highest_within(weather, margin) }
@@ -38,6 +40,16 @@ pub fn Forecast.new(take weather: List<Weather>, margin: HoursOff = 0) -> Foreca
 }
 
 fn highest_within(weather: [Weather], margin: HoursOff) -> List<u8> {
+  claim result.size == cell_count * forecast_hours
+  claim every at in 0..result.size {
+    (every hour in 18 - margin..=18 + margin {
+      weather[hour * cell_count + at].waves <= result[at]
+    })
+      and any hour in 18 - margin..=18 + margin {
+        weather[hour * cell_count + at].waves == result[at]
+      }
+  }
+
   List.filled_by(cell_count * forecast_hours, at => {
     var highest: u8 = 0
     for hour in most_hours_off - margin..=most_hours_off + margin {
@@ -61,6 +73,10 @@ pub data Sea {
 
 // The same ocean, where just this timing counts.
 pub fn Sea.in_timing(self, hours_late: HoursLate) -> Sea {
+  claim every other: HoursLate { counts(result, other) == (other == hours_late) }
+  claim result.forecast.weather == @forecast.weather and result.limit == @limit
+  claim result.start == @start and result.goal == @goal and result.land == @land
+
   Sea { ..self, forecast: Forecast { weather: @forecast.weather }, hours_late }
 }
 
@@ -109,7 +125,8 @@ pub spec fn counts(sea: Sea, hours_late: Int) -> Bool {
 // The forecast begins 18 hours before the week. It runs through each hour's rows from the north,
 // and each row from the west.
 pub spec fn forecast_if(sea: Sea, hours_late: Int, cell: Cell, hour: Int) -> Weather {
-  sea.forecast.weather.get(((18 + hour - hours_late) * rows + cell.y) * columns + cell.x) else Weather {}
+  sea.forecast.weather.get(((18 + hour - hours_late) * rows + cell.y) * columns + cell.x)
+    else Weather {}
 }
 
 pub spec fn forecast_for(sea: Sea, cell: Cell, hour: Int) -> Weather {
@@ -124,5 +141,6 @@ pub fn Sea.is_clear(self, cell: Cell, hour: Int) -> Bool {
     and 0 <= hour < forecast_hours
     and not @is_land(cell)
     and @weather(cell, hour).waves <= @limit
-    and (@forecast.margin == 0 or @forecast.highest_waves[hour * cell_count + cell.index()] <= @limit)
+    and (@forecast.margin == 0
+      or @forecast.highest_waves[hour * cell_count + cell.index()] <= @limit)
 }

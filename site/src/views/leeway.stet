@@ -12,5 +12,7 @@ pub view SafeRange(orders: [Order]) {
 }
 
 pub view AtWorst(route: Route) {
-  if voyage.conditions.margin > 0 { <p class="worst">{worst_text(worst(voyage.sea, route))}</p> }
+  if voyage.conditions.margin > 0 {
+    <p class="worst">{worst_text(worst(voyage.sea, route))}</p>
+  }
 }

@@ -22,7 +22,9 @@ pub view Settings() {
       "Storm margin"
       <select value={voyage.conditions.margin} on.change={voyage.set_margin(value)}>
         for hours in 0..=most_hours_off by margin_step {
-          <option value={hours}>if hours == 0 { "None" } else { "{hours} hours" }</option>
+          <option value={hours}>
+            if hours == 0 { "None" } else { "{hours} hours" }
+          </option>
         }
       </select>
     </label>

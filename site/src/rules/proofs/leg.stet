@@ -34,6 +34,19 @@ proof fn meets_all_in_reach(course: Course, step: Int, cell: Cell) {
   }
 }
 
+pub spec fn is_hour_clear_if(sea: Sea, hours_late: HoursLate, course: Course, step: Int) -> Bool {
+  opaque
+
+  is_hour_clear(sea.in_timing(hours_late), course, step)
+}
+
+// A margin refuses just what some timing that counts would refuse by itself.
+pub proof fn is_clear_in_each_timing(sea: Sea, course: Course, step: Int) {
+  claim is_hour_clear(sea, course, step) == every hours_late: HoursLate {
+    if counts(sea, hours_late) { is_hour_clear_if(sea, hours_late, course, step) }
+  }
+}
+
 proof fn an_allowed_leg_is_safe(sea: Sea, course: Course) {
   require is_allowed(sea, course)
   claim is_safe(sea, course)
