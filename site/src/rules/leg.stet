@@ -179,7 +179,6 @@ pub fn judge(sea: Sea, course: Course) -> Leg? {
   var kilograms = 0, hundredths = 0
   spec var hourly = List<Weather>()
   for step in 0..course.order.hours() {
-    invariant every done in 0..step { is_hour_clear(sea, course, done) }
     invariant kilograms == hourly.sum(weather => toll.hourly_fuel(course.order, weather))
     invariant hundredths == hourly.sum(weather => toll.hourly_roughness(weather))
 

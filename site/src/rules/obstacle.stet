@@ -71,6 +71,7 @@ fn obstacle_in_any_timing(sea: Sea, course: Course, step: Int) -> Obstacle? {
     is_met(found, sea, course, step) and has_right_timing(found, sea, course, step)
   }
 
+  // The hour is clear just if it's clear in each timing, so they can be tried one at a time.
   proof is_clear_in_each_timing(sea, course, step)
   if obstacle_during(sea.in_timing(sea.hours_late), course, step) is some(found) { return found }
   hours_late = try nearest_in_the_way(sea, course, step)

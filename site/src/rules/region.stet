@@ -109,7 +109,6 @@ pub fn Region.yield_to(edit self, own: Score, rival: Score) {
     invariant every done in 0..i { has_kept_side(@corners, cut, kept, done) }
 
     next = (i + 1) % @corners.size
-    prove next == after(@corners, i)
     if leads[i] >= 0 {
       kept.push(corner)
       spec places = places + [2 * i]

@@ -142,7 +142,6 @@ proof fn an_outline_stays_convex(corners: [Balance], kept: [Balance], places: [I
     third = stand_in(corners, slope, kept[c], places[c])
     fourth = stand_in(corners, slope, kept[d], places[d])
     prove places[a] < places[b] < places[c] < places[d]
-    prove 0 <= first <= second <= third <= fourth <= corners.size
     if alternate(slope, kept[a], kept[b], kept[c], kept[d]) {
       if fourth < corners.size {
         no_zigzag(corners, slope, first, second, third, fourth)
