@@ -5,10 +5,12 @@
 //     stet run slow/chart_every_sea.stet --release
 import parallel
 import ../site/src/rules/atlas { Atlas }
+import ../site/src/rules/leeway { leeway, worst }
 import ../site/src/rules/network { Network }
 import ../site/src/rules/score { Balance, even }
+import ../site/src/rules/sea { Sea, most_hours_off }
 import ../site/src/rules/search { best_route }
-import ../site/src/world/conditions { Conditions, Timing, highest_limit, lowest_limit }
+import ../site/src/world/conditions { Conditions, Timing, highest_limit, lowest_limit, margin_step }
 import ../site/src/world/voyages { Voyage }
 
 data Report { routes: Int, fault: Text? }
@@ -65,12 +67,27 @@ fn fault_against_search(atlas: Atlas, network: Network) -> Text? {
   none
 }
 
+fn fault_in_timings(atlas: Atlas, sea: Sea) -> Text? {
+  margin = sea.forecast.margin
+  for index, finding in atlas.findings {
+    if worst(sea, finding.route).waves > sea.limit { return "route {index + 1} is over the limit" }
+    range = leeway(sea, finding.route.orders())
+    if margin > 0 and not (range is some(safe) and min(safe.early, safe.late) >= margin) {
+      return "route {index + 1} has a safe range that's less than the margin"
+    }
+  }
+
+  none
+}
+
 fn report_on(conditions: Conditions) -> Report {
   network = Network(conditions.sea())
   atlas = chart(network)
   Report {
     routes: atlas.findings.size,
-    fault: fault_in_regions(atlas) else fault_against_search(atlas, network),
+    fault: fault_in_regions(atlas)
+      else fault_in_timings(atlas, network.sea)
+      else fault_against_search(atlas, network),
   }
 }
 
@@ -78,7 +95,11 @@ fn main() -> u8 {
   var all = List<Conditions>()
   for voyage in Voyage.all {
     for timing in Timing.all {
-      for limit in lowest_limit..=highest_limit { all.push(Conditions { voyage, timing, limit }) }
+      for limit in lowest_limit..=highest_limit {
+        for margin in 0..=most_hours_off by margin_step {
+          all.push(Conditions { voyage, timing, limit, margin })
+        }
+      }
     }
   }
 
@@ -86,7 +107,7 @@ fn main() -> u8 {
   for i, it in all {
     verdict = reports[i].fault else "ok"
     Console.print(
-      "{it.voyage.name} {it.timing.name} {it.limit} m: {reports[i].routes} routes, {verdict}"
+      "{it.voyage.name} {it.timing.name} {it.limit} m ±{it.margin} h: {reports[i].routes} routes, {verdict}"
     )
   }
 

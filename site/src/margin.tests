@@ -212,6 +212,21 @@ test "a margin that leaves no route suggests a smaller one, or a higher limit" {
   expect tab.count(css(".track")) == 0
 }
 
+test "with a margin, nothing spills out of a phone's screen" {
+  set_time_limit(120s)
+  tab = open_planner()
+  go_all_for(tab, "time")
+  tab.click("Save this route")
+  tab.type("Storm margin", "18 hours")
+  wait_for_search(tab)
+  tab.click("Save this route")
+  tab.click(role(:tab, "How it works"))
+  for width in [320, 390, 620] {
+    tab.resize(width, 800)
+    expect not tab.overflows_horizontally(css("html"))
+  }
+}
+
 test "what a page with no margin stored opens with None, and a margin is kept in every tab" {
   tab = open_tab("/")
   tab.store(:local, "conditions", `{"voyage":"sisters","limit":5,"timing":"late"}`)
