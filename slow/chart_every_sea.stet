@@ -26,7 +26,7 @@ fn fault_in_regions(atlas: Atlas) -> Text? {
   if atlas.has_no_route() { return none }
   if not atlas.settled_area().is_near(1.0, 1e-9) { return "the regions don't cover the triangle" }
   for index, finding in atlas.findings {
-    if atlas.best_at(finding.region.middle()) != index {
+    if atlas.choice_at(finding.region.middle(), finding.route.score) != index {
       return "route {index + 1} isn't the best in the middle of its region"
     }
   }

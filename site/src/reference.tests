@@ -1,4 +1,4 @@
-import test_tabs { BrowserTab, css, role, wait }
+import test_tabs { BrowserTab, becomes_true, css, role, wait }
 import ./page_steps { figures, go_all_for, open_planner, wait_for_search }
 
 with test_tabs
@@ -51,5 +51,22 @@ test "each route in the list can be shown, and has the figures that the list gav
     expect tab.texts(css(".choice h2")) == [buttons[i].replace("Show", "Route")]
     wait_for_search(tab)
     expect figures(tab) == ["{fuel[i]} t", "{hours[i]} h", "{roughness[i]} pts"]
+  }
+}
+
+test "a route can be shown even if another ties with it wherever it's best" {
+  set_time_limit(240s)
+  tab = open_planner()
+  tab.store(:local, "conditions", `{"voyage":"sisters","limit":3,"timing":"late","margin":6}`)
+  wait_for_search(tab)
+  tab.click("Chart the rest")
+  expect becomes_true(40s, () => tab.has_text(css(".progress"), "100% charted"))
+  tab.click(role(:tab, "Routes found"))
+  while not column(tab, 2).has("216.6") { tab.click("Next page") }
+  for (fuel, roughness) in [("216.6", "11.3"), ("216.4", "11.9")] {
+    button = column(tab, 1)[column(tab, 2).find(fuel) else panic("both are on this page")]
+    tab.click(button)
+    expect tab.texts(css(".choice h2")) == [button.replace("Show", "Route")]
+    expect figures(tab) == ["{fuel} t", "115 h", "{roughness} pts"]
   }
 }

@@ -139,6 +139,25 @@ pub fn Atlas.best_at(self, balance: Balance) -> Size? {
 // The best route that has been found for this balance.
 pub fn Atlas.route_at(self, balance: Balance) -> Route? { @findings[try @best_at(balance)].route }
 
+// Like `best_at`, but the route that has the wanted measures is chosen over any that only ties with
+// it. A route that's best only in a tie couldn't otherwise be shown.
+pub fn Atlas.choice_at(self, balance: Balance, wanted: Score?) -> Size? {
+  claim (result is none) == @findings.is_empty()
+  claim if result is some(at) {
+    at < @findings.size and is_best_among(@findings, balance, @findings[at].route.score)
+  }
+
+  // So whatever `is_sure_at` says of the best route holds of this one too.
+  claim if result is some(at) {
+    @route_at(balance) is some(best)
+      and balance.cost(@findings[at].route.score) == balance.cost(best.score)
+  }
+
+  best = try @best_at(balance)
+  at = @findings.find_where(finding => finding.route.score == wanted) else return best
+  if balance.prefers(@findings[best].route.score, @findings[at].route.score) { best } else { at }
+}
+
 // The finding that has these three measures, if there is one.
 pub fn Atlas.finding_for(self, score: Score) -> read Finding? {
   claim (result is none) == every finding in @findings { finding.route.score != score }

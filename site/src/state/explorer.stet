@@ -2,7 +2,7 @@
 import worker
 import ../rules/atlas { Atlas, Finding }
 import ../rules/route { Route, sail }
-import ../rules/score { Balance, only_calm, only_fuel, only_time }
+import ../rules/score { Balance, Score, only_calm, only_fuel, only_time }
 import ../rules/standing { question_about }
 import ../solver
 import ../world/conditions { Conditions }
@@ -20,11 +20,14 @@ var atlases = Map<Conditions, Atlas>()
 // The places that the point has passed through, whose regions are still to be settled.
 var trail = List<Balance>()
 
+// The measures of the route that was asked for by its number, until the point moves on.
+var asked_for: Score? = none
+
 const blank_atlas = Atlas()
 
 pub live atlas = @atlases.get(voyage.conditions) else blank_atlas
-pub live chosen_index = @atlas.best_at(@balance)
-pub live chosen = @atlas.route_at(@balance)
+pub live chosen_index = @atlas.choice_at(@balance, @asked_for)
+pub live chosen = @chosen_index.map(index => @atlas.findings[index].route)
 pub live is_sure = @atlas.is_sure_at(@balance)
 pub live is_searching_here = not @is_sure and not @has_failed
 pub live is_all_charted = @atlas.is_all_charted()
@@ -32,12 +35,14 @@ live question_for_saved = question_about(saved.routes, @atlas)
 
 pub fn move_to(wanted: Balance) {
   @balance = wanted
+  @asked_for = none
   if @atlas.question_near(wanted) is not none { @trail.push(wanted) }
 }
 
 // Moves the point to the middle of a found route's region, and brings the triangle into view.
 pub fn show(index: Size) {
   move_to(@atlas.findings[index].region.middle())
+  @asked_for = @atlas.findings[index].route.score
   Window.scroll_into_view("bridge")
 }
 
