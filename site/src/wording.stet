@@ -1,7 +1,7 @@
 // How figures and times are written.
 import ./rules/leeway { Leeway, Worst }
 import ./rules/obstacle { Obstacle }
-import ./rules/order { Order }
+import ./rules/order { Order, Pace }
 import ./rules/score { Score }
 import ./rules/sea { forecast_hours }
 
@@ -22,10 +22,15 @@ pub fn tenths(count: Int) -> Text { "{(count / 10).with_commas()}.{count % 10}" 
 expect tenths(7) == "0.7"
 expect tenths(12340) == "1,234.0"
 
-pub fn knots(order: Order) -> Text { (F64(order.miles()) / F64(order.hours())).to_fixed(1) }
+// A half rounds down. The only one is a diagonal at Full, whose 85 miles are already rounded up.
+pub fn knots(order: Order) -> Text {
+  tenths((20 * order.miles() + order.hours() - 1) / (2 * order.hours()))
+}
 
-expect knots(:steam(:e, :full)) == "20.0"
-expect knots(:steam(:nne, :cruise)) == "14.9"
+expect Pace.all.map(pace => knots(:steam(:e, pace))) == ["10.0", "15.0", "20.0"]
+expect Pace.all.map(pace => knots(:steam(:se, pace))) == ["10.6", "14.2", "21.2"]
+expect Pace.all.map(pace => knots(:steam(:nne, pace))) == ["10.3", "14.9", "19.1"]
+expect knots(:wait) == "0.0"
 
 // What a winner saves, leaving out any measure that ties.
 pub fn savings(winner: Score, loser: Score) -> Text {
