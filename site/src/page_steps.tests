@@ -66,3 +66,14 @@ pub fn save_plot(tab: BrowserTab, stretches: [(Str, List<(Int, Int)>)]) {
 pub fn card(tab: BrowserTab, letter: Str, part: Str) -> Text {
   tab.texts(css("[aria-label='Route {letter}'] {part}")).join(" / ")
 }
+
+// A column of the table at the foot of the page, counted from 1.
+pub fn column(tab: BrowserTab, number: Int) -> List<Text> {
+  tab.texts(css(".reference tbody td:nth-child({number})"))
+}
+
+pub fn total(texts: [Text]) -> Text {
+  var sum = 0.0
+  for text in texts { sum += text.to_float() else panic("not a number") }
+  sum.to_fixed(1)
+}

@@ -1,17 +1,7 @@
-import test_tabs { BrowserTab, becomes_true, css, role, wait }
-import ./page_steps { figures, go_all_for, open_planner, wait_for_search }
+import test_tabs { becomes_true, css, role, wait }
+import ./page_steps { column, figures, go_all_for, open_planner, total, wait_for_search }
 
 with test_tabs
-
-fn column(tab: BrowserTab, number: Int) -> List<Text> {
-  tab.texts(css(".reference tbody td:nth-child({number})"))
-}
-
-fn total(texts: [Text]) -> Text {
-  var sum = 0.0
-  for text in texts { sum += text.to_float() else panic("not a number") }
-  sum.to_fixed(1)
-}
 
 test "the passage plan gives each run of legs, and adds up to the route's figures" {
   tab = open_planner()

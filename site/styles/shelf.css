@@ -14,12 +14,26 @@
 
 .cards:has(> :nth-child(4)) { --card-width: 290px; }
 
-.saved { display: flex; flex-direction: column; overflow: hidden; }
+.saved { position: relative; display: flex; flex-direction: column; overflow: hidden; }
 .saved.beaten { border-color: #a87b2a; }
 .saved.beaten .figures dd { color: var(--faint); }
+.saved[aria-current="true"] { outline: 2px solid var(--brass); }
 .saved header { display: flex; align-items: center; gap: 10px; padding: 6px 8px 6px 12px; }
 .saved .letter { margin: 0; color: var(--brass); font-size: 1.3rem; }
 .saved .origin { flex: 1; color: var(--faint); font-size: 0.85rem; }
+
+/* It lies over the small chart's corner, so that the cards stay level with each other. */
+.open-mark {
+  position: absolute;
+  top: 52px;
+  left: 8px;
+  padding: 1px 8px;
+  border-radius: 6px;
+  background: var(--brass);
+  color: var(--night);
+  font-size: 0.8rem;
+  font-weight: 600;
+}
 
 .saved .profile { width: calc(100% - 24px); height: 40px; margin: 6px 12px 4px; color: inherit; }
 .saved .report { margin-inline: 12px; }

@@ -6,6 +6,7 @@ import ../rules/score { Balance, Score, only_calm, only_fuel, only_time }
 import ../rules/standing { question_about }
 import ../solver
 import ../world/conditions { Conditions }
+import ./opened
 import ./saved
 import ./voyage
 
@@ -26,14 +27,18 @@ var asked_for: Score? = none
 const blank_atlas = Atlas()
 
 pub live atlas = @atlases.get(voyage.conditions) else blank_atlas
-pub live chosen_index = @atlas.choice_at(@balance, @asked_for)
-pub live chosen = @chosen_index.map(index => @atlas.findings[index].route)
+pub live index_here = @atlas.choice_at(@balance, @asked_for)
+pub live route_here = @index_here.map(index => @atlas.findings[index].route)
 pub live is_sure = @atlas.is_sure_at(@balance)
 pub live is_searching_here = not @is_sure and not @has_failed
 pub live is_all_charted = @atlas.is_all_charted()
 live question_for_saved = question_about(saved.routes, @atlas)
 
+// The route that the main chart and the passage plan show.
+pub live chosen = if opened.is_open { opened.route } else { @route_here }
+
 pub fn move_to(wanted: Balance) {
+  opened.close()
   @balance = wanted
   @asked_for = none
   if @atlas.question_near(wanted) is not none { @trail.push(wanted) }

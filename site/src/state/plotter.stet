@@ -9,6 +9,7 @@ import ../rules/route { position_after, sail }
 import ../rules/sea { Cell, columns, rows }
 import ../world/voyages { Voyage }
 import ./clock
+import ./opened
 import ./plots { Plots, Steps }
 import ./saved
 import ./voyage
@@ -47,6 +48,7 @@ fn orders_for(wanted: Intent) -> List<Order> {
 }
 
 pub fn begin() {
+  opened.close()
   shown = voyage.conditions.voyage
   @stored.change(it => if not it.by_voyage.has(shown) { it.by_voyage[shown] = [] })
 }

@@ -1,14 +1,16 @@
-// The panel beside the chart: the triangle, and the route that it has chosen.
+// The panel beside the chart: the triangle, and the route that's chosen or open.
 import icons { Icon }
 import ../drawing/track { tint }
 import ../rules/logbook { Entry }
 import ../rules/route { Route, waves_met }
 import ../state/explorer
+import ../state/opened
 import ../state/saved
 import ../state/voyage
 import ../wording { day_and_time, tenths }
 import ./figures { Figures }
 import ./leeway { AtWorst, SafeRange }
+import ./verdicts { Beaten, rival_of }
 import ./triangle { Triangle }
 
 pub view Helm() {
@@ -24,8 +26,10 @@ pub view Helm() {
           "The search couldn't be loaded. Reload the page to try again."
         </p>
       }
-      if explorer.chosen is some(route) {
-        <Choice route={route} number={(explorer.chosen_index else 0) + 1}/>
+      if opened.entry is some(entry) {
+        <OpenRoute entry={entry} route={opened.route}/>
+      } else if explorer.route_here is some(route) {
+        <Choice route={route} number={(explorer.index_here else 0) + 1}/>
       } else if not explorer.has_failed {
         <p class="waiting" role="status">{why_no_route()}</p>
       }
@@ -50,7 +54,7 @@ view Progress() {
     <span>"{@found} found · {if explorer.is_all_charted { 100 } else { @percent }}% charted"</span>
     <button
       class="small"
-      disabled={explorer.chosen is none or explorer.is_all_charted or explorer.has_failed}
+      disabled={explorer.route_here is none or explorer.is_all_charted or explorer.has_failed}
       on.click={explorer.start_or_stop_charting()}
     >
       if explorer.is_charting_all { "Stop charting" } else { "Chart the rest" }
@@ -64,13 +68,27 @@ view Choice(route: Route, number: Int) {
     <h2>"Route {number}"</h2>
     <span class="verdict" class.searching={explorer.is_searching_here}>{verdict()}</span>
   </header>
+  <Particulars route={route}/>
+  <SaveButton route={route}/>
+}
+
+view OpenRoute(entry: Entry, route: Route?) {
+  <header>
+    if route is some(own) { <span class="swatch" style.background-color="{tint(own)}"></span> }
+    <h2>"Saved route {entry.letter.text}"</h2>
+    if rival_of(route) is some(rival) { <span class="verdict"><Beaten rival={rival}/></span> }
+  </header>
+  if route is some(own) { <Particulars route={own}/> }
+  <button on.click={opened.close()}>"Close"</button>
+}
+
+view Particulars(route: Route) {
   <Figures score={route.score}/>
   <div>
     <p class="summary">{summary(route)}</p>
     <SafeRange orders={route.orders()}/>
     <AtWorst route={route}/>
   </div>
-  <SaveButton route={route}/>
 }
 
 fn verdict() -> Text {

@@ -8,9 +8,10 @@ import ../rules/logbook { Entry }
 import ../rules/plot { attempt }
 import ../rules/route { Route, position_after }
 import ../rules/sea { forecast_hours }
-import ../rules/standing { Rival, beaten_by }
+import ../rules/standing { Rival }
 import ../state/clock
 import ../state/explorer
+import ../state/opened
 import ../state/plotter
 import ../state/saved
 import ../state/voyage
@@ -20,6 +21,7 @@ import ./figures { Figures }
 import ./leeway { AtWorst, SafeRange }
 import ./ocean { Land, Waters }
 import ./profile { Profile, Report }
+import ./verdicts { Beaten, rival_of }
 import ./tracks { Ship, Track }
 
 pub view Shelf() {
@@ -63,20 +65,21 @@ view Controls() {
 }
 
 view Card(entry: Entry, route: Route?) {
-  live rival = if route is some(own) {
-    beaten_by(own.score, saved.routes, explorer.atlas.findings)
-  } else {
-    none
-  }
+  live rival = rival_of(route)
+  live is_open = opened.entry?.letter == entry.letter
 
   <article
     class="panel saved"
     class.beaten={@rival is not none}
     aria-label="Route {entry.letter.text}"
+    aria-current={@is_open}
   >
     <header>
       <h3 class="letter">{entry.letter.text}</h3>
       <span class="origin">{origin(entry)}</span>
+      <button class="small" aria-label="Open {entry.letter.text}" on.click={opened.open(entry)}>
+        "Open"
+      </button>
       <button
         class="ghost icon small"
         aria-label="Remove {entry.letter.text}"
@@ -85,6 +88,7 @@ view Card(entry: Entry, route: Route?) {
         <Icon name={icons.x}/>
       </button>
     </header>
+    if @is_open { <p class="open-mark">"Open on the main chart"</p> }
     if route is some(own) {
       <Passage route={own}/>
       <SafeRange orders={entry.orders}/>
@@ -120,15 +124,14 @@ view Passage(route: Route) {
 
 view Standing(route: Route, rival: Rival?) {
   <p class="standing">
+    if rival is some(winner) { <Beaten rival={winner}/> }
     match rival {
       some(:saved(at)) => {
         other = saved.routes[at] else return
-        <b class="badge warning">"Beaten by {saved.entries[at].letter.text}"</b>
         " which saves {savings(other.score, route.score)}."
       }
       some(:found(at)) => {
         finding = explorer.atlas.findings[at]
-        <b class="badge warning">"Beaten by route {at + 1}"</b>
         " which saves {savings(finding.route.score, route.score)}. "
         <button class="link" disabled={plotter.is_plotting} on.click={explorer.show(at)}>
           "Show route {at + 1}"

@@ -79,7 +79,7 @@ view Picture() {
   >
     <polygon class="uncharted" points={point_list([fuel_corner, time_corner, calm_corner])}/>
     <Regions/>
-    if explorer.chosen_index is some(index) {
+    if explorer.index_here is some(index) {
       finding = explorer.atlas.findings[index]
       if explorer.atlas.is_settled(finding) {
         <polygon class="chosen-region" points={outline(finding)}/>

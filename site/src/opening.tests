@@ -1,0 +1,269 @@
+// Opening a saved route on the main chart.
+import json
+import test_tabs { BrowserTab, becomes_true, css, open_tab, role, wait }
+import ./page_steps {
+  attribute, card, column, figures, go_all_for, letters, open_planner, percents, save_plot,
+  steer_through, wait_for_search,
+}
+import ./rules/logbook { Entry, Logbook }
+import ./rules/order { Order, Pace }
+import ./rules/plot { orders_toward }
+import ./rules/score { only_time }
+import ./rules/sea { Cell }
+import ./state/saved { Logbooks }
+
+with test_tabs
+
+const marks_of_a: List<(Int, Int)> = [(8, 7), (9, 7), (11, 6), (18, 6), (20, 7), (27, 7)]
+const marks_of_b: List<(Int, Int)> = [(8, 7), (12, 7), (16, 5), (17, 5), (19, 7), (27, 7)]
+const marks_of_c: List<(Int, Int)> = [(10, 14), (14, 14), (19, 9), (23, 9), (27, 7)]
+
+const at_the_point: List<Text> = ["338.6 t", "84 h", "53.4 pts"]
+
+fn orders_through(pace: Pace, marks: [(Int, Int)]) -> List<Order> {
+  var orders = List<Order>(), here = Cell { x: 2, y: 10 }
+  for (x, y) in marks {
+    orders += orders_toward(here, Cell { x, y }, pace)
+    here = Cell { x, y }
+  }
+
+  orders
+}
+
+fn planner_with(entries: [Entry]) -> BrowserTab {
+  var stored = Logbooks {}
+  for entry in entries {
+    _ = stored.by_voyage.get_or_insert(:crossing, Logbook()).add(entry)
+  }
+
+  tab = open_tab("/")
+  tab.store(:unsent, "logbooks", json.encode(stored))
+  tab.reload()
+  wait_for_search(tab)
+  tab
+}
+
+// Storing the three routes is much quicker than plotting them.
+fn planner_with_three() -> BrowserTab {
+  planner_with([
+    Entry { orders: orders_through(:full, marks_of_a), balance: only_time },
+    Entry { orders: orders_through(:full, marks_of_b) },
+    Entry { orders: [Order.wait, :wait] + orders_through(:cruise, marks_of_c) },
+  ])
+}
+
+fn panel(tab: BrowserTab, part: Str) -> Text { tab.texts(css(".choice {part}")).join(" / ") }
+
+fn marked_open(tab: BrowserTab) -> List<Text> {
+  current = tab.texts(css(".saved[aria-current='true'] .letter"))
+  expect tab.count(css(".open-mark")) == current.size
+  for letter in current {
+    expect card(tab, letter, ".open-mark") == "Open on the main chart"
+  }
+
+  current
+}
+
+fn plan(tab: BrowserTab) -> List<Text> {
+  tab.texts(css(".reference tbody td")).chunks(8).map(cells => cells.join(" | "))
+}
+
+fn expect_none_open(tab: BrowserTab) {
+  expect marked_open(tab).is_empty() and not tab.is_visible("Close")
+  expect not tab.screen().contains("Saved route ")
+}
+
+const plan_of_b: List<Text> = [
+  "Mon 00:00 | 063° ENE | 19.1 | 21 | 402 | 1.5 | 72.3 | 0.0",
+  "Mon 21:00 | 090° E | 20.0 | 12 | 240 | 3.3 | 50.7 | 3.4",
+  "Tue 09:00 | 063° ENE | 19.1 | 14 | 268 | 5.3 | 72.0 | 81.3",
+  "Tue 23:00 | 090° E | 20.0 | 3 | 60 | 4.5 | 17.5 | 17.8",
+  "Wed 02:00 | 135° SE | 21.2 | 8 | 170 | 5.9 | 62.9 | 84.8",
+  "Wed 10:00 | 090° E | 20.0 | 24 | 480 | 4.5 | 104.7 | 49.0",
+]
+
+test "a plotted route opens with its figures and its plan, and the point stays where it is" {
+  set_time_limit(240s)
+  tab = open_planner()
+  go_all_for(tab, "time")
+  tab.click("Save this route")
+  save_plot(tab, [("Full", marks_of_b)])
+  tab.reload()
+  wait_for_search(tab)
+  point = attribute(tab, ".marker", "transform")
+
+  tab.click("Open B")
+  expect panel(tab, "h2") == "Saved route B" and panel(tab, ".verdict") == "Beaten by A"
+  expect figures(tab) == ["380.1 t", "82 h", "236.3 pts"]
+  expect panel(tab, ".summary") == "1,620 miles · waves to 5.9 m · arrives Thu 10:00"
+  expect panel(tab, ".safe-range") == "Safe from 7 h early to 18 h late."
+  expect panel(tab, "button") == "Close" and marked_open(tab) == ["B"]
+  expect attribute(tab, ".marker", "transform") == point
+  expect percents(tab) == ["Time 55%", "Fuel 20%", "Calm 25%"]
+  expect plan(tab) == plan_of_b
+}
+
+test "a route stays open when the conditions change, with the figures of the timing that's showing" {
+  set_time_limit(120s)
+  tab = planner_with_three()
+  tab.click("Open B")
+  tab.type("Storm", "18 hours late")
+  expect marked_open(tab) == ["B"] and figures(tab) == ["350.2 t", "82 h", "87.8 pts"]
+  expect plan(tab)[4] == "Wed 02:00 | 135° SE | 21.2 | 8 | 170 | 4.6 | 54.0 | 38.1"
+
+  tab.type("Storm", "As forecast")
+  tab.type("Storm margin", "6 hours")
+  expect marked_open(tab) == ["B"] and plan(tab) == plan_of_b
+  expect panel(tab, ".worst") == "At worst 397.1 t, 370.1 pts and 6.7 m waves."
+
+  // The margin rules A out, so a route from the triangle is named.
+  expect becomes_true(30s, () => card(tab, "B", ".badge").starts_with("Beaten by route "))
+  expect panel(tab, ".verdict") == card(tab, "B", ".badge")
+  tab.type("Wave limit", "9 m")
+  expect marked_open(tab) == ["B"] and plan(tab) == plan_of_b
+}
+
+test "opening another route replaces the first, and the main chart draws and sails it" {
+  set_time_limit(120s)
+  tab = planner_with_three()
+  for control in ["Open B", "Open C"] { tab.click(control) }
+  expect marked_open(tab) == ["C"] and figures(tab) == ["204.6 t", "122 h", "84.4 pts"]
+  stages = plan(tab)
+  expect stages.size == 6 and stages[0] == "Mon 00:00 | Wait | 0.0 | 6 | 0 | 1.2 | 2.2 | 0.0"
+  expect stages[5] == "Fri 08:00 | 063° ENE | 14.9 | 18 | 268 | 2.6 | 32.2 | 1.8"
+  expect tab.texts(css(".wait-mark")) == ["6 h"]
+  expect attribute(tab, ".wait-mark", "transform") == "translate(100,420)"
+  expect tab.texts(css(".day-mark")) == ["Tue", "Wed", "Thu", "Fri", "Sat"]
+
+  tab.type("Hour", "42")
+  expect attribute(tab, ".chosen .ship", "transform").starts_with("translate(420,580)")
+  tab.type("Hour", "121")
+  expect tab.texts(css(".moment .report"))[0].starts_with("14.9 kn")
+  tab.type("Hour", "122")
+  expect tab.texts(css(".moment span")) == ["Sat 02:00", "In port"]
+
+  tab.type("Hour", "110")
+  tab.set_frame_rate(5)
+  tab.click("Play")
+  wait(2s)
+  expect attribute(tab, ".chosen .ship", "transform").starts_with("translate(1100,300)")
+  expect marked_open(tab) == ["C"]
+}
+
+test "an open route is never called the best, and Close goes back to the point's" {
+  set_time_limit(120s)
+  tab = planner_with_three()
+  go_all_for(tab, "time")
+  expect tab.is_visible("Saved as A")
+  tab.reload()
+  wait_for_search(tab)
+  tab.click("Open A")
+  expect panel(tab, "header") == "Saved route A" and not tab.has_text(css(".helm"), "Best at")
+  expect plan(tab).size == 6
+  expect plan(tab)[3] == "Tue 07:00 | 090° E | 20.0 | 21 | 420 | 5.8 | 122.7 | 145.4"
+  tab.click("Close")
+  expect_none_open(tab)
+  expect figures(tab) == at_the_point and panel(tab, ".verdict") == "Best at this balance"
+}
+
+test "of two routes with the same three figures, the one that's opened keeps its own orders" {
+  set_time_limit(120s)
+  tab = open_planner()
+  rest: List<(Int, Int)> = [(14, 13), (16, 12), (17, 11), (21, 9), (23, 9), (27, 7)]
+  save_plot(tab, [("Slow", [(3, 10), (9, 13)]), ("Cruise", rest)])
+  save_plot(tab, [("Slow", [(4, 11), (5, 11), (9, 13)]), ("Cruise", rest)])
+  for (letter, steers, second_place) in [
+    ("A", "090° E, 117° ESE", "140,420"),
+    ("B", "117° ESE, 090° E", "180,460"),
+  ] {
+    tab.click("Open {letter}")
+    expect marked_open(tab) == [letter] and figures(tab) == ["177.1 t", "124 h", "77.6 pts"]
+    expect column(tab, 2).join(", ").starts_with(steers)
+    expect attribute(tab, ".chosen .track", "points").starts_with("100,420 {second_place} ")
+  }
+}
+
+test "moving the point closes the route, and so does a change of voyage" {
+  set_time_limit(120s)
+  tab = planner_with_three()
+  tab.click("Open B")
+  go_all_for(tab, "fuel")
+  expect_none_open(tab)
+  expect figures(tab) == ["123.7 t", "159 h", "128.8 pts"]
+
+  tab.click("Open B")
+  for voyage in ["Three Straits", "The Long Crossing"] {
+    tab.type("Voyage", voyage)
+    expect_none_open(tab)
+  }
+}
+
+test "a Show button closes the route, and so does starting a plot" {
+  set_time_limit(120s)
+  tab = planner_with_three()
+  tab.click(role(:tab, "Routes found"))
+  tab.click("Open B")
+  tab.click("Show 1")
+  expect_none_open(tab)
+  expect panel(tab, "h2") == "Route 1"
+
+  tab.click("Open B")
+  tab.click("Plot your own")
+  expect_none_open(tab)
+  tab.click("Discard")
+  expect_none_open(tab)
+}
+
+test "only its own removal closes a route, and what's saved next doesn't open" {
+  set_time_limit(120s)
+  tab = planner_with_three()
+  for control in ["Open B", "Remove A"] { tab.click(control) }
+  expect marked_open(tab) == ["B"] and plan(tab) == plan_of_b
+  tab.click("Remove B")
+  expect figures(tab) == at_the_point
+  tab.click("Save this route")
+  expect_none_open(tab)
+  expect panel(tab, "h2").strip_prefix("Route ")?.to_int() is not none
+
+  // The old A comes back under the letter B, and then the old B under D.
+  for (letter, shown) in [
+    ("B", "358.9 t / 80 h / 230.3 pts"),
+    ("D", "380.1 t / 82 h / 236.3 pts"),
+  ] {
+    tab.click(css(".toast:last-of-type button", text: "Undo"))
+    expect card(tab, letter, "dd") == shown
+    expect_none_open(tab)
+  }
+}
+
+test "each tab has its own open route, and has none after a reload" {
+  set_time_limit(120s)
+  first = planner_with_three()
+  first.click("Open C")
+  second = open_planner()
+  expect_none_open(second)
+  second.click("Open B")
+  expect marked_open(first) == ["C"] and marked_open(second) == ["B"]
+
+  before = first.texts(css(".saved :is(.letter, .origin, dd)"))
+  first.reload()
+  expect_none_open(first)
+  expect first.texts(css(".saved :is(.letter, .origin, dd)")) == before
+  expect letters(first) == ["A", "B", "C"] and marked_open(second) == ["B"]
+}
+
+test "a route stays closed once another tab has removed it or changed the voyage" {
+  set_time_limit(120s)
+  (first, second) = (planner_with_three(), open_tab("/"))
+  first.click("Open B")
+  first.hide()
+  if each(true, false) {
+    for control in ["Remove B", "Undo"] { second.click(control) }
+  } else {
+    for voyage in ["Two Sisters", "The Long Crossing"] { second.type("Voyage", voyage) }
+  }
+
+  first.show()
+  expect letters(first) == ["A", "B", "C"]
+  expect_none_open(first)
+}
