@@ -3,7 +3,7 @@ import json
 import test_tabs { BrowserTab, becomes_true, css, open_tab, role, wait }
 import ./page_steps {
   attribute, card, column, figures, go_all_for, letters, open_planner, percents, save_plot,
-  steer_through, wait_for_search,
+  steer_through, total, wait_for_search,
 }
 import ./rules/logbook { Entry, Logbook }
 import ./rules/order { Order, Pace }
@@ -100,7 +100,7 @@ test "a plotted route opens with its figures and its plan, and the point stays w
   expect panel(tab, "button") == "Close" and marked_open(tab) == ["B"]
   expect attribute(tab, ".marker", "transform") == point
   expect percents(tab) == ["Time 55%", "Fuel 20%", "Calm 25%"]
-  expect plan(tab) == plan_of_b
+  expect tab.texts(css(".plan-title")) == ["Saved route B"] and plan(tab) == plan_of_b
 }
 
 test "a route stays open when the conditions change, with the figures of the timing that's showing" {
@@ -128,6 +128,7 @@ test "opening another route replaces the first, and the main chart draws and sai
   tab = planner_with_three()
   for control in ["Open B", "Open C"] { tab.click(control) }
   expect marked_open(tab) == ["C"] and figures(tab) == ["204.6 t", "122 h", "84.4 pts"]
+  expect tab.texts(css(".plan-title")) == ["Saved route C"]
   stages = plan(tab)
   expect stages.size == 6 and stages[0] == "Mon 00:00 | Wait | 0.0 | 6 | 0 | 1.2 | 2.2 | 0.0"
   expect stages[5] == "Fri 08:00 | 063° ENE | 14.9 | 18 | 268 | 2.6 | 32.2 | 1.8"
@@ -181,6 +182,25 @@ test "of two routes with the same three figures, the one that's opened keeps its
     expect column(tab, 2).join(", ").starts_with(steers)
     expect attribute(tab, ".chosen .track", "points").starts_with("100,420 {second_place} ")
   }
+}
+
+test "a plan of many stages lists them all, and they add up to the card's figures" {
+  set_time_limit(120s)
+
+  // It changes pace at every leg, and waits after every other one.
+  var orders = List<Order>()
+  for i, order in orders_through(:full, [(8, 10), (8, 7), (27, 7)]) {
+    :steam(heading, _) = order else panic("a line has no waits")
+    orders += if i % 2 == 0 { [order, :wait] } else { [Order.steam(heading, :cruise)] }
+  }
+
+  tab = planner_with([Entry { orders }])
+  tab.click("Open A")
+  expect orders.size == 42 and plan(tab).size == 42
+  hours = total(column(tab, 4)).replace(".0", "")
+  expect card(tab, "A", "dd")
+    == "{total(column(tab, 7))} t / {hours} h / {total(column(tab, 8))} pts"
+  expect panel(tab, "dd") == card(tab, "A", "dd")
 }
 
 test "moving the point closes the route, and so does a change of voyage" {

@@ -1,9 +1,11 @@
 // The chosen route's headings and speeds, as a table.
 import fields
-import extra/data_table { column }
+import extra/data_table { Query, column }
 import ../rules/leg { Leg }
 import ../rules/route { score_of, waves_met }
+import ../rules/sea { forecast_hours }
 import ../state/explorer
+import ../state/opened
 import ../state/voyage
 import ../wording { day_and_time, heading_text, knots, tenths }
 
@@ -19,6 +21,9 @@ data Stage {
 }
 
 Stage is fields.Fields
+
+// No route has more stages than the week has hours.
+const all_on_one_page = Query { page_size: forecast_hours }
 
 fn stage_of(legs: [Leg]) -> Stage {
   (course, score) = (legs[0].course, score_of(legs))
@@ -46,13 +51,13 @@ pub view PassagePlan() {
     column("fuel", "Fuel (t)", sortable: false, numeric: true),
     column("roughness", "Rough seas (pts)", sortable: false, numeric: true),
   ]
-  live table = data_table.table(@stages, stage => stage.begins, @columns)
+  live table = data_table.table(@stages, stage => stage.begins, @columns, all_on_one_page)
 
+  if opened.entry is some(entry) { <h2 class="plan-title">"Saved route {entry.letter.text}"</h2> }
   <data_table.Table
     table={@table}
     label="Passage plan"
     empty="There's no route to show yet."
     cards={false}
   />
-  if @table.page_count > 1 { <data_table.Footer table={@table}/> }
 }
