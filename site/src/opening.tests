@@ -123,6 +123,44 @@ test "a route stays open when the conditions change, with the figures of the tim
   expect marked_open(tab) == ["B"] and plan(tab) == plan_of_b
 }
 
+test "an open route that the conditions rule out stays open, but has no ship, figures or plan" {
+  set_time_limit(120s)
+  (control, ruling_out, as_it_was, reason) = each(
+    ("Storm margin", "6 hours", "None", "If the storm is 6 hours early, it would meet 7.1 m"),
+    ("Storm", "18 hours early", "As forecast", "It would meet 7."),
+    ("Wave limit", "2 m", "7 m", "It would meet 2."),
+  )
+  tab = planner_with_three()
+  tab.click("Open A")
+  (stages, line) = (plan(tab), attribute(tab, ".chosen .track", "points"))
+  tab.type(control, ruling_out)
+
+  // The point's own route, which has been found by now, mustn't take its place.
+  wait(1s)
+  expect marked_open(tab) == ["A"] and panel(tab, "header") == "Saved route A"
+  expect panel(tab, ".standing").starts_with("Can't be sailed {reason}")
+  expect panel(tab, ".standing") == card(tab, "A", ".standing")
+  expect panel(tab, ".safe-range")
+    == (if ruling_out == "2 m" {
+      "Not safe as forecast."
+    } else {
+      "Safe from 5 h early to 18 h late."
+    })
+
+  expect tab.count(css(".chosen, .choice dd, .summary, .worst:not(.saved *), .moment .report")) == 0
+  expect plan(tab).is_empty() and tab.texts(css(".plan-title")) == ["Saved route A"]
+  expect tab.has_text(css(".reference"), "It can't be sailed in these conditions")
+  stopped = attribute(tab, ".main-chart .stopped", "points")
+  expect stopped == attribute(tab, "[aria-label='Route A'] .stopped", "points")
+  expect stopped != line and line.starts_with(stopped)
+
+  // It can be opened in that state too.
+  for button in ["Close", "Open A"] { tab.click(button) }
+  expect marked_open(tab) == ["A"] and tab.count(css(".main-chart .stop")) == 1
+  tab.type(control, as_it_was)
+  expect plan(tab) == stages and tab.count(css(".main-chart .stop")) == 0
+}
+
 test "opening another route replaces the first, and the main chart draws and sails it" {
   set_time_limit(120s)
   tab = planner_with_three()

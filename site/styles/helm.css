@@ -61,6 +61,7 @@
 .verdict { margin-left: auto; color: var(--faint); font-size: 0.85rem; }
 .waiting { margin: auto; color: var(--faint); text-align: center; }
 .summary { color: var(--faint); font-size: 0.85rem; }
+.choice .standing { padding: 0; }
 .safe-range, .worst { font-size: 0.85rem; }
 .safe-range.unsafe { color: var(--danger-ink); }
 

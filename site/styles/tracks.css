@@ -21,3 +21,7 @@
 .stopped, .stop { fill: none; stroke-width: 9; stroke-linecap: round; stroke-linejoin: round; }
 .stopped { stroke: var(--faint); }
 .stop { stroke: var(--danger-ink); }
+
+@media (min-width: 601px) {
+  .main-chart :is(.stopped, .stop) { stroke-width: 5; }
+}

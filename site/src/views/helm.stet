@@ -2,6 +2,7 @@
 import icons { Icon }
 import ../drawing/track { tint }
 import ../rules/logbook { Entry }
+import ../rules/plot { attempt }
 import ../rules/route { Route, waves_met }
 import ../state/explorer
 import ../state/opened
@@ -10,7 +11,7 @@ import ../state/voyage
 import ../wording { day_and_time, tenths }
 import ./figures { Figures }
 import ./leeway { AtWorst, SafeRange }
-import ./verdicts { Beaten, rival_of }
+import ./verdicts { Beaten, Refusal, rival_of }
 import ./triangle { Triangle }
 
 pub view Helm() {
@@ -78,7 +79,12 @@ view OpenRoute(entry: Entry, route: Route?) {
     <h2>"Saved route {entry.letter.text}"</h2>
     if rival_of(route) is some(rival) { <span class="verdict"><Beaten rival={rival}/></span> }
   </header>
-  if route is some(own) { <Particulars route={own}/> }
+  if route is some(own) {
+    <Particulars route={own}/>
+  } else {
+    <Refusal tried={attempt(voyage.sea, entry.orders)}/>
+    <SafeRange orders={entry.orders}/>
+  }
   <button on.click={opened.close()}>"Close"</button>
 }
 

@@ -39,6 +39,11 @@ fn stage_of(legs: [Leg]) -> Stage {
   }
 }
 
+fn why_no_plan() -> Text {
+  if opened.is_open { return "It can't be sailed in these conditions, so it has no plan." }
+  "There's no route to show yet."
+}
+
 pub view PassagePlan() {
   live stages = (explorer.chosen?.stages() else []).map(legs => stage_of(legs))
   live columns = [
@@ -57,7 +62,7 @@ pub view PassagePlan() {
   <data_table.Table
     table={@table}
     label="Passage plan"
-    empty="There's no route to show yet."
+    empty={why_no_plan()}
     cards={false}
   />
 }

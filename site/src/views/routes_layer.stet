@@ -1,16 +1,23 @@
 // The routes on the large chart.
 import ../drawing/shapes { point_list }
 import ../drawing/track { ship_place, tint, waypoints }
+import ../rules/plot { attempt }
 import ../rules/route { Route }
 import ../state/clock
 import ../state/explorer
+import ../state/opened
 import ../state/saved
-import ./tracks { DayMarks, Ship, Track, WaitMarks }
+import ../state/voyage
+import ./tracks { DayMarks, Ship, StoppedTrack, Track, WaitMarks }
 
 pub view RoutesLayer() {
   <g class="threads"><Threads/></g>
   <SavedLines/>
-  if explorer.chosen is some(route) { <Chosen route={route}/> }
+  if explorer.chosen is some(route) {
+    <Chosen route={route}/>
+  } else if opened.entry is some(entry) {
+    <StoppedTrack legs={attempt(voyage.sea, entry.orders).legs}/>
+  }
   <SavedShips/>
 }
 

@@ -1,12 +1,11 @@
 // The saved routes, side by side, each on a small chart that follows the same clock.
 import icons { Icon }
 import ../drawing/chart
-import ../drawing/shapes { point_list }
-import ../drawing/track { tint, waypoints }
+import ../drawing/track { tint }
 import ../drawing/triangle { percents }
 import ../rules/logbook { Entry }
 import ../rules/plot { attempt }
-import ../rules/route { Route, position_after }
+import ../rules/route { Route }
 import ../rules/sea { forecast_hours }
 import ../rules/standing { Rival }
 import ../state/clock
@@ -15,14 +14,14 @@ import ../state/opened
 import ../state/plotter
 import ../state/saved
 import ../state/voyage
-import ../wording { day_and_time, obstacle_text, savings }
+import ../wording { day_and_time, savings }
 import ./damage
 import ./figures { Figures }
 import ./leeway { AtWorst, SafeRange }
 import ./ocean { Land, Waters }
 import ./profile { Profile, Report }
-import ./verdicts { Beaten, rival_of }
-import ./tracks { Ship, Track }
+import ./verdicts { Beaten, Refusal, rival_of }
+import ./tracks { Ship, StoppedTrack, Track }
 
 pub view Shelf() {
   <section class="shelf" id="shelf" aria-label="Saved routes" tabindex="-1">
@@ -158,19 +157,8 @@ view Unbeaten(route: Route) {
 // A route that isn't safe on this sea is drawn only as far as it's allowed to go.
 view Blocked(entry: Entry) {
   live tried = attempt(voyage.sea, entry.orders)
-  live stop = chart.middle_of(position_after(voyage.sea, @tried.legs).0)
 
-  <SmallChart>
-    <polyline class="stopped" points={point_list(waypoints(@tried.legs))}/>
-    <path class="stop" transform="translate({@stop.text()})" d="M-20,-20l40,40m0,-40l-40,40"/>
-  </SmallChart>
+  <SmallChart><StoppedTrack legs={@tried.legs}/></SmallChart>
   <SafeRange orders={entry.orders}/>
-  <p class="standing">
-    <b class="badge danger">"Can't be sailed"</b>
-    if @tried.obstacle is some(found) {
-      " {obstacle_text(found)}"
-    } else {
-      " It doesn't end in port."
-    }
-  </p>
+  <Refusal tried={@tried}/>
 }

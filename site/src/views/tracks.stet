@@ -2,8 +2,10 @@
 import ../drawing/chart { middle_of }
 import ../drawing/shapes { point_list }
 import ../drawing/track { ship_angle, ship_place, wake, waypoints }
-import ../rules/route { Route, score_of }
+import ../rules/leg { Leg }
+import ../rules/route { Route, position_after, score_of }
 import ../state/clock
+import ../state/voyage
 import ../wording { days }
 
 pub view Track(route: Route) {
@@ -12,6 +14,14 @@ pub view Track(route: Route) {
   <polyline class="casing" points={@points}/>
   <polyline class="track" points={@points}/>
   <polyline class="wake" points={point_list(wake(route, clock.hour))}/>
+}
+
+// The part of a route that may be sailed, with a cross where it has to stop.
+pub view StoppedTrack(legs: [Leg]) {
+  live stop = middle_of(position_after(voyage.sea, legs).0)
+
+  <polyline class="stopped" points={point_list(waypoints(legs))}/>
+  <path class="stop" transform="translate({@stop.text()})" d="M-20,-20l40,40m0,-40l-40,40"/>
 }
 
 pub view Ship(route: Route) {
