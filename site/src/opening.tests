@@ -272,6 +272,65 @@ test "a Show button closes the route, and so does starting a plot" {
   expect_none_open(tab)
 }
 
+// Begins a plot of two steps and 63 hours, and returns its line.
+fn begin_plot(tab: BrowserTab) -> Text {
+  tab.click("Plot your own")
+  steer_through(tab, "Cruise", [(8, 14), (16, 15)])
+  attribute(tab, ".plot .track", "points")
+}
+
+test "a route opens in place of a plot, which is all there again however the route closes" {
+  set_time_limit(240s)
+  tab = planner_with_three()
+  line = begin_plot(tab)
+  for control in ["Close", "Plot your own", "All for fuel", "Remove B"] {
+    tab.click("Open B")
+    expect tab.count(css(".plot, .plotting")) == 0 and panel(tab, "h2") == "Saved route B"
+    expect attribute(tab, ".chosen .track", "points")
+      == attribute(tab, "[aria-label='Route B'] .track", "points")
+    expect plan(tab) == plan_of_b and tab.has_text(css(".choice"), "Your plot is kept")
+    tab.type("Hour", "5")
+    expect tab.texts(css(".moment .report"))[0].starts_with("19.1 kn")
+
+    tab.click(control)
+    expect_none_open(tab)
+    expect attribute(tab, ".plot .track", "points") == line and tab.value("Hour") == "63"
+  }
+
+  tab.click("Take back")
+  expect attribute(tab, ".plot .track", "points").ends_with(" 340,580")
+}
+
+test "a plot that another tab makes doesn't close an open route, or move its clock" {
+  set_time_limit(120s)
+  first = planner_with_three()
+  first.click("Open B")
+  first.type("Hour", "30")
+  second = open_tab("/")
+  for control in ["Plot your own", "Wait 3 hours"] { second.click(control) }
+  first.type("Storm", "18 hours late")
+  expect marked_open(first) == ["B"] and first.value("Hour") == "30"
+  first.click("Close")
+  expect figures(first)[1] == "3 h" and first.value("Hour") == "3"
+}
+
+test "undoing a discard shows the plot, but closes no route of another voyage" {
+  set_time_limit(120s)
+  tab = planner_with_three()
+  for control in ["Plot your own", "Wait 3 hours", "Discard", "Open B", "Undo"] {
+    tab.click(control)
+  }
+
+  expect_none_open(tab)
+  expect figures(tab)[1] == "3 h"
+
+  tab.type("Voyage", "Two Sisters")
+  for control in ["Plot your own", "Wait 3 hours", "Discard"] { tab.click(control) }
+  tab.type("Voyage", "The Long Crossing")
+  for control in ["Open B", "Undo"] { tab.click(control) }
+  expect marked_open(tab) == ["B"]
+}
+
 test "only its own removal closes a route, and what's saved next doesn't open" {
   set_time_limit(120s)
   tab = planner_with_three()

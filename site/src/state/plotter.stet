@@ -28,7 +28,10 @@ var intent: Intent? = none
 
 pub var pace = Pace.cruise
 
-pub live is_plotting = @plots.by_voyage.has(voyage.conditions.voyage)
+pub live has_plot = @plots.by_voyage.has(voyage.conditions.voyage)
+
+// A plot waits, just as it is, for as long as a saved route is open.
+pub live is_plotting = @has_plot and not opened.is_open
 pub live can_undo = not @versions.is_empty()
 
 // If the conditions change, the plot is cut back to the part that's still safe.
@@ -90,6 +93,8 @@ pub action discard() {
       return
     }
   }
+
+  if owner == voyage.conditions.voyage { opened.close() }
 }
 
 pub fn set_pace(chosen: Pace) {

@@ -44,7 +44,7 @@ pub view FoundRoutes() {
 view ShowButton(index: Size) {
   finding = explorer.atlas.findings.get(index) else return
 
-  <button class="ghost small" disabled={plotter.is_plotting} on.click={explorer.show(index)}>
+  <button class="ghost small" disabled={plotter.has_plot} on.click={explorer.show(index)}>
     <span class="swatch" style.background-color="{tint(finding.route)}"></span>
     "Show {index + 1}"
   </button>

@@ -6,6 +6,7 @@ import ../rules/plot { attempt }
 import ../rules/route { Route, waves_met }
 import ../state/explorer
 import ../state/opened
+import ../state/plotter
 import ../state/saved
 import ../state/voyage
 import ../wording { day_and_time, tenths }
@@ -86,6 +87,7 @@ view OpenRoute(entry: Entry, route: Route?) {
     <SafeRange orders={entry.orders}/>
   }
   <button on.click={opened.close()}>"Close"</button>
+  if plotter.has_plot { <p class="hint">"Your plot is kept, and comes back when this closes."</p> }
 }
 
 view Particulars(route: Route) {

@@ -132,7 +132,7 @@ view Standing(route: Route, rival: Rival?) {
       some(:found(at)) => {
         finding = explorer.atlas.findings[at]
         " which saves {savings(finding.route.score, route.score)}. "
-        <button class="link" disabled={plotter.is_plotting} on.click={explorer.show(at)}>
+        <button class="link" disabled={plotter.has_plot} on.click={explorer.show(at)}>
           "Show route {at + 1}"
         </button>
       }
