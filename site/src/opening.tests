@@ -384,3 +384,39 @@ test "a route stays closed once another tab has removed it or changed the voyage
   expect letters(first) == ["A", "B", "C"]
   expect_none_open(first)
 }
+
+test "the keys open a route and close it, and the focus is never lost" {
+  set_time_limit(120s)
+  tab = planner_with_three()
+  tab.press_in("Open B", "enter")
+  expect marked_open(tab) == ["B"] and tab.is_focused(css(".choice"))
+  tab.press("tab")
+  expect tab.is_focused("Close")
+  tab.press("enter")
+  expect_none_open(tab)
+  expect tab.is_focused(css(".choice"))
+
+  // With a plot under way, the keys go back to steering it.
+  tab.click("Plot your own")
+  tab.press_in("Open C", "space")
+  expect marked_open(tab) == ["C"] and tab.is_focused(css(".choice"))
+  for key in ["tab", "enter", "right", "enter"] { tab.press(key) }
+  expect attribute(tab, ".plot .track", "points") == "100,420 140,420"
+}
+
+test "on any screen, Open brings the whole chart into view, and nothing spills out" {
+  set_time_limit(240s)
+  tab = planner_with_three()
+  tab.type("Storm margin", "6 hours")
+  expect becomes_true(30s, () => card(tab, "B", ".badge").starts_with("Beaten by route "))
+  for (width, height) in [(320, 568), (390, 800), (1366, 700)] {
+    tab.resize(width, height)
+    for letter in ["A", "B"] {
+      tab.click("Open {letter}")
+      chart = tab.bounding_box(css(".main-chart"))
+      expect chart.y > -1.0 and chart.y + chart.height <= F64(height)
+      expect not tab.overflows_horizontally(css("html"))
+      expect not tab.overflows_horizontally(css(".helm"))
+    }
+  }
+}

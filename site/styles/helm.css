@@ -54,6 +54,7 @@
   min-height: 180px;
   padding-top: 10px;
   border-top: 1px solid var(--edge);
+  outline: none;
 }
 
 .choice header { display: flex; align-items: center; gap: 8px; }

@@ -20,7 +20,7 @@
 .saved[aria-current="true"] { outline: 2px solid var(--brass); }
 .saved header { display: flex; align-items: center; gap: 10px; padding: 6px 8px 6px 12px; }
 .saved .letter { margin: 0; color: var(--brass); font-size: 1.3rem; }
-.saved .origin { flex: 1; color: var(--faint); font-size: 0.85rem; }
+.saved .origin { flex: 1; color: var(--faint); font-size: 0.85rem; line-height: 1.1; }
 
 /* It lies over the small chart's corner, so that the cards stay level with each other. */
 .open-mark {

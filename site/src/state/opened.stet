@@ -18,7 +18,8 @@ pub live route = if @place is some(at) { saved.routes[at] } else { none }
 
 pub fn open(chosen: Entry) {
   @wanted = (voyage.conditions.voyage, chosen.orders)
-  Window.scroll_into_view("bridge")
+  Window.focus("choice")
+  Window.scroll_to("bridge")
 }
 
 pub fn close() { @wanted = none }

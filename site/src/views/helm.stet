@@ -22,7 +22,7 @@ pub view Helm() {
     </p>
     <Triangle/>
     <Progress/>
-    <div class="choice">
+    <div class="choice" id="choice" role="group" aria-label="Chosen route" tabindex="-1">
       if explorer.has_failed {
         <p class="waiting" role="alert">
           "The search couldn't be loaded. Reload the page to try again."
@@ -83,8 +83,10 @@ view OpenRoute(entry: Entry, route: Route?) {
   if route is some(own) {
     <Particulars route={own}/>
   } else {
-    <Refusal tried={attempt(voyage.sea, entry.orders)}/>
-    <SafeRange orders={entry.orders}/>
+    <div>
+      <Refusal tried={attempt(voyage.sea, entry.orders)}/>
+      <SafeRange orders={entry.orders}/>
+    </div>
   }
   <button on.click={opened.close()}>"Close"</button>
   if plotter.has_plot { <p class="hint">"Your plot is kept, and comes back when this closes."</p> }
