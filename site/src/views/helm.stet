@@ -76,7 +76,9 @@ view Choice(route: Route, number: Int) {
 
 view OpenRoute(entry: Entry, route: Route?) {
   <header>
-    if route is some(own) { <span class="swatch" style.background-color="{tint(own)}"></span> }
+    if route is some(own) {
+      <span class="swatch" style.background-color="{tint(own)}"></span>
+    }
     <h2>"Saved route {entry.letter.text}"</h2>
     if rival_of(route) is some(rival) { <span class="verdict"><Beaten rival={rival}/></span> }
   </header>
@@ -89,7 +91,9 @@ view OpenRoute(entry: Entry, route: Route?) {
     </div>
   }
   <button on.click={opened.close()}>"Close"</button>
-  if plotter.has_plot { <p class="hint">"Your plot is kept, and comes back when this closes."</p> }
+  if plotter.has_plot {
+    <p class="hint">"Your plot is kept, and comes back when this closes."</p>
+  }
 }
 
 view Particulars(route: Route) {

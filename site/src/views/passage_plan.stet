@@ -40,7 +40,10 @@ fn stage_of(legs: [Leg]) -> Stage {
 }
 
 fn why_no_plan() -> Text {
-  if opened.is_open { return "It can't be sailed in these conditions, so it has no plan." }
+  if opened.is_open {
+    return "It can't be sailed in these conditions, so it has no plan."
+  }
+
   "There's no route to show yet."
 }
 
@@ -58,11 +61,8 @@ pub view PassagePlan() {
   ]
   live table = data_table.table(@stages, stage => stage.begins, @columns, all_on_one_page)
 
-  if opened.entry is some(entry) { <h2 class="plan-title">"Saved route {entry.letter.text}"</h2> }
-  <data_table.Table
-    table={@table}
-    label="Passage plan"
-    empty={why_no_plan()}
-    cards={false}
-  />
+  if opened.entry is some(entry) {
+    <h2 class="plan-title">"Saved route {entry.letter.text}"</h2>
+  }
+  <data_table.Table table={@table} label="Passage plan" empty={why_no_plan()} cards={false}/>
 }
