@@ -101,6 +101,10 @@ pub fn sail(sea: Sea, orders: [Order]) -> Route? {
 }
 
 pub fn score_of(legs: [Leg]) -> Score {
+  claim result.fuel == legs.sum(leg => leg.fuel)
+  claim result.hours == legs.sum(leg => leg.course.order.hours())
+  claim result.roughness == legs.sum(leg => leg.roughness)
+
   Score {
     fuel: legs.sum(leg => leg.fuel),
     hours: legs.sum(leg => leg.course.order.hours()),
@@ -144,11 +148,33 @@ pub fn waves_met(sea: Sea, legs: [Leg]) -> List<Int> {
 
 // The legs in runs that share an order, which is how a captain would be told them.
 pub fn Route.stages(self) -> List<List<Leg>> {
+  claim result.flat_map(stage => stage) == @legs
+
+  // A captain who keeps to each stage's first order is never off the route.
+  claim every stage in result {
+    stage.size > 0 and every leg in stage { leg.course.order == stage[0].course.order }
+  }
+
+  // The stages add up to the route's measures.
+  claim result.sum(stage => stage.sum(leg => leg.fuel)) == @score.fuel
+  claim result.sum(stage => stage.sum(leg => leg.course.order.hours())) == @score.hours
+  claim result.sum(stage => stage.sum(leg => leg.roughness)) == @score.roughness
+
   var stages = List<List<Leg>>()
   for i, leg in @legs {
+    invariant stages.flat_map(stage => stage) == @legs[..i]
+    invariant i == 0
+      or (stages.size > 0 and stages[stages.size - 1][0].course.order == @legs[i - 1].course.order)
+    invariant every stage in stages {
+      stage.size > 0 and every it in stage { it.course.order == stage[0].course.order }
+    }
+
     if i == 0 or leg.course.order != @legs[i - 1].course.order { stages.push([]) }
     stages[stages.size - 1].push(leg)
   }
 
+  proof sum_by_pieces(@legs, stages, leg => leg.fuel)
+  proof sum_by_pieces(@legs, stages, leg => leg.course.order.hours())
+  proof sum_by_pieces(@legs, stages, leg => leg.roughness)
   stages
 }
