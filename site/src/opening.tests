@@ -1,5 +1,6 @@
 // Opening a saved route on the main chart.
 import json
+import random
 import test_tabs { BrowserTab, becomes_true, css, open_tab, role, wait }
 import ./page_steps {
   attribute, card, column, figures, go_all_for, letters, open_planner, percents, save_plot,
@@ -222,6 +223,24 @@ test "of two routes with the same three figures, the one that's opened keeps its
   }
 }
 
+// The panel says what the route's card does, and the plan adds up to that.
+fn expect_open(tab: BrowserTab, letter: Text) {
+  expect marked_open(tab) == [letter] and panel(tab, "h2") == "Saved route {letter}"
+  for part in ["dd", ".badge", ".safe-range", ".worst"] {
+    expect panel(tab, part) == card(tab, letter, part)
+  }
+
+  if card(tab, letter, ".badge") == "Can't be sailed" {
+    expect plan(tab).is_empty() and tab.count(css(".chosen")) == 0
+    return
+  }
+
+  hours = total(column(tab, 4)).replace(".0", "")
+  expect panel(tab, "dd") == "{total(column(tab, 7))} t / {hours} h / {total(column(tab, 8))} pts"
+  expect attribute(tab, ".chosen .track", "points")
+    == attribute(tab, "[aria-label='Route {letter}'] .track", "points")
+}
+
 test "a plan of many stages lists them all, and they add up to the card's figures" {
   set_time_limit(120s)
 
@@ -235,10 +254,7 @@ test "a plan of many stages lists them all, and they add up to the card's figure
   tab = planner_with([Entry { orders }])
   tab.click("Open A")
   expect orders.size == 42 and plan(tab).size == 42
-  hours = total(column(tab, 4)).replace(".0", "")
-  expect card(tab, "A", "dd")
-    == "{total(column(tab, 7))} t / {hours} h / {total(column(tab, 8))} pts"
-  expect panel(tab, "dd") == card(tab, "A", "dd")
+  expect_open(tab, "A")
 }
 
 test "moving the point closes the route, and so does a change of voyage" {
@@ -299,6 +315,14 @@ test "a route opens in place of a plot, which is all there again however the rou
 
   tab.click("Take back")
   expect attribute(tab, ".plot .track", "points").ends_with(" 340,580")
+}
+
+test "the Show buttons stay off while a plot waits behind an open route" {
+  set_time_limit(120s)
+  tab = planner_with_three()
+  tab.click(role(:tab, "Routes found"))
+  for control in ["Plot your own", "Open B"] { tab.click(control) }
+  expect tab.is_disabled("Show 1")
 }
 
 test "a plot that another tab makes doesn't close an open route, or move its clock" {
@@ -417,6 +441,49 @@ test "on any screen, Open brings the whole chart into view, and nothing spills o
       expect chart.y > -1.0 and chart.y + chart.height <= F64(height)
       expect not tab.overflows_horizontally(css("html"))
       expect not tab.overflows_horizontally(css(".helm"))
+    }
+  }
+}
+
+test "after any steps in two tabs, each has just the route open that it should, as on its card" {
+  set_time_limit(480s)
+  tabs = [planner_with_three(), open_tab("/")]
+  var rng = random.new(each(0..2)), open: List<Text?> = [none, none]
+  for _ in 0..40 {
+    (at, letter) = (rng.below(2), ["A", "B", "C"][rng.below(3)])
+    tab = tabs[at]
+    match rng.below(12) {
+      0..=3 => {
+        tab.click("Open {letter}")
+        open[at] = letter
+      }
+      4 => tab.type("Storm", ["18 hours early", "As forecast", "18 hours late"][rng.below(3)])
+      5 => tab.type("Storm margin", ["None", "6 hours"][rng.below(2)])
+      6 => tab.type("Wave limit", ["5 m", "7 m"][rng.below(2)])
+      7 | 8 => {
+        controls = ["Close", "All for fuel", "Plot your own", "Discard"]
+        offered = controls.filter(it => tab.count(it) == 1)
+        tab.click(offered[rng.below(offered.size)])
+        open[at] = none
+      }
+      9 => {
+        for control in ["Remove {letter}", "Undo"] { tab.click(control) }
+        for edit it in open {
+          if it == letter { it = none }
+        }
+      }
+      10 => {
+        for voyage in ["Two Sisters", "The Long Crossing"] { tab.type("Voyage", voyage) }
+        open = [none, none]
+      }
+      else => {
+        tab.reload()
+        open[at] = none
+      }
+    }
+
+    for i, shown in tabs {
+      if open[i] is some(own) { expect_open(shown, own) } else { expect_none_open(shown) }
     }
   }
 }
