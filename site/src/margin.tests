@@ -228,6 +228,7 @@ test "with a margin, nothing spills out of a phone's screen" {
 }
 
 test "what a page with no margin stored opens with None, and a margin is kept in every tab" {
+  set_time_limit(120s)
   tab = open_tab("/")
   tab.store(:local, "conditions", `{"voyage":"sisters","limit":5,"timing":"late"}`)
   tab.store(

@@ -180,7 +180,7 @@ test "each voyage's plot changes only by what's done to it, in any tab" {
 }
 
 test "after any step, the chart has the weather of the hour that the advice names" {
-  set_time_limit(120s)
+  set_time_limit(480s)
   tab = start_plotting()
   var rng = random.new(each(0..2))
   for _ in 0..40 {

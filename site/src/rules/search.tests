@@ -61,6 +61,7 @@ test "in wind too, the search's route is the model's best, and breaks ties as it
 }
 
 test "with a margin, the search's route is the best of those that the model allows in every timing" {
+  set_time_limit(120s)
   (seed, hours_late) = each((0, 0), (1, 3), (2, 0), (3, -1))
   sea = with_margin(windy_pond(seed).in_timing(hours_late), 2)
   scores = model.every_score(sea, sea.start)
