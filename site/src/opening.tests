@@ -317,6 +317,21 @@ test "a route opens in place of a plot, which is all there again however the rou
   expect attribute(tab, ".plot .track", "points").ends_with(" 340,580")
 }
 
+test "a click or a drag in the triangle moves the point, and brings back a waiting plot" {
+  set_time_limit(120s)
+  tab = planner_with_three()
+  for control in ["Plot your own", "Wait 3 hours", "Open B"] { tab.click(control) }
+  is_drag = each(false, true)
+  tab.point_at(css(".balances"), if is_drag { 190.0 } else { 200.0 }, 175.0)
+  tab.pointer_down()
+  if is_drag { tab.point_at(css(".balances"), 200.0, 175.0) }
+  tab.pointer_up()
+  expect_none_open(tab)
+  expect figures(tab)[1] == "3 h"
+  tab.click("Discard")
+  expect percents(tab) == ["Time 50%", "Fuel 25%", "Calm 25%"]
+}
+
 test "the Show buttons stay off while a plot waits behind an open route" {
   set_time_limit(120s)
   tab = planner_with_three()

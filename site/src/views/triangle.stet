@@ -8,6 +8,7 @@ import ../drawing/triangle {
 import ../rules/atlas { Finding }
 import ../rules/score { only_calm, only_fuel, only_time }
 import ../state/explorer
+import ../state/plotter
 import ../state/saved
 
 const key_step = 6.0
@@ -67,10 +68,17 @@ view Picture() {
     on.pointerdown={
       if event.button != 0 { return }
       @held_by = event.id
-      follow(event)
+
+      // A move brings back a waiting plot, whose buttons a tap's click would then land on. So the
+      // triangle stays long enough to cancel that click.
+      if not plotter.has_plot { follow(event) }
     }
+    on.touchstart={if plotter.has_plot { event.prevent_default() }}
     on.pointermove={if @held_by == event.id { follow(event) }}
-    on.pointerup={let_go(event)}
+    on.pointerup={
+      if plotter.has_plot and @held_by == event.id { follow(event) }
+      let_go(event)
+    }
     on.pointercancel={let_go(event)}
     on.keydown.left.prevent={nudge(-key_step, 0.0)}
     on.keydown.right.prevent={nudge(key_step, 0.0)}
