@@ -12,8 +12,8 @@ import ../state/voyage
 import ../wording { day_and_time, tenths }
 import ./figures { Figures }
 import ./leeway { AtWorst, SafeRange }
-import ./verdicts { Beaten, Refusal, rival_of }
 import ./triangle { Triangle }
+import ./verdicts { Beaten, Refusal, rival_of }
 
 pub view Helm() {
   <section class="panel helm" aria-label="Balance">

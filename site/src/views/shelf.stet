@@ -20,8 +20,8 @@ import ./figures { Figures }
 import ./leeway { AtWorst, SafeRange }
 import ./ocean { Land, Waters }
 import ./profile { Profile, Report }
-import ./verdicts { Beaten, Refusal, rival_of }
 import ./tracks { Ship, StoppedTrack, Track }
+import ./verdicts { Beaten, Refusal, rival_of }
 
 pub view Shelf() {
   <section class="shelf" id="shelf" aria-label="Saved routes" tabindex="-1">
