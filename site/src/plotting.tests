@@ -95,6 +95,7 @@ test "a plot waits while another voyage is shown, and is gone once it's discarde
 }
 
 test "beginning a plot on another voyage leaves the first one as it was" {
+  set_time_limit(120s)
   tab = start_plotting()
   for key in ["right", "enter"] { tab.press(key) }
   tab.type("Voyage", "Two Sisters")

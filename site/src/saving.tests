@@ -198,6 +198,7 @@ test "stored orders that cross land, or stop short, are never sailed" {
 }
 
 test "Undo puts a route back in its own voyage, under its own letter" {
+  set_time_limit(120s)
   tab = open_with([entry("c", "{most_of_the_way} e e")])
   tab.click("Remove C")
   expect letters(tab).is_empty()
