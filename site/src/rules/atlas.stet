@@ -153,9 +153,30 @@ pub fn Atlas.choice_at(self, balance: Balance, wanted: Score?) -> Size? {
       and balance.cost(@findings[at].route.score) == balance.cost(best.score)
   }
 
+  // The wanted route is chosen wherever it's the best of all, whatever else has been found.
+  claim every sea: Sea {
+    every at, finding in @findings {
+      if wanted == finding.route.score
+          and @is_true_of(sea)
+          and is_best_of_all(sea, balance, finding.route) {
+        result == at
+      }
+    }
+  }
+
   best = try @best_at(balance)
   at = @findings.find_where(finding => finding.route.score == wanted) else return best
   if balance.prefers(@findings[best].route.score, @findings[at].route.score) { best } else { at }
+}
+
+// Where to put the point, to show the route at this position.
+pub fn Atlas.place_of(self, at: Size) -> Balance {
+  // No later search can take that place from it.
+  claim every sea: Sea {
+    if @is_true_of(sea) { is_best_of_all(sea, result, @findings[at].route) }
+  }
+
+  @findings[at].region.middle()
 }
 
 // The finding that has these three measures, if there is one.

@@ -101,3 +101,18 @@ test "after every search on the way, the atlas is right wherever it's sure" {
 
   expect least.all((balance, _) => atlas.is_sure_at(balance))
 }
+
+test "after any number of searches, a route's place gives that route once all is charted" {
+  network = Network(windy_pond(each(0..4)))
+  var atlas = Atlas(), question: Balance? = each(even, only_calm)
+  var places = List<(Size, Balance)>()
+  while question is some(at) {
+    atlas.record(at, best_route(network, at))
+    for index in 0..atlas.findings.size { places.push((index, atlas.place_of(index))) }
+    question = atlas.question_anywhere()
+  }
+
+  for (index, place) in places {
+    expect atlas.choice_at(place, atlas.findings[index].route.score) == index
+  }
+}

@@ -46,7 +46,7 @@ pub fn move_to(wanted: Balance) {
 
 // Moves the point to the middle of a found route's region, and brings the triangle into view.
 pub fn show(index: Size) {
-  move_to(@atlas.findings[index].region.middle())
+  move_to(@atlas.place_of(index))
   @asked_for = @atlas.findings[index].route.score
   Window.scroll_into_view("bridge")
 }
