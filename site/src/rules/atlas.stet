@@ -11,7 +11,8 @@ import ./search { is_best_of_all }
 
 part proofs/atlas
 
-pub data Finding { route: Route, region: Region }
+// `found_at` is the balance whose search found the route.
+pub data Finding { route: Route, found_at: Balance, region: Region }
 
 // Routes whose three measures are all the same count as one.
 pub type Atlas { pub readonly findings: List<Finding> = [], searched: Set<Balance> = Set() }
@@ -41,8 +42,8 @@ spec fn is_best_among(rivals: [Finding], balance: Balance, own: Score) -> Bool {
 }
 
 // What holds of an atlas for as long as it's told only what searches of this sea have found. Each
-// of its routes is one on this sea that nothing beats, and it has a best one for each balance
-// searched.
+// of its routes is one on this sea that nothing beats, and is the best where it was found. It has a
+// best one for each balance searched.
 pub spec fn Atlas.is_true_of(self, sea: Sea) -> Bool {
   (every finding in @findings { is_passage(sea, finding.route.legs) }) and every other: Route {
     if is_passage(sea, other.legs) { stands_up_to(@findings, @searched, other.score) }
@@ -51,6 +52,7 @@ pub spec fn Atlas.is_true_of(self, sea: Sea) -> Bool {
 
 spec fn stands_up_to(findings: [Finding], searched: Set<Balance>, rival: Score) -> Bool {
   (every finding in findings { not rival.beats(finding.route.score) })
+    and (every finding in findings { not is_better(finding.found_at, rival, finding.route.score) })
     and every balance in searched {
       any finding in findings { not is_better(balance, rival, finding.route.score) }
     }
@@ -80,7 +82,7 @@ pub fn Atlas.record(edit self, balance: Balance, best: Route?) {
   point = lowest_terms(balance)
   @searched.add(point)
   if best is some(route) and @findings.all(finding => finding.route.score != route.score) {
-    add_finding(edit @findings, route)
+    add_finding(edit @findings, route, balance)
   }
 
   prove every sea: Sea {
@@ -90,11 +92,12 @@ pub fn Atlas.record(edit self, balance: Balance, best: Route?) {
   }
 }
 
-fn add_finding(edit findings: List<Finding>, route: Route) {
+fn add_finding(edit findings: List<Finding>, route: Route, found_at: Balance) {
   proved require every finding in findings { has_its_region(finding, findings) }
   claim every finding in findings { has_its_region(finding, findings) }
   claim findings.size == (old findings).size + 1 and findings[findings.size - 1].route == route
-  claim every i, finding in old findings { findings[i].route == finding.route }
+  claim findings[findings.size - 1].found_at == found_at
+  claim every i, finding in old findings { is_same_find(findings[i], finding) }
 
   spec before = findings
   var region = Region()
@@ -107,14 +110,14 @@ fn add_finding(edit findings: List<Finding>, route: Route) {
     region.yield_to(route.score, rival.route.score)
     rival.region.yield_to(rival.route.score, route.score)
     proof yielding_keeps_it_exact(
-      Finding { route, region: wider },
-      Finding { route, region },
+      Finding { route, found_at, region: wider },
+      Finding { route, found_at, region },
       before[..i],
       before[..i + 1],
     )
   }
 
-  findings.push(Finding { route, region })
+  findings.push(Finding { route, found_at, region })
   proof all_regions_stay_exact(before, findings)
 }
 
@@ -169,14 +172,31 @@ pub fn Atlas.choice_at(self, balance: Balance, wanted: Score?) -> Size? {
   if balance.prefers(@findings[best].route.score, @findings[at].route.score) { best } else { at }
 }
 
-// Where to put the point, to show the route at this position.
+// Where to put the point, to show the route at this position. The middle of a dim patch may belong
+// to a route that's still to be found, and that of a thin one may be rounded out of it.
 pub fn Atlas.place_of(self, at: Size) -> Balance {
   // No later search can take that place from it.
   claim every sea: Sea {
     if @is_true_of(sea) { is_best_of_all(sea, result, @findings[at].route) }
   }
 
-  @findings[at].region.middle()
+  finding = @findings[at]
+  middle = finding.region.middle()
+  is_outdone = @findings.any(other => middle.prefers(other.route.score, finding.route.score))
+  prove every sea: Sea {
+    every other: Route {
+      if @has_searched_round(finding)
+          and not is_outdone
+          and @is_true_of(sea)
+          and is_passage(sea, other.legs) {
+        not is_better(middle, other.score, finding.route.score)
+      }
+    }
+  } by {
+    best_between(self, finding, middle, other.score)
+  }
+
+  if @is_settled(finding) and not is_outdone { middle } else { finding.found_at }
 }
 
 // The finding that has these three measures, if there is one.

@@ -1,6 +1,7 @@
 import ./order { Order }
 import ./region { Region }
 import ./route { sail }
+import ./score { even }
 import ./test_seas { add_waves, flat_sea }
 
 const slow = Order.steam(:e, :slow)
@@ -16,8 +17,8 @@ test "dawdling in rough water is beaten by leaving at once, but not by hurrying"
   (dawdling, prompt) = (sailed([:wait, slow, slow, slow, slow]), sailed([slow, slow, slow, slow]))
   hurried = sailed([full, full, full, full])
   found = [
-    Finding { route: hurried, region: Region() },
-    Finding { route: prompt, region: Region() },
+    Finding { route: hurried, found_at: even, region: Region() },
+    Finding { route: prompt, found_at: even, region: Region() },
   ]
   expect beaten_by(dawdling.score, [some(dawdling), none, some(hurried)], []) is none
   expect beaten_by(dawdling.score, [some(dawdling), none, some(prompt)], found) == :saved(2)

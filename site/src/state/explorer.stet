@@ -44,7 +44,7 @@ pub fn move_to(wanted: Balance) {
   if @atlas.question_near(wanted) is not none { @trail.push(wanted) }
 }
 
-// Moves the point to the middle of a found route's region, and brings the triangle into view.
+// Moves the point to where a found route is the best, and brings the triangle into view.
 pub fn show(index: Size) {
   move_to(@atlas.place_of(index))
   @asked_for = @atlas.findings[index].route.score

@@ -1,9 +1,14 @@
 // Why each region stays exact as routes are added, and why searching its corners is enough.
 part of atlas
 
+// Only their regions may differ.
+spec fn is_same_find(a: Finding, b: Finding) -> Bool {
+  a.route == b.route and a.found_at == b.found_at
+}
+
 spec fn has_yielded(before: Finding, now: Finding, rival: Score) -> Bool {
   cut = lead(before.route.score, rival)
-  now.route == before.route
+  is_same_find(now, before)
     and is_never_negative(cut, now.region.corners)
     and (every slope: Slope {
       if is_never_negative(slope, before.region.corners) {
@@ -71,9 +76,9 @@ proof fn a_true_answer_keeps_it_true(
   require now.findings.size >= before.findings.size
   require every i in 0..now.findings.size {
     if i < before.findings.size {
-      now.findings[i].route == before.findings[i].route
+      is_same_find(now.findings[i], before.findings[i])
     } else {
-      best == now.findings[i].route
+      best == now.findings[i].route and now.findings[i].found_at == balance
     }
   }
 
