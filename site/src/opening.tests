@@ -3,7 +3,7 @@ import json
 import random
 import test_tabs { BrowserTab, becomes_true, css, open_tab, role, wait }
 import ./page_steps {
-  attribute, card, column, figures, go_all_for, letters, open_planner, percents, save_plot,
+  attribute, card, column, figures, go_all_for, letters, open_planner, percents, plan, save_plot,
   steer_through, total, wait_for_search,
 }
 import ./rules/logbook { Entry, Logbook }
@@ -63,10 +63,6 @@ fn marked_open(tab: BrowserTab) -> List<Text> {
   }
 
   current
-}
-
-fn plan(tab: BrowserTab) -> List<Text> {
-  tab.texts(css(".reference tbody td")).chunks(8).map(cells => cells.join(" | "))
 }
 
 fn expect_none_open(tab: BrowserTab) {

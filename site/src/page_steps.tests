@@ -72,6 +72,10 @@ pub fn column(tab: BrowserTab, number: Int) -> List<Text> {
   tab.texts(css(".reference tbody td:nth-child({number})"))
 }
 
+pub fn plan(tab: BrowserTab) -> List<Text> {
+  tab.texts(css(".reference tbody td")).chunks(8).map(cells => cells.join(" | "))
+}
+
 pub fn total(texts: [Text]) -> Text {
   var sum = 0.0
   for text in texts { sum += text.to_float() else panic("not a number") }
