@@ -1,6 +1,12 @@
 // Whose passage plan is showing.
-import test_tabs { BrowserTab, css }
-import ./page_steps { figures, go_all_for, open_planner, plan, steer_through }
+import json
+import random
+import test_tabs { BrowserTab, css, wait }
+import ./page_steps {
+  attribute, column, figures, go_all_for, open_planner, plan, steer_through, total,
+}
+import ./rules/order { Order }
+import ./state/plots { Plots }
 
 with test_tabs
 
@@ -48,4 +54,55 @@ test "a route that's opened over a plot has the plan until it closes" {
   expect heading(tab) == "Your plot" and plan(tab) == plotted and plotted.size == 6
   tab.type("Wave limit", "3 m")
   expect_no_plan_for_plot(tab)
+}
+
+// Another tab plots north of the storm to port, in two steps.
+fn store_finished_plot(tab: BrowserTab) {
+  outward = List.filled(3, Order.steam(:ene, :full))
+  var plots = Plots {}
+  plots.by_voyage[:crossing] = [outward, outward + List.filled(19, Order.steam(:e, :cruise))]
+  tab.store(:unsent, "plots", json.encode(plots))
+}
+
+// Returns the kind of thing that's showing, and whether it has stages.
+fn expect_plan_of_what_is_drawn(tab: BrowserTab) -> (Text, Bool) {
+  is_plot = tab.count(css(".main-chart .plot")) == 1
+  expect heading(tab) == (if is_plot { "Your plot" } else { tab.texts(css(".choice h2")).join("") })
+
+  track = ".main-chart :is(.plot, .chosen) .track"
+  is_in_port = tab.count(css(track)) == 1 and attribute(tab, track, "points").ends_with(" 1100,300")
+  expect plan(tab).is_empty() != is_in_port
+  if is_in_port {
+    hours = total(column(tab, 4)).replace(".0", "")
+    expect figures(tab) == ["{total(column(tab, 7))} t", "{hours} h", "{total(column(tab, 8))} pts"]
+  }
+
+  (heading(tab).cut(' ').0, is_in_port)
+}
+
+const controls = [
+  "All for time", "All for fuel", "Open A", "Close", "Plot your own", "Take back", "Discard",
+]
+
+test "after any steps, the plan names what the main chart shows, and adds up to the panel" {
+  set_time_limit(240s)
+  tab = open_planner()
+  tab.click("Save this route")
+  var rng = random.new(1), seen = Set<(Text, Bool)>()
+  for _ in 0..60 {
+    match rng.below(8) {
+      0 => store_finished_plot(tab)
+      1 => tab.type("Wave limit", ["2 m", "7 m", "7 m"][rng.below(3)])
+      2 => wait(200ms)
+      else => {
+        offered = controls.filter(it => tab.count(it) == 1 and tab.is_enabled(it))
+        tab.click(offered[rng.below(offered.size)])
+      }
+    }
+
+    seen.add(expect_plan_of_what_is_drawn(tab))
+  }
+
+  for kind in ["Your", "Saved"] { expect seen.has((kind, true)) and seen.has((kind, false)) }
+  expect seen.has(("Route", true))
 }
