@@ -59,8 +59,9 @@ test "a route that's opened over a plot has the plan until it closes" {
 // Another tab plots north of the storm to port, in two steps.
 fn store_finished_plot(tab: BrowserTab) {
   outward = List.filled(3, Order.steam(:ene, :full))
+  onward = [Order.steam(:e, :full), :steam(:ene, :full)] + List.filled(14, Order.steam(:e, :full))
   var plots = Plots {}
-  plots.by_voyage[:crossing] = [outward, outward + List.filled(19, Order.steam(:e, :cruise))]
+  plots.by_voyage[:crossing] = [outward, outward + onward + [Order.steam(:ese, :full)]]
   tab.store(:unsent, "plots", json.encode(plots))
 }
 

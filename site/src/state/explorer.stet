@@ -7,6 +7,7 @@ import ../rules/standing { question_about }
 import ../solver
 import ../world/conditions { Conditions }
 import ./opened
+import ./plotter
 import ./saved
 import ./voyage
 
@@ -34,8 +35,14 @@ pub live is_searching_here = not @is_sure and not @has_failed
 pub live is_all_charted = @atlas.is_all_charted()
 live question_for_saved = question_about(saved.routes, @atlas)
 
-// The route that the main chart and the passage plan show.
-pub live chosen = if opened.is_open { opened.route } else { @route_here }
+// The route that the main chart and the passage plan show. A plot is none until it's in port.
+pub live chosen = if plotter.is_plotting {
+  plotter.route
+} else if opened.is_open {
+  opened.route
+} else {
+  @route_here
+}
 
 pub fn move_to(wanted: Balance) {
   opened.close()

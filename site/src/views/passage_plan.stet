@@ -1,4 +1,4 @@
-// The chosen route's headings and speeds, as a table.
+// The headings and speeds of whatever the main chart shows, as a table.
 import fields
 import extra/data_table { Query, column }
 import ../rules/leg { Leg }
@@ -6,6 +6,7 @@ import ../rules/route { score_of, waves_met }
 import ../rules/sea { forecast_hours }
 import ../state/explorer
 import ../state/opened
+import ../state/plotter
 import ../state/voyage
 import ../wording { day_and_time, heading_text, knots, tenths }
 
@@ -39,7 +40,14 @@ fn stage_of(legs: [Leg]) -> Stage {
   }
 }
 
+fn title() -> Text? {
+  if plotter.is_plotting { return "Your plot" }
+  if opened.entry is some(entry) { return "Saved route {entry.letter.text}" }
+  explorer.index_here.map(index => "Route {index + 1}")
+}
+
 fn why_no_plan() -> Text {
+  if plotter.is_plotting { return "The plot isn't in port, so it has no plan." }
   if opened.is_open {
     return "It can't be sailed in these conditions, so it has no plan."
   }
@@ -61,8 +69,6 @@ pub view PassagePlan() {
   ]
   live table = data_table.table(@stages, stage => stage.begins, @columns, all_on_one_page)
 
-  if opened.entry is some(entry) {
-    <h2 class="plan-title">"Saved route {entry.letter.text}"</h2>
-  }
+  if title() is some(name) { <h2 class="plan-title">{name}</h2> }
   <data_table.Table table={@table} label="Passage plan" empty={why_no_plan()} cards={false}/>
 }
