@@ -1,6 +1,12 @@
 // An adviser's routes and plots, while the browser's storage is full and once it has room again.
-import test_tabs { BrowserTab, css }
-import ./page_steps { figures, go_all_for, open_planner, steer_through }
+import json
+import random
+import test_tabs { BrowserTab, css, role }
+import ./page_steps { figures, go_all_for, letters, open_planner, steer_through }
+import ./rules/score { only_calm, only_fuel, only_time }
+import ./state/plots { Plots }
+import ./state/saved { Logbooks }
+import ./world/voyages { Voyage }
 
 with test_tabs
 
@@ -9,7 +15,11 @@ const fuel = "123.7 t / 159 h / 128.8 pts"
 const calm = "166.7 t / 154 h / 0.0 pts"
 
 fn dismiss_any_notice(tab: BrowserTab) {
-  while tab.count("Dismiss") > 0 { tab.click("Dismiss") }
+  while tab.count(css(".toast")) > 0 {
+    tab.click(css(".toast:last-of-type [aria-label='Dismiss']"))
+  }
+
+  if tab.count("Dismiss") > 0 { tab.click("Dismiss") }
 }
 
 fn save_corner(tab: BrowserTab, measure: Str) {
@@ -23,8 +33,7 @@ fn shelf(tab: BrowserTab) -> List<Text> {
 }
 
 fn marked(tab: BrowserTab) -> List<Text> {
-  tab.texts(css(".saved .letter"))
-    .filter(letter => tab.has_text(css("[aria-label='Route {letter}']"), "Not stored"))
+  letters(tab).filter(letter => tab.has_text(css("[aria-label='Route {letter}']"), "Not stored"))
 }
 
 fn says_plot_is_unstored(tab: BrowserTab) -> Bool {
@@ -64,4 +73,116 @@ test "a plot that isn't stored says so until it is" {
   expect not says_plot_is_unstored(tab)
   tab.reload()
   expect figures(tab) == ["123.0 t", "33 h", "3.4 pts"]
+}
+
+// Each route is a corner's, and each plot is a number of waits.
+data Work { routes: Set<(Voyage, Text)> = Set(), plots: Map<Voyage, Int> = Map() }
+
+const corners = [("time", only_time), ("fuel", only_fuel), ("calm", only_calm)]
+
+// What a reload would give.
+fn in_storage(tab: BrowserTab) -> Work {
+  var work = Work {}
+  for voyage, logbook in json.decode<Logbooks>(
+    tab.stored(:unsent, "logbooks") else "\{}"
+  ).by_voyage {
+    for (measure, corner) in corners {
+      if logbook.entries.any(it => it.balance == corner) { work.routes.add((voyage, measure)) }
+    }
+  }
+
+  for voyage, steps in json.decode<Plots>(tab.stored(:unsent, "plots") else "\{}").by_voyage {
+    work.plots[voyage] = steps.size
+  }
+
+  work
+}
+
+fn voyage_of(tab: BrowserTab) -> Voyage {
+  Voyage.from_name(tab.value("Voyage")) else panic("a voyage is always chosen")
+}
+
+fn letter_for(tab: BrowserTab, measure: Str) -> Text? {
+  letters(tab).first_where(it => tab.has_text(css("[aria-label='Route {it}']"), "100% {measure}"))
+}
+
+// The tab has this work, and says of just the parts that a reload would lose that they aren't
+// stored.
+fn expect_work(tab: BrowserTab, work: Work) {
+  (stored, showing, alerts) = (in_storage(tab), voyage_of(tab), tab.texts(role(:alert)))
+  for voyage in Voyage.all {
+    is_plot_unstored = work.plots.has(voyage) and work.plots.get(voyage) != stored.plots.get(voyage)
+    var unstored = List<Text>()
+    for (measure, _) in corners {
+      is_kept = work.routes.has((voyage, measure))
+      if is_kept and not stored.routes.has((voyage, measure)) { unstored.push(measure) }
+      if voyage == showing { expect (letter_for(tab, measure) is not none) == is_kept }
+    }
+
+    if voyage == showing {
+      expect marked(tab) == unstored.filter_map(measure => letter_for(tab, measure)).sorted()
+      expect says_plot_is_unstored(tab) == is_plot_unstored
+      if tab.count("Close") == 0 {
+        expect tab.texts(css(".plotting dd")).get(1) == work.plots.get(voyage).map(n => "{n * 3} h")
+      }
+    } else {
+      alert = alerts.first_where(it => it.starts_with("{voyage.label} has work that isn't stored"))
+      expect (alert else "").words().list().count(word => word == "route") == unstored.size
+      expect (alert else "").contains("the plot") == is_plot_unstored
+    }
+  }
+}
+
+// Saves or removes a corner's route, and returns false if neither can be done now.
+fn save_or_remove(tab: BrowserTab, edit work: Work, measure: Text) -> Bool {
+  route = (voyage_of(tab), measure)
+  if letter_for(tab, measure) is some(letter) {
+    tab.click("Remove {letter}")
+    _ = work.routes.swap_remove(route)
+  } else if not work.plots.has(route.0) {
+    save_corner(tab, measure)
+    work.routes.add(route)
+  } else {
+    return false
+  }
+
+  true
+}
+
+fn change_plot(tab: BrowserTab, edit work: Work, choice: Int) {
+  voyage = voyage_of(tab)
+  if tab.count("Plot your own") == 1 { tab.click("Plot your own") }
+  edit waits = work.plots.get_or_insert(voyage, 0)
+  if choice == 0 {
+    tab.click("Discard")
+    _ = work.plots.swap_remove(voyage)
+  } else if choice == 1 and waits > 0 {
+    tab.click("Take back")
+    waits -= 1
+  } else {
+    tab.click("Wait 3 hours")
+    waits += 1
+  }
+}
+
+test "after any steps, each route and plot is stored, or else the page says that it isn't" {
+  set_time_limit(480s)
+  tab = open_planner()
+  var rng = random.new(each(0..2)), work = Work {}
+  for _ in 0..50 {
+    match rng.below(14) {
+      0..=3 => _ = save_or_remove(tab, edit work, corners[rng.below(3)].0)
+      4..=6 => change_plot(tab, edit work, rng.below(3))
+      7..=9 => tab.set_storage_full(rng.below(3) > 0)
+      10 | 11 => tab.type("Voyage", Voyage.all[rng.below(2)].label)
+      12 => if letters(tab).first() is some(letter) { tab.click("Open {letter}") }
+      else => {
+        tab.reload()
+        work = in_storage(tab)
+      }
+    }
+
+    dismiss_any_notice(tab)
+    expect_work(tab, work)
+  }
 }
