@@ -10,6 +10,7 @@ import ./views/plotting { PlotPanel }
 import ./views/reference { Reference }
 import ./views/settings { Settings }
 import ./views/shelf { Shelf }
+import ./views/unstored { UnstoredElsewhere }
 
 const config = site.Config { base: "./", wasm: ["site/src/solver"] }
 
@@ -21,6 +22,7 @@ view Page() {
       <Settings/>
     </header>
     <DamageNotices/>
+    <UnstoredElsewhere/>
     <div class="bridge" id="bridge">
       <MainChart/>
       if plotter.is_plotting { <PlotPanel/> } else { <Helm/> }

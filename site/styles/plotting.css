@@ -26,3 +26,4 @@
 }
 
 .advice.refused { color: var(--danger-ink); }
+.unstored { color: var(--danger-ink); font-size: 0.85rem; }

@@ -22,8 +22,8 @@
 .saved .letter { margin: 0; color: var(--brass); font-size: 1.3rem; }
 .saved .origin { flex: 1; color: var(--faint); font-size: 0.85rem; line-height: 1.1; }
 
-/* It lies over the small chart's corner, so that the cards stay level with each other. */
-.open-mark {
+/* These lie over the small chart's corners, so that the cards stay level with each other. */
+.open-mark, .unstored-mark {
   position: absolute;
   top: 52px;
   left: 8px;
@@ -34,6 +34,8 @@
   font-size: 0.8rem;
   font-weight: 600;
 }
+
+.unstored-mark { left: auto; right: 8px; background: var(--danger-ink); }
 
 .saved .profile { width: calc(100% - 24px); height: 40px; margin: 6px 12px 4px; color: inherit; }
 .saved .report { margin-inline: 12px; }

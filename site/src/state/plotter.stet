@@ -9,17 +9,19 @@ import ../rules/route { position_after, sail }
 import ../rules/sea { Cell, columns, rows }
 import ../world/voyages { Voyage }
 import ./clock
+import ./keeper { keeper }
 import ./opened
 import ./plots { Plots, Steps }
 import ./saved
 import ./voyage
 
 // Only `:unsent` outlasts a crash.
-live stored = storage.slot("plots", Plots {}, area: :unsent)
+live slot = storage.slot("plots", Plots {}, area: :unsent)
+live kept = keeper(@slot, "plots", Plots {}, :unsent)
 
-pub live is_unreadable = @stored.is_unreadable
-pub live has_stored_any = @stored.found is not none
-pub live plots = @stored.value
+pub live is_unreadable = @kept.is_unreadable
+pub live has_stored_any = @kept.has_stored_any
+pub live plots = @kept.value
 live versions = @plots.steps_of(voyage.conditions.voyage)
 
 // The step that would come next: a line to the cell under the pointer, or a wait that was refused.
@@ -43,6 +45,11 @@ pub live route = sail(voyage.sea, @orders)
 pub live aim: Cell? = if @intent is some(:go(cell)) { cell } else { none }
 pub live preview = @intent.map(it => attempt(voyage.sea, @orders + orders_for(it)))
 
+// Whether the voyage has a plot that wouldn't be just the same after a reload.
+pub fn is_unstored(owner: Voyage) -> Bool {
+  @plots.by_voyage.get(owner) is some(steps) and @kept.stored.by_voyage.get(owner) != steps
+}
+
 fn orders_for(wanted: Intent) -> List<Order> {
   match wanted {
     :go(cell) => orders_toward(@position.0, cell, @pace)
@@ -53,12 +60,12 @@ fn orders_for(wanted: Intent) -> List<Order> {
 pub fn begin() {
   opened.close()
   shown = voyage.conditions.voyage
-  @stored.change(it => if not it.by_voyage.has(shown) { it.by_voyage[shown] = [] })
+  @kept.change(it => if not it.by_voyage.has(shown) { it.by_voyage[shown] = [] })
 }
 
 // Returns whether the voyage's stored plot now has these steps.
 pub fn take_in(owner: Voyage, steps: Steps) -> Bool {
-  @stored.change(it => it.take_in(owner, steps)) and not @stored.has_failed
+  @kept.change(it => it.take_in(owner, steps)) and not is_unstored(owner)
 }
 
 // A plot may end somewhere else on another sea, or once steps have been put back in it, so the aim
@@ -73,7 +80,7 @@ task take_up_plot {
 // Returns the steps that the plot had.
 fn end() -> Steps {
   shown = voyage.conditions.voyage
-  @stored.change(it => it.by_voyage.swap_remove(shown)) else []
+  @kept.change(it => it.by_voyage.swap_remove(shown)) else []
 }
 
 pub action discard() {
@@ -88,7 +95,7 @@ pub action discard() {
   // This is the plot's only copy, so the offer stays until it's taken or dismissed.
   notice =
     "{owner.label} has another plot. Save or discard it to make room for the old {plot_name}."
-  while not @stored.change(it => it.put_back(owner, steps)) {
+  while not @kept.change(it => it.put_back(owner, steps)) {
     if not await toasts.show_with_button(notice, "Put it back", kind: :warning, duration: 0s) {
       return
     }
@@ -127,7 +134,7 @@ pub fn commit() {
   next = @preview else return
   if next.obstacle is none and next.legs.size > @plot.legs.size {
     (shown, version) = (voyage.conditions.voyage, next.legs.map(leg => leg.course.order))
-    @stored.change(it => it.by_voyage.get_or_insert(shown, []).push(version))
+    @kept.change(it => it.by_voyage.get_or_insert(shown, []).push(version))
     @intent = none
   }
 
@@ -136,7 +143,7 @@ pub fn commit() {
 
 pub fn undo() {
   shown = voyage.conditions.voyage
-  @stored.change(it => if edit it.by_voyage.get(shown) is some(steps) { _ = steps.pop() })
+  @kept.change(it => if edit it.by_voyage.get(shown) is some(steps) { _ = steps.pop() })
   look_away()
 }
 

@@ -2,47 +2,62 @@
 import json { Json }
 import storage
 import widgets/toasts
-import ../rules/logbook { Entry, Logbook }
+import ../rules/logbook { Entry, Letter, Logbook }
+import ../rules/order { Order }
 import ../rules/route { sail }
 import ../world/voyages { Voyage }
+import ./keeper { keeper }
 import ./voyage
 
 pub data Logbooks { by_voyage: Map<Voyage, Logbook> = Map() }
 pub Logbooks is Json
 
-// Only `:unsent` outlasts a crash.
-live stored = storage.slot("logbooks", Logbooks {}, area: :unsent)
+fn Logbooks.of_voyage(self, book: Voyage) -> Logbook { @by_voyage.get(book) else Logbook() }
 
-pub live is_unreadable = @stored.is_unreadable
-pub live has_stored_any = @stored.found is not none
-pub live logbooks = @stored.value
-pub live logbook = @logbooks.by_voyage.get(voyage.conditions.voyage) else Logbook()
+// Only `:unsent` outlasts a crash.
+live slot = storage.slot("logbooks", Logbooks {}, area: :unsent)
+live kept = keeper(@slot, "logbooks", Logbooks {}, :unsent)
+
+pub live is_unreadable = @kept.is_unreadable
+pub live has_stored_any = @kept.has_stored_any
+pub live logbooks = @kept.value
+pub live logbook = @logbooks.of_voyage(voyage.conditions.voyage)
 pub live entries = @logbook.entries.sorted_by(entry => Int(entry.letter))
 
 // Each entry's route on the sea that's showing, or none if it isn't safe there.
 pub live routes = @entries.map(entry => sail(voyage.sea, entry.orders))
 
+// Whether the route would be there after a reload.
+pub fn is_stored(book: Voyage, orders: [Order]) -> Bool {
+  @kept.stored.of_voyage(book).letter_of(orders) is not none
+}
+
+pub fn unstored_letters(book: Voyage) -> List<Letter> {
+  @logbooks.of_voyage(book).entries.filter(it => not is_stored(book, it.orders)).map(it => it.letter)
+}
+
 // Returns false if there was no room, on the shelf or in the browser's storage.
 pub fn save(entry: Entry) -> Bool {
-  if add_to(voyage.conditions.voyage, entry) { return not @stored.has_failed }
+  book = voyage.conditions.voyage
+  if add_to(book, entry) { return is_stored(book, entry.orders) }
   toasts.show("Eight routes are saved already. Remove one to make room.", kind: :warning)
   false
 }
 
 // Returns whether the route is now stored.
 pub fn take_in(book: Voyage, entry: Entry) -> Bool {
-  add_to(book, entry) and not @stored.has_failed
+  add_to(book, entry) and is_stored(book, entry.orders)
 }
 
 fn add_to(book: Voyage, entry: Entry) -> Bool {
-  @stored.change(it => it.by_voyage.get_or_insert(book, Logbook()).add(entry)) is not :full
+  @kept.change(it => it.by_voyage.get_or_insert(book, Logbook()).add(entry)) is not :full
 }
 
 pub action remove(entry: Entry) {
   overlap if running
 
   book = voyage.conditions.voyage
-  @stored.change(it => it.by_voyage.get_or_insert(book, Logbook()).remove(entry.orders))
+  @kept.change(it => it.by_voyage.get_or_insert(book, Logbook()).remove(entry.orders))
   if not await toasts.show_with_button("Removed route {entry.letter.text}.", "Undo") { return }
 
   // This is the route's only copy, so the offer stays until it's taken or dismissed.

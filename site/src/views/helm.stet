@@ -13,6 +13,7 @@ import ../wording { day_and_time, tenths }
 import ./figures { Figures }
 import ./leeway { AtWorst, SafeRange }
 import ./triangle { Triangle }
+import ./unstored { UnstoredPlot }
 import ./verdicts { Beaten, Refusal, rival_of }
 
 pub view Helm() {
@@ -93,6 +94,7 @@ view OpenRoute(entry: Entry, route: Route?) {
   <button on.click={opened.close()}>"Close"</button>
   if plotter.has_plot {
     <p class="hint">"Your plot is kept, and comes back when this closes."</p>
+    <UnstoredPlot/>
   }
 }
 
@@ -112,16 +114,18 @@ fn verdict() -> Text {
 
 view SaveButton(route: Route) {
   live letter = saved.logbook.letter_of(route.orders())
+  live is_stored = saved.is_stored(voyage.conditions.voyage, route.orders())
 
+  // A route that isn't stored can be saved again.
   <button
     class="primary"
-    aria-disabled={@letter is not none}
+    aria-disabled={@letter is not none and @is_stored}
     on.click={_ = saved.save(Entry { orders: route.orders(), balance: explorer.balance })}
   >
-    if @letter is some(letter) {
-      <Icon name={icons.check}/>"Saved as {letter.text}"
-    } else {
-      <Icon name={icons.bookmark}/>"Save this route"
+    match @letter {
+      none => { <Icon name={icons.bookmark}/>"Save this route" }
+      some(letter) if @is_stored => { <Icon name={icons.check}/>"Saved as {letter.text}" }
+      some(_) => { <Icon name={icons.triangle_alert}/>"Not stored" }
     }
   </button>
 }

@@ -10,6 +10,7 @@ import ../state/plotter
 import ../state/voyage
 import ../wording { day_and_time, obstacle_text }
 import ./figures { Figures }
+import ./unstored { UnstoredPlot }
 
 pub view PlotPanel() {
   <section class="panel helm plotting" aria-label="Plotting">
@@ -43,6 +44,7 @@ pub view PlotPanel() {
     >
       {advice()}
     </p>
+    <UnstoredPlot/>
     <div class="choice">
       <Figures score={score_of(plotter.plot.legs)}/>
       <button class="primary" disabled={plotter.route is none} on.click={plotter.save()}>

@@ -88,6 +88,9 @@ view Card(entry: Entry, route: Route?) {
       </button>
     </header>
     if @is_open { <p class="open-mark">"Open on the main chart"</p> }
+    if not saved.is_stored(voyage.conditions.voyage, entry.orders) {
+      <p class="unstored-mark">"Not stored"</p>
+    }
     if route is some(own) {
       <Passage route={own}/>
       <SafeRange orders={entry.orders}/>

@@ -1,0 +1,31 @@
+// Says which work a reload would lose. None of this can be dismissed.
+import ../state/plotter
+import ../state/saved
+import ../state/voyage
+import ../world/voyages { Voyage }
+
+pub view UnstoredPlot() {
+  if plotter.is_unstored(voyage.conditions.voyage) {
+    <p class="unstored" role="alert">
+      "The plot isn't stored, so a reload would lose the latest changes to it."
+    </p>
+  }
+}
+
+// The voyage that's showing has its own cards and panel to say so.
+pub view UnstoredElsewhere() {
+  for other in Voyage.all {
+    work = unstored_work(other)
+    if other != voyage.conditions.voyage and not work.is_empty() {
+      <p class="alert warning" role="alert">
+        "{other.label} has work that isn't stored, which a reload would lose: {work.join(", ")}."
+      </p>
+    }
+  }
+}
+
+fn unstored_work(owner: Voyage) -> List<Text> {
+  var work = saved.unstored_letters(owner).map(letter => "route {letter.text}").sorted()
+  if plotter.is_unstored(owner) { work.push("the plot") }
+  work
+}
