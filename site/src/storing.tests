@@ -186,3 +186,30 @@ test "after any steps, each route and plot is stored, or else the page says that
     expect_work(tab, work)
   }
 }
+
+fn set_full(tabs: [BrowserTab], is_full: Bool) {
+  for tab in tabs { tab.set_storage_full(is_full) }
+}
+
+// The first tab's save of each of these corners has failed, and there's room again.
+fn two_tabs_after_failing(measures: [Str]) -> (BrowserTab, BrowserTab) {
+  (first, second) = (open_planner(), open_planner())
+  set_full([first, second], true)
+  for measure in measures { save_corner(first, measure) }
+  dismiss_any_notice(first)
+  set_full([first, second], false)
+  (first, second)
+}
+
+test "once there's room, a tab's next save stores its earlier route, and keeps another tab's" {
+  set_time_limit(120s)
+  (first, second) = two_tabs_after_failing(["time"])
+  save_corner(second, "fuel")
+  save_corner(first, "calm")
+  for tab in [first, second] {
+    for _ in 0..2 {
+      expect shelf(tab) == ["A: {fuel}", "B: {time}", "C: {calm}"] and marked(tab).is_empty()
+      tab.reload()
+    }
+  }
+}
