@@ -133,8 +133,8 @@ fn expect_work(tab: BrowserTab, work: Work) {
   }
 }
 
-// Saves or removes a corner's route, and returns false if neither can be done now.
-fn save_or_remove(tab: BrowserTab, edit work: Work, measure: Text) -> Bool {
+// Removes a corner's route, or else saves it if no plot is in the way.
+fn save_or_remove(tab: BrowserTab, edit work: Work, measure: Text) {
   route = (voyage_of(tab), measure)
   if letter_for(tab, measure) is some(letter) {
     tab.click("Remove {letter}")
@@ -142,11 +142,7 @@ fn save_or_remove(tab: BrowserTab, edit work: Work, measure: Text) -> Bool {
   } else if not work.plots.has(route.0) {
     save_corner(tab, measure)
     work.routes.add(route)
-  } else {
-    return false
   }
-
-  true
 }
 
 fn change_plot(tab: BrowserTab, edit work: Work, choice: Int) {
@@ -171,7 +167,7 @@ test "after any steps, each route and plot is stored, or else the page says that
   var rng = random.new(each(0..2)), work = Work {}
   for _ in 0..50 {
     match rng.below(14) {
-      0..=3 => _ = save_or_remove(tab, edit work, corners[rng.below(3)].0)
+      0..=3 => save_or_remove(tab, edit work, corners[rng.below(3)].0)
       4..=6 => change_plot(tab, edit work, rng.below(3))
       7..=9 => tab.set_storage_full(rng.below(3) > 0)
       10 | 11 => tab.type("Voyage", Voyage.all[rng.below(2)].label)
@@ -210,6 +206,56 @@ test "once there's room, a tab's next save stores its earlier route, and keeps a
     for _ in 0..2 {
       expect shelf(tab) == ["A: {fuel}", "B: {time}", "C: {calm}"] and marked(tab).is_empty()
       tab.reload()
+    }
+  }
+}
+
+// What a tab should have, once another has changed the storage from `before` to `after`. Returns
+// whether it has lost steps of its plot, which then have to be on offer.
+fn Work.hear(edit self, before: Work, after: Work) -> Bool {
+  for route in after.routes {
+    if not before.routes.has(route) { @routes.add(route) }
+  }
+
+  for route in before.routes {
+    if not after.routes.has(route) { _ = @routes.swap_remove(route) }
+  }
+
+  (own, was, is_now) = (@waits(), before.waits(), after.waits())
+  has_own_change = @plots != before.plots
+  if has_own_change and was == is_now { return false }
+  @plots = after.plots
+  has_own_change and own > is_now
+}
+
+fn Work.waits(self) -> Int { @plots.get(:crossing) else 0 }
+
+test "after any steps in two tabs, a save with room stores all of its tab's, and undoes nothing" {
+  set_time_limit(480s)
+  tabs = [open_planner(), open_planner()]
+  (is_about_plots, seed) = (each(false, true), each(0..2))
+  var rng = random.new(seed), works = [Work {}, Work {}], stored = Work {}, is_full = false
+  for _ in 0..50 {
+    (at, before) = (rng.below(2), copy stored)
+    if rng.below(3) == 0 {
+      is_full = not is_full
+      set_full(tabs, is_full)
+    } else {
+      if is_about_plots {
+        change_plot(tabs[at], edit works[at], rng.below(4))
+      } else {
+        save_or_remove(tabs[at], edit works[at], corners[rng.below(3)].0)
+      }
+
+      if not is_full { stored = works[at] }
+    }
+
+    is_on_offer = works[1 - at].hear(before, stored)
+    expect (tabs[1 - at].count("Put it back") == 1) == is_on_offer
+    expect in_storage(tabs[at]) == stored
+    for i, tab in tabs {
+      dismiss_any_notice(tab)
+      expect_work(tab, works[i])
     }
   }
 }
