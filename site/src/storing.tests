@@ -1,8 +1,10 @@
 // An adviser's routes and plots, while the browser's storage is full and once it has room again.
 import json
 import random
-import test_tabs { BrowserTab, css, role }
+import test_tabs { BrowserTab, css, role, wait }
 import ./page_steps { figures, go_all_for, letters, open_planner, steer_through }
+import ./rules/logbook { Entry, Logbook }
+import ./rules/order { Order }
 import ./rules/score { only_calm, only_fuel, only_time }
 import ./state/plots { Plots }
 import ./state/saved { Logbooks }
@@ -208,6 +210,59 @@ test "once there's room, a tab's next save stores its earlier route, and keeps a
       tab.reload()
     }
   }
+}
+
+test "only a route whose letter has been taken gets another, and its button can store it" {
+  set_time_limit(120s)
+  (first, second) = two_tabs_after_failing(["time", "calm"])
+  save_corner(second, "fuel")
+  expect shelf(first) == ["A: {fuel}", "B: {calm}", "C: {time}"] and marked(first) == ["B", "C"]
+  first.click(css(".choice button", text: "Not stored"))
+  expect first.is_visible("Saved as B") and shelf(second) == shelf(first)
+}
+
+// Another tab saves this many routes, each of which only waits.
+fn store_routes(tab: BrowserTab, count: Int, is_heard: Bool) {
+  var logbooks = Logbooks {}
+  edit logbook = logbooks.by_voyage.get_or_insert(:crossing, Logbook())
+  for waits in 1..=count {
+    _ = logbook.add(Entry { orders: List.filled(waits, Order.wait) })
+  }
+
+  tab.store(:unsent, "logbooks", json.encode(logbooks), is_heard: is_heard)
+}
+
+test "a route that isn't stored stays on offer if the shelf fills, even unheard" {
+  set_time_limit(120s)
+  (tab, _) = two_tabs_after_failing(["time"])
+  store_routes(tab, 8, each(true, false))
+  save_corner(tab, "calm")
+  wait(1m)
+  tab.click("Put it back")
+  expect tab.has_text(css(".toasts"), "no room for the old route A, which isn't stored")
+  expect letters(tab).size == 8 and letter_for(tab, "time") is none
+
+  for control in ["Remove C", "Put it back"] { tab.click(control) }
+  expect tab.count("Put it back") == 0
+  tab.reload()
+  expect letters(tab).size == 8 and letter_for(tab, "time") == "C"
+}
+
+test "a plot that isn't stored gives way to another tab's, and can be put back" {
+  set_time_limit(120s)
+  (first, second) = (open_planner(), open_planner())
+  set_full([first, second], true)
+  for control in ["Plot your own", "Wait 3 hours", "Wait 3 hours"] { first.click(control) }
+  set_full([first, second], false)
+  second.click("Plot your own")
+  expect figures(first)[1] == "6 h" and says_plot_is_unstored(first)
+
+  for key in ["right", "enter"] { second.press(key) }
+  first.click("Put it back")
+  expect figures(first)[1] == "4 h" and not says_plot_is_unstored(first)
+  expect first.has_text(css(".toasts"), "your plot of 2 steps isn't stored")
+  for control in ["Discard", "Put it back"] { first.click(control) }
+  expect figures(first)[1] == "6 h" and figures(second)[1] == "6 h"
 }
 
 // What a tab should have, once another has changed the storage from `before` to `after`. Returns

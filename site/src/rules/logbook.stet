@@ -40,6 +40,8 @@ pub fn Logbook.letter_of(self, orders: [Order]) -> Letter? {
   @entries.first_where(entry => entry.orders == orders)?.letter
 }
 
+pub fn Logbook.has(self, orders: [Order]) -> Bool { @entries.any(entry => entry.orders == orders) }
+
 fn Logbook.is_free(self, letter: Letter) -> Bool { @entries.all(entry => entry.letter != letter) }
 
 // The entry keeps its own letter if that's free, so one that's put back is as it was.
@@ -75,4 +77,39 @@ pub fn Logbook.remove(edit self, orders: [Order]) {
   claim @entries == (old @entries).filter(entry => entry.orders != orders)
 
   @entries.retain(entry => entry.orders != orders)
+}
+
+// Makes the changes that turned `before` into `after`, though another tab has changed this logbook
+// since. Returns the routes that there's no longer room for.
+pub fn Logbook.redo(edit self, before: Logbook, after: Logbook) -> List<Entry> {
+  // What the other tab saved stays under its letter, and what it removed doesn't come back.
+  claim every entry in old @entries {
+    if after.has(entry.orders) or not before.has(entry.orders) { @entries.has(entry) }
+  }
+
+  claim every entry in @entries {
+    if before.has(entry.orders) {
+      after.has(entry.orders) and (old @entries).has(entry)
+    } else {
+      after.has(entry.orders) or (old @entries).has(entry)
+    }
+  }
+
+  // A route that this tab saved is never lost, and is left out only if every letter is taken.
+  claim every entry in after.entries {
+    before.has(entry.orders) or @has(entry.orders) or result.has(entry)
+  }
+
+  claim result.is_empty() or every letter: Letter { not @is_free(letter) }
+
+  @entries.retain(entry => after.has(entry.orders) or not before.has(entry.orders))
+
+  // Those whose letters are free go first, so that the others don't take them.
+  added = after.entries.filter(it => not before.has(it.orders)).sorted_by(it => not @is_free(it.letter))
+  var left_out = List<Entry>()
+  for entry in added {
+    if @add(entry) is :full { left_out.push(entry) }
+  }
+
+  left_out
 }

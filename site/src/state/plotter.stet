@@ -9,7 +9,7 @@ import ../rules/route { position_after, sail }
 import ../rules/sea { Cell, columns, rows }
 import ../world/voyages { Voyage }
 import ./clock
-import ./keeper { keeper }
+import ./keeper { Draft, keeper }
 import ./opened
 import ./plots { Plots, Steps }
 import ./saved
@@ -17,7 +17,7 @@ import ./voyage
 
 // Only `:unsent` outlasts a crash.
 live slot = storage.slot("plots", Plots {}, area: :unsent)
-live kept = keeper(@slot, "plots", Plots {}, :unsent)
+live kept = keeper(@slot, "plots", Plots {}, :unsent, on.overtaken: redo(value))
 
 pub live is_unreadable = @kept.is_unreadable
 pub live has_stored_any = @kept.has_stored_any
@@ -89,19 +89,42 @@ pub action discard() {
   (owner, steps) = (voyage.conditions.voyage, end())
   Window.focus("plot")
   if steps.is_empty() { return }
-  plot_name = "plot of {steps.size.with_noun("step", "steps")}"
-  if not await toasts.show_with_button("Discarded a {plot_name}.", "Undo") { return }
-
-  // This is the plot's only copy, so the offer stays until it's taken or dismissed.
+  if not await toasts.show_with_button("Discarded a {name_of(steps)}.", "Undo") { return }
   notice =
-    "{owner.label} has another plot. Save or discard it to make room for the old {plot_name}."
-  while not @kept.change(it => it.put_back(owner, steps)) {
-    if not await toasts.show_with_button(notice, "Put it back", kind: :warning, duration: 0s) {
-      return
+    "{owner.label} has another plot. Save or discard it to make room for the old {name_of(steps)}."
+  if not put_back(owner, steps) { offer(owner, steps, notice) }
+}
+
+fn name_of(steps: Steps) -> Text { "plot of {steps.size.with_noun("step", "steps")}" }
+
+fn put_back(owner: Voyage, steps: Steps) -> Bool {
+  is_back = @kept.change(it => it.put_back(owner, steps))
+  if is_back and owner == voyage.conditions.voyage { opened.close() }
+  is_back
+}
+
+// This is the plot's only copy, so the offer stays until it's taken or dismissed.
+action offer(owner: Voyage, steps: Steps, notice: Text) {
+  overlap if running
+
+  while await toasts.show_with_button(notice, "Put it back", kind: :warning, duration: 0s) {
+    if put_back(owner, steps) { return }
+  }
+}
+
+fn redo(draft: Draft<Plots>) {
+  var merged = copy @kept.stored
+  for owner in Voyage.all {
+    if merged.redo(owner, draft.before.by_voyage.get(owner), draft.after.by_voyage.get(owner)) {
+      continue
     }
+
+    steps = draft.after.steps_of(owner)
+    notice = "Another tab changed the plot in {owner.label}, and your {name_of(steps)} isn't stored."
+    offer(owner, steps, "{notice} To put it back, first save or discard any plot that's there.")
   }
 
-  if owner == voyage.conditions.voyage { opened.close() }
+  @kept.hold(merged)
 }
 
 pub fn set_pace(chosen: Pace) {

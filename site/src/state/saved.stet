@@ -6,7 +6,7 @@ import ../rules/logbook { Entry, Letter, Logbook }
 import ../rules/order { Order }
 import ../rules/route { sail }
 import ../world/voyages { Voyage }
-import ./keeper { keeper }
+import ./keeper { Draft, keeper }
 import ./voyage
 
 pub data Logbooks { by_voyage: Map<Voyage, Logbook> = Map() }
@@ -16,7 +16,7 @@ fn Logbooks.of_voyage(self, book: Voyage) -> Logbook { @by_voyage.get(book) else
 
 // Only `:unsent` outlasts a crash.
 live slot = storage.slot("logbooks", Logbooks {}, area: :unsent)
-live kept = keeper(@slot, "logbooks", Logbooks {}, :unsent)
+live kept = keeper(@slot, "logbooks", Logbooks {}, :unsent, on.overtaken: redo(value))
 
 pub live is_unreadable = @kept.is_unreadable
 pub live has_stored_any = @kept.has_stored_any
@@ -29,7 +29,7 @@ pub live routes = @entries.map(entry => sail(voyage.sea, entry.orders))
 
 // Whether the route would be there after a reload.
 pub fn is_stored(book: Voyage, orders: [Order]) -> Bool {
-  @kept.stored.of_voyage(book).letter_of(orders) is not none
+  @kept.stored.of_voyage(book).has(orders)
 }
 
 pub fn unstored_letters(book: Voyage) -> List<Letter> {
@@ -59,12 +59,27 @@ pub action remove(entry: Entry) {
   book = voyage.conditions.voyage
   @kept.change(it => it.by_voyage.get_or_insert(book, Logbook()).remove(entry.orders))
   if not await toasts.show_with_button("Removed route {entry.letter.text}.", "Undo") { return }
+  if not add_to(book, entry) { offer(book, entry, "the old route {entry.letter.text}") }
+}
 
-  // This is the route's only copy, so the offer stays until it's taken or dismissed.
-  notice = "{book.label} has no room for the old route {entry.letter.text}. Remove one first."
-  while not add_to(book, entry) {
-    if not await toasts.show_with_button(notice, "Put it back", kind: :warning, duration: 0s) {
-      return
+fn redo(draft: Draft<Logbooks>) {
+  var merged = copy @kept.stored
+  for book, own in draft.after.by_voyage {
+    edit newest = merged.by_voyage.get_or_insert(book, Logbook())
+    for entry in newest.redo(draft.before.of_voyage(book), own) {
+      offer(book, entry, "the old route {entry.letter.text}, which isn't stored")
     }
+  }
+
+  @kept.hold(merged)
+}
+
+// This is the route's only copy, so the offer stays until it's taken or dismissed.
+action offer(book: Voyage, entry: Entry, route_name: Text) {
+  overlap if running
+
+  notice = "{book.label} has no room for {route_name}. Remove one first."
+  while await toasts.show_with_button(notice, "Put it back", kind: :warning, duration: 0s) {
+    if add_to(book, entry) { return }
   }
 }
