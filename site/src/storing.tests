@@ -314,3 +314,17 @@ test "after any steps in two tabs, a save with room stores all of its tab's, and
     }
   }
 }
+
+test "once there's room, the conditions are the same in every tab again, and are stored" {
+  set_time_limit(120s)
+  (first, second) = (open_planner(), open_planner())
+  set_full([first, second], true)
+  first.type("Wave limit", "6 m")
+  set_full([first, second], false)
+  second.type("Storm", "18 hours late")
+  first.type("Wave limit", "5 m")
+  first.reload()
+  for tab in [first, second] {
+    expect (tab.value("Storm"), tab.value("Wave limit")) == ("late", "5")
+  }
+}

@@ -4,6 +4,7 @@ import json { Json }
 import storage
 import ../rules/order { Order }
 import ../world/voyages { Voyage }
+import ./keeper { keeper }
 import ./plots { Plots }
 import ./plotter
 import ./saved { Logbooks }
@@ -22,7 +23,8 @@ data Taken { routes: List<Sighting> = [], plots: List<Sighting> = [] }
 Sighting is Json
 Taken is Json
 
-live taken = storage.slot("taken-in", Taken {}, area: :unsent)
+live taken_slot = storage.slot("taken-in", Taken {}, area: :unsent)
+live taken = keeper(@taken_slot, "taken-in", Taken {}, :unsent)
 
 // A route that there's no room for waits until there is.
 task take_in_routes {

@@ -2,17 +2,19 @@
 import storage
 import ../world/conditions { Conditions, LimitMeters, MarginHours, Timing }
 import ../world/voyages { Voyage }
+import ./keeper { keeper }
 
-live stored = storage.slot("conditions", Conditions {})
+live slot = storage.slot("conditions", Conditions {})
+live kept = keeper(@slot, "conditions", Conditions {}, :local)
 
-pub live conditions = @stored.value
+pub live conditions = @kept.value
 pub live ocean = @conditions.voyage.ocean()
 pub live sea = @conditions.sea()
 
-pub fn choose(voyage: Voyage) { @stored.change(it => it.voyage = voyage) }
+pub fn choose(voyage: Voyage) { @kept.change(it => it.voyage = voyage) }
 
-pub fn set_limit(limit: LimitMeters) { @stored.change(it => it.limit = limit) }
+pub fn set_limit(limit: LimitMeters) { @kept.change(it => it.limit = limit) }
 
-pub fn set_timing(timing: Timing) { @stored.change(it => it.timing = timing) }
+pub fn set_timing(timing: Timing) { @kept.change(it => it.timing = timing) }
 
-pub fn set_margin(margin: MarginHours) { @stored.change(it => it.margin = margin) }
+pub fn set_margin(margin: MarginHours) { @kept.change(it => it.margin = margin) }
