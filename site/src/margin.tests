@@ -150,7 +150,8 @@ test "a plot refuses a step that the margin rules out, and is cut short when it'
   expect tab.is_enabled("Save and compare")
   tab.hover("Storm margin")
   tab.type("Storm margin", "12 hours")
-  expect tab.texts(css(".advice")) == ["The plot was cut short. {five_hours_early}"]
+  expect tab.texts(css(".advice"))
+    == ["The plot was cut short, and its last step can't be sailed. {five_hours_early}"]
   expect tab.texts(css(".now")) == ["Tue 17:00"] and tab.is_disabled("Save and compare")
 }
 

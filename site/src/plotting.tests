@@ -74,7 +74,8 @@ test "a lower limit cuts the plot short, and it goes on from there" {
   whole = line(tab)
   tab.hover("Wave limit")
   tab.type("Wave limit", "3 m")
-  expect advice(tab).starts_with("The plot was cut short. It would meet 3.")
+  expect advice(tab)
+    .starts_with("The plot was cut short, and its last step can't be sailed. It would meet 3.")
   kept = line(tab)
   expect kept != whole and whole.starts_with(kept)
   steer_for(tab, 3, 9)
@@ -128,7 +129,7 @@ test "a place that the keys chose doesn't hide that the plot was cut short" {
   tab.press("enter")
   for _ in 0..7 { tab.press("left") }
   tab.type("Wave limit", "3 m")
-  expect advice(tab).starts_with("The plot was cut short.")
+  expect advice(tab).starts_with("The plot was cut short, and its last step can't be sailed.")
   expect advice(tab).ends_with("{tab.texts(css(".now"))[0]}.")
 }
 

@@ -105,7 +105,8 @@ pub fn Logbook.redo(edit self, before: Logbook, after: Logbook) -> List<Entry> {
   @entries.retain(entry => after.has(entry.orders) or not before.has(entry.orders))
 
   // Those whose letters are free go first, so that the others don't take them.
-  added = after.entries.filter(it => not before.has(it.orders)).sorted_by(it => not @is_free(it.letter))
+  added =
+    after.entries.filter(it => not before.has(it.orders)).sorted_by(it => not @is_free(it.letter))
   var left_out = List<Entry>()
   for entry in added {
     if @add(entry) is :full { left_out.push(entry) }

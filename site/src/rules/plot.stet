@@ -31,6 +31,18 @@ pub fn attempt(sea: Sea, orders: [Order]) -> Attempt {
   Attempt { legs, obstacle: stopped_by }
 }
 
+// How many steps have to be taken back, to leave a plot that isn't cut short. Each step is given as
+// all of the plot's orders up to its end.
+pub fn steps_cut_short(sea: Sea, steps: [List<Order>]) -> Size {
+  claim result <= steps.size
+  claim every i in steps.size - result..steps.size { attempt(sea, steps[i]).obstacle is not none }
+  claim result == steps.size or attempt(sea, steps[steps.size - result - 1]).obstacle is none
+
+  last_whole =
+    steps.find_last_where(orders => attempt(sea, orders).obstacle is none) else return steps.size
+  steps.size - last_whole - 1
+}
+
 // Orders that go from one cell to another, about as straight as the headings allow.
 pub fn orders_toward(from: Cell, to: Cell, pace: Pace) -> List<Order> {
   var orders = List<Order>(), here = from

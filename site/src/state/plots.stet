@@ -40,8 +40,8 @@ pub fn Plots.put_back(edit self, voyage: Voyage, steps: Steps) -> Bool {
   true
 }
 
-// Changes the voyage's plot from `before` to `after`, unless another tab has changed its steps since.
-// Returns false if that leaves out steps that this tab has plotted.
+// Changes the voyage's plot from `before` to `after`, unless another tab has changed its steps
+// since. Returns false if that leaves out steps that this tab has plotted.
 pub fn Plots.redo(edit self, voyage: Voyage, before: read Steps?, after: read Steps?) -> Bool {
   claim result == (before == after or @steps_of(voyage).starts_with(after else []))
   claim if before != after and (old self).steps_of(voyage) == (before else []) {
@@ -56,7 +56,11 @@ pub fn Plots.redo(edit self, voyage: Voyage, before: read Steps?, after: read St
 
   if before == after { return true }
   if @steps_of(voyage) == (before else []) {
-    if after is some(steps) { @by_voyage[voyage] = steps } else { _ = @by_voyage.swap_remove(voyage) }
+    if after is some(steps) {
+      @by_voyage[voyage] = steps
+    } else {
+      _ = @by_voyage.swap_remove(voyage)
+    }
   }
 
   @steps_of(voyage).starts_with(after else [])

@@ -4,7 +4,7 @@ import storage
 import widgets/toasts
 import ../rules/logbook { Entry }
 import ../rules/order { Order, Pace }
-import ../rules/plot { Attempt, attempt, orders_toward }
+import ../rules/plot { Attempt, attempt, orders_toward, steps_cut_short }
 import ../rules/route { position_after, sail }
 import ../rules/sea { Cell, columns, rows }
 import ../world/voyages { Voyage }
@@ -38,6 +38,7 @@ pub live can_undo = not @versions.is_empty()
 
 // If the conditions change, the plot is cut back to the part that's still safe.
 pub live plot = attempt(voyage.sea, @versions.last() else [])
+pub live unsailable_steps = steps_cut_short(voyage.sea, @versions)
 live orders = @plot.legs.map(leg => leg.course.order)
 pub live position = position_after(voyage.sea, @plot.legs)
 pub live route = sail(voyage.sea, @orders)
@@ -120,7 +121,8 @@ fn redo(draft: Draft<Plots>) {
     }
 
     steps = draft.after.steps_of(owner)
-    notice = "Another tab changed the plot in {owner.label}, and your {name_of(steps)} isn't stored."
+    notice =
+      "Another tab changed the plot in {owner.label}, and your {name_of(steps)} isn't stored."
     offer(owner, steps, "{notice} To put it back, first save or discard any plot that's there.")
   }
 

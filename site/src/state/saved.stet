@@ -28,12 +28,12 @@ pub live entries = @logbook.entries.sorted_by(entry => Int(entry.letter))
 pub live routes = @entries.map(entry => sail(voyage.sea, entry.orders))
 
 // Whether the route would be there after a reload.
-pub fn is_stored(book: Voyage, orders: [Order]) -> Bool {
-  @kept.stored.of_voyage(book).has(orders)
-}
+pub fn is_stored(book: Voyage, orders: [Order]) -> Bool { @kept.stored.of_voyage(book).has(orders) }
 
 pub fn unstored_letters(book: Voyage) -> List<Letter> {
-  @logbooks.of_voyage(book).entries.filter(it => not is_stored(book, it.orders)).map(it => it.letter)
+  @logbooks.of_voyage(book).entries
+    .filter(it => not is_stored(book, it.orders))
+    .map(it => it.letter)
 }
 
 // Returns false if there was no room, on the shelf or in the browser's storage.

@@ -68,7 +68,8 @@ fn advice() -> Text {
   }
 
   if plotter.plot.obstacle is some(found) {
-    return "The plot was cut short. {obstacle_text(found)}"
+    steps = if plotter.unsailable_steps == 1 { "step" } else { "{plotter.unsailable_steps} steps" }
+    return "The plot was cut short, and its last {steps} can't be sailed. {obstacle_text(found)}"
   }
 
   "It's {day_and_time(plotter.position.1)}. Where to?"
