@@ -65,6 +65,15 @@ class Tab:
             time.sleep(0.1)
 
 
+def click(tab, label):
+    assert tab.run(f"""{{
+      const button = [...document.querySelectorAll('button')]
+        .find(it => (it.ariaLabel ?? it.innerText.trim()) == '{label}');
+      button.click();
+      true
+    }}"""), f"There's no button for {label}."
+
+
 def begin():
     """Serves the site, and returns its address. The script is skipped if there's no Chromium."""
     if not CHROMIUM:

@@ -6,18 +6,9 @@ A page test's storage never goes to a disk, so it can't see what a real crash ta
 import json
 import time
 
-from browser import begin, new_profile, open_until_killed
+from browser import begin, click, new_profile, open_until_killed
 
 PLOT = ["111.4 t", "63 h", "56.2 pts"]
-
-
-def click(tab, label):
-    assert tab.run(f"""{{
-      const button = [...document.querySelectorAll('button')]
-        .find(it => (it.ariaLabel ?? it.innerText.trim()) == '{label}');
-      button.click();
-      true
-    }}"""), f"There's no button for {label}."
 
 
 def save_corner(tab, measure, letter):
