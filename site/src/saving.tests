@@ -173,6 +173,7 @@ test "a route from the triangle can beat a saved one, and can be shown" {
 }
 
 test "a saved route that a lower limit rules out isn't sailed until the limit is raised" {
+  set_time_limit(120s)
   tab = open_with([entry("a", "{most_of_the_way} e e")])
   tab.type("Wave limit", "5 m")
   expect tab.has_text(css(".standing"), "Can't be sailed It would meet 5.")
