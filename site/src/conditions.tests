@@ -1,6 +1,6 @@
-import test_tabs { BrowserTab, becomes_true, css, open_blank_tab, wait }
+import test_tabs { BrowserTab, becomes_true, css, wait }
 import ./page_steps {
-  attribute, figures, figures_for, go_all_for, go_off_center, off_center, open_planner,
+  attribute, figures, figures_for, go_all_for, go_off_center, off_center, open_planner, place_of,
   wait_for_search,
 }
 import ./rules/network { Network }
@@ -11,12 +11,9 @@ with test_tabs
 
 // Whether the ship is drawn in one of the hatched squares.
 fn is_ship_in_closed_cell(tab: BrowserTab) -> Bool {
-  (place, _) = attribute(tab, ".chosen .ship", "transform").replace("translate(", "").cut(')')
-  corner = place.split(',').list().map(text => {
-    ((text.to_float() else panic("not a number")) / 40.0).floor() * 40.0
-  })
-
-  attribute(tab, ".main-chart .closed", "d").contains("M{corner[0]},{corner[1]}h")
+  ship = place_of(tab, ".chosen .ship")
+  (left, top) = ((ship.x / 40.0).floor() * 40.0, (ship.y / 40.0).floor() * 40.0)
+  attribute(tab, ".main-chart .closed", "d").contains("M{left},{top}h")
 }
 
 test "even with all the weight on time, the ship is never drawn in waves over its limit" {

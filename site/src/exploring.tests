@@ -1,10 +1,9 @@
 import test_tabs { becomes_true, css, open_tab, wait }
 import ./page_steps {
-  attribute, figures, figures_for, go_all_for, go_off_center, off_center, open_planner, percents,
-  wait_for_search,
+  attribute, figures, figures_for, go_all_for, go_off_center, numbers, off_center, open_planner,
+  percents, point_in, wait_for_search,
 }
 import ./rules/sea { Cell }
-import ./drawing/shapes { Point }
 import ./rules/network { Network }
 import ./rules/search { best_route }
 import ./world/conditions { Conditions }
@@ -31,7 +30,7 @@ test "each corner gives the least of its own measure" {
   var by_corner = List<List<F64>>()
   for measure in ["fuel", "time", "calm"] {
     go_all_for(tab, measure)
-    by_corner.push(figures(tab).map(text => text.cut(' ').0.to_float() else panic("not a number")))
+    by_corner.push(numbers(figures(tab)))
   }
 
   for own in 0..3 {
@@ -147,11 +146,7 @@ test "the graph and the report give the waves where the ship is at that hour" {
 }
 
 fn area_of(points: Str) -> F64 {
-  corners = points.words().list().map(pair => {
-    (x, y) = pair.cut(',')
-    Point { x: x.to_float() else panic("no x"), y: y?.to_float() else panic("no y") }
-  })
-
+  corners = points.words().list().map(pair => point_in(pair))
   var twice = 0.0
   for i, here in corners {
     next = corners[(i + 1) % corners.size]

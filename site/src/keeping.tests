@@ -1,14 +1,12 @@
 // An adviser's routes and plots, through crashes, damage and an update of the page.
 import random
 import test_tabs { BrowserTab, TabStorageArea, css, open_blank_tab, open_tab, role }
-import ./page_steps { attribute, go_all_for, letters, open_planner, wait_for_search }
+import ./page_steps { attribute, letters, open_planner, plot_hours, save_corner, wait_for_search }
 
 with test_tabs
 
 // The shelf's letters, and the hours of the plot if there is one.
-fn work(tab: BrowserTab) -> (List<Text>, Text?) {
-  (letters(tab), tab.texts(css(".plotting dd")).get(1))
-}
+fn work(tab: BrowserTab) -> (List<Text>, Text?) { (letters(tab), plot_hours(tab)) }
 
 // The worst that a killed browser can do is to lose every area but `:unsent`.
 fn crash(tab: BrowserTab) {
@@ -164,8 +162,7 @@ test "stored routes that can't be read are reported, and saving still works" {
   tab.reload()
   expect tab.screen().contains(routes_notice) and not tab.screen().contains("Save a few routes")
 
-  go_all_for(tab, "fuel")
-  tab.click("Save this route")
+  save_corner(tab, "fuel")
   tab.reload()
   expect tab.texts(css(".saved .origin")) == ["100% fuel, 0% time, 0% calm"]
   expect not tab.screen().contains(routes_notice)

@@ -1,8 +1,9 @@
 // Planning for a storm that may come early or late.
 import test_tabs { BrowserTab, becomes_true, css, open_tab, role }
+import ./known_plots { long_plot }
 import ./page_steps {
-  attribute, card, figures, go_all_for, letters, open_planner, save_plot, steer_for, steer_through,
-  wait_for_search,
+  advice, attribute, card, figures, go_all_for, letters, open_planner, plot_at_full, plot_hours,
+  plot_line, save_corner, save_plot, steer_for, wait_for_search,
 }
 
 with test_tabs
@@ -38,8 +39,7 @@ test "with no margin, the chosen route and its card say how far the storm may be
   )
   tab = open_tab("/")
   tab.type("Storm", storm)
-  go_all_for(tab, measure)
-  tab.click("Save this route")
+  save_corner(tab, measure)
   expect tab.texts(css(".safe-range")) == [range, range] and tab.count(css(".worst")) == 0
 }
 
@@ -52,8 +52,7 @@ test "with a margin, the chosen route and its card give its worst too" {
   )
   tab = open_tab("/")
   tab.type("Storm margin", margin)
-  go_all_for(tab, "time")
-  tab.click("Save this route")
+  save_corner(tab, "time")
   expect tab.texts(css(".safe-range")) == ["Safe from {range}.", "Safe from {range}."]
   expect tab.texts(css(".worst")) == ["At worst {worst} waves.", "At worst {worst} waves."]
 }
@@ -79,9 +78,8 @@ test "raising the margin takes the routes that were found without it off the cha
 test "a saved route that the margin rules out is kept, but isn't played and beats nothing" {
   set_time_limit(120s)
   tab = open_planner()
-  go_all_for(tab, "time")
-  tab.click("Save this route")
-  save_plot(tab, [("Full", [(8, 7), (12, 7), (16, 5), (17, 5), (19, 7), (27, 7)])])
+  save_corner(tab, "time")
+  save_plot(tab, [("Full", long_plot)])
   expect card(tab, "B", "dd") == "380.1 t / 82 h / 236.3 pts"
   expect card(tab, "B", ".badge") == "Beaten by A"
   expect card(tab, "B", ".safe-range") == "Safe from 7 h early to 18 h late."
@@ -139,10 +137,9 @@ test "a plot refuses a step that the margin rules out, and is cut short when it'
   set_time_limit(120s)
   tab = open_straits()
   tab.type("Storm margin", "6 hours")
-  tab.click("Plot your own")
-  steer_through(tab, "Full", through_the_straits)
-  expect tab.texts(css(".advice")) == [five_hours_early] and tab.is_disabled("Save and compare")
-  expect attribute(tab, ".plot .track", "points").ends_with(" 580,340")
+  plot_at_full(tab, through_the_straits)
+  expect advice(tab) == five_hours_early and tab.is_disabled("Save and compare")
+  expect plot_line(tab).ends_with(" 580,340")
   expect tab.texts(css(".now")) == ["Tue 17:00"]
 
   tab.type("Storm margin", "None")
@@ -150,8 +147,8 @@ test "a plot refuses a step that the margin rules out, and is cut short when it'
   expect tab.is_enabled("Save and compare")
   tab.hover("Storm margin")
   tab.type("Storm margin", "12 hours")
-  expect tab.texts(css(".advice"))
-    == ["The plot was cut short, and its last step can't be sailed. {five_hours_early}"]
+  expect advice(tab)
+    == "The plot was cut short, and its last step can't be sailed. {five_hours_early}"
   expect tab.texts(css(".now")) == ["Tue 17:00"] and tab.is_disabled("Save and compare")
 }
 
@@ -159,8 +156,7 @@ test "with a margin, the measures still come from the timing that's showing" {
   set_time_limit(120s)
   tab = open_tab("/")
   tab.type("Storm margin", "18 hours")
-  go_all_for(tab, "time")
-  tab.click("Save this route")
+  save_corner(tab, "time")
   for (storm, measures) in [
     ("18 hours early", "383.0 t / 84 h / 313.7 pts"),
     ("18 hours late", "318.2 t / 84 h / 9.4 pts"),
@@ -216,8 +212,7 @@ test "a margin that leaves no route suggests a smaller one, or a higher limit" {
 test "with a margin, nothing spills out of a phone's screen" {
   set_time_limit(120s)
   tab = open_planner()
-  go_all_for(tab, "time")
-  tab.click("Save this route")
+  save_corner(tab, "time")
   tab.type("Storm margin", "18 hours")
   wait_for_search(tab)
   tab.click("Save this route")
@@ -241,7 +236,7 @@ test "what a page with no margin stored opens with None, and a margin is kept in
   tab.reload()
   controls = ["Voyage", "Storm", "Wave limit", "Storm margin"]
   expect controls.map(it => tab.value(it)) == ["sisters", "late", "5", "0"]
-  expect letters(tab) == ["A"] and tab.texts(css(".plotting dd"))[1] == "3 h"
+  expect letters(tab) == ["A"] and plot_hours(tab) == "3 h"
 
   second = open_tab("/")
   tab.type("Storm margin", "12 hours")

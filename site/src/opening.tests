@@ -2,9 +2,10 @@
 import json
 import random
 import test_tabs { BrowserTab, becomes_true, css, open_tab, role, wait }
+import ./known_plots { fastest_plot, long_plot, twin_plots }
 import ./page_steps {
-  attribute, card, column, figures, go_all_for, letters, open_planner, percents, plan, save_plot,
-  steer_through, total, wait_for_search,
+  attribute, card, column, figures, go_all_for, letters, open_planner, percents, plan, plan_title,
+  plan_totals, plot_line, save_corner, save_plot, steer_through, wait_for_search,
 }
 import ./rules/logbook { Entry, Logbook }
 import ./rules/order { Order, Pace }
@@ -15,9 +16,7 @@ import ./state/saved { Logbooks }
 
 with test_tabs
 
-const marks_of_a: List<(Int, Int)> = [(8, 7), (9, 7), (11, 6), (18, 6), (20, 7), (27, 7)]
-const marks_of_b: List<(Int, Int)> = [(8, 7), (12, 7), (16, 5), (17, 5), (19, 7), (27, 7)]
-const marks_of_c: List<(Int, Int)> = [(10, 14), (14, 14), (19, 9), (23, 9), (27, 7)]
+const southern_plot: List<(Int, Int)> = [(10, 14), (14, 14), (19, 9), (23, 9), (27, 7)]
 
 const at_the_point: List<Text> = ["338.6 t", "84 h", "53.4 pts"]
 
@@ -47,9 +46,9 @@ fn planner_with(entries: [Entry]) -> BrowserTab {
 // Storing the three routes is much quicker than plotting them.
 fn planner_with_three() -> BrowserTab {
   planner_with([
-    Entry { orders: orders_through(:full, marks_of_a), balance: only_time },
-    Entry { orders: orders_through(:full, marks_of_b) },
-    Entry { orders: [Order.wait, :wait] + orders_through(:cruise, marks_of_c) },
+    Entry { orders: orders_through(:full, fastest_plot), balance: only_time },
+    Entry { orders: orders_through(:full, long_plot) },
+    Entry { orders: [Order.wait, :wait] + orders_through(:cruise, southern_plot) },
   ])
 }
 
@@ -82,9 +81,8 @@ const plan_of_b: List<Text> = [
 test "a plotted route opens with its figures and its plan, and the point stays where it is" {
   set_time_limit(240s)
   tab = open_planner()
-  go_all_for(tab, "time")
-  tab.click("Save this route")
-  save_plot(tab, [("Full", marks_of_b)])
+  save_corner(tab, "time")
+  save_plot(tab, [("Full", long_plot)])
   tab.reload()
   wait_for_search(tab)
   point = attribute(tab, ".marker", "transform")
@@ -97,7 +95,7 @@ test "a plotted route opens with its figures and its plan, and the point stays w
   expect panel(tab, "button") == "Close" and marked_open(tab) == ["B"]
   expect attribute(tab, ".marker", "transform") == point
   expect percents(tab) == ["Time 55%", "Fuel 20%", "Calm 25%"]
-  expect tab.texts(css(".plan-title")) == ["Saved route B"] and plan(tab) == plan_of_b
+  expect plan_title(tab) == "Saved route B" and plan(tab) == plan_of_b
 }
 
 test "a route stays open when the conditions change, with the figures of the timing that's showing" {
@@ -145,7 +143,7 @@ test "an open route that the conditions rule out stays open, but has no ship, fi
     })
 
   expect tab.count(css(".chosen, .choice dd, .summary, .worst:not(.saved *), .moment .report")) == 0
-  expect plan(tab).is_empty() and tab.texts(css(".plan-title")) == ["Saved route A"]
+  expect plan(tab).is_empty() and plan_title(tab) == "Saved route A"
   expect tab.has_text(css(".reference"), "It can't be sailed in these conditions")
   stopped = attribute(tab, ".main-chart .stopped", "points")
   expect stopped == attribute(tab, "[aria-label='Route A'] .stopped", "points")
@@ -163,7 +161,7 @@ test "opening another route replaces the first, and the main chart draws and sai
   tab = planner_with_three()
   for control in ["Open B", "Open C"] { tab.click(control) }
   expect marked_open(tab) == ["C"] and figures(tab) == ["204.6 t", "122 h", "84.4 pts"]
-  expect tab.texts(css(".plan-title")) == ["Saved route C"]
+  expect plan_title(tab) == "Saved route C"
   stages = plan(tab)
   expect stages.size == 6 and stages[0] == "Mon 00:00 | Wait | 0.0 | 6 | 0 | 1.2 | 2.2 | 0.0"
   expect stages[5] == "Fri 08:00 | 063° ENE | 14.9 | 18 | 268 | 2.6 | 32.2 | 1.8"
@@ -205,9 +203,7 @@ test "an open route is never called the best, and Close goes back to the point's
 test "of two routes with the same three figures, the one that's opened keeps its own orders" {
   set_time_limit(120s)
   tab = open_planner()
-  rest: List<(Int, Int)> = [(14, 13), (16, 12), (17, 11), (21, 9), (23, 9), (27, 7)]
-  save_plot(tab, [("Slow", [(3, 10), (9, 13)]), ("Cruise", rest)])
-  save_plot(tab, [("Slow", [(4, 11), (5, 11), (9, 13)]), ("Cruise", rest)])
+  for plot in twin_plots { save_plot(tab, plot) }
   for (letter, steers, second_place) in [
     ("A", "090° E, 117° ESE", "140,420"),
     ("B", "117° ESE, 090° E", "180,460"),
@@ -231,8 +227,7 @@ fn expect_open(tab: BrowserTab, letter: Text) {
     return
   }
 
-  hours = total(column(tab, 4)).replace(".0", "")
-  expect panel(tab, "dd") == "{total(column(tab, 7))} t / {hours} h / {total(column(tab, 8))} pts"
+  expect figures(tab) == plan_totals(tab)
   expect attribute(tab, ".chosen .track", "points")
     == attribute(tab, "[aria-label='Route {letter}'] .track", "points")
 }
@@ -288,7 +283,7 @@ test "a Show button closes the route, and so does starting a plot" {
 fn begin_plot(tab: BrowserTab) -> Text {
   tab.click("Plot your own")
   steer_through(tab, "Cruise", [(8, 14), (16, 15)])
-  attribute(tab, ".plot .track", "points")
+  plot_line(tab)
 }
 
 test "a route opens in place of a plot, which is all there again however the route closes" {
@@ -306,11 +301,11 @@ test "a route opens in place of a plot, which is all there again however the rou
 
     tab.click(control)
     expect_none_open(tab)
-    expect attribute(tab, ".plot .track", "points") == line and tab.value("Hour") == "63"
+    expect plot_line(tab) == line and tab.value("Hour") == "63"
   }
 
   tab.click("Take back")
-  expect attribute(tab, ".plot .track", "points").ends_with(" 340,580")
+  expect plot_line(tab).ends_with(" 340,580")
 }
 
 test "a click or a drag in the triangle moves the point, and brings back a waiting plot" {
@@ -436,7 +431,7 @@ test "the keys open a route and close it, and the focus is never lost" {
   tab.press_in("Open C", "space")
   expect marked_open(tab) == ["C"] and tab.is_focused(css(".choice"))
   for key in ["tab", "enter", "right", "enter"] { tab.press(key) }
-  expect attribute(tab, ".plot .track", "points") == "100,420 140,420"
+  expect plot_line(tab) == "100,420 140,420"
 }
 
 test "on any screen, Open brings the whole chart into view, and nothing spills out" {

@@ -2,23 +2,17 @@
 import json
 import random
 import test_tabs { BrowserTab, css, wait }
+import ./known_plots { long_plot }
 import ./page_steps {
-  attribute, column, figures, go_all_for, open_planner, plan, steer_through, total,
+  attribute, figures, open_planner, plan, plan_title, plan_totals, plot_at_full, save_corner,
 }
 import ./rules/order { Order }
 import ./state/plots { Plots }
 
 with test_tabs
 
-fn heading(tab: BrowserTab) -> Text { tab.texts(css(".plan-title")).join(" / ") }
-
-fn plot_to_port(tab: BrowserTab) {
-  tab.click("Plot your own")
-  steer_through(tab, "Full", [(8, 7), (12, 7), (16, 5), (17, 5), (19, 7), (27, 7)])
-}
-
 fn expect_no_plan_for_plot(tab: BrowserTab) {
-  expect heading(tab) == "Your plot" and plan(tab).is_empty()
+  expect plan_title(tab) == "Your plot" and plan(tab).is_empty()
   expect tab.has_text(css(".reference"), "The plot isn't in port, so it has no plan.")
 }
 
@@ -26,32 +20,31 @@ test "under a plot the plan is the plot's, and has no stages until it's in port"
   set_time_limit(120s)
   tab = open_planner()
   at_the_point = plan(tab)
-  plot_to_port(tab)
+  plot_at_full(tab, long_plot)
   expect figures(tab) == ["380.1 t", "82 h", "236.3 pts"]
   stages = plan(tab)
-  expect stages.size == 6 and heading(tab) == "Your plot"
+  expect stages.size == 6 and plan_title(tab) == "Your plot"
   expect stages[1] == "Mon 21:00 | 090° E | 20.0 | 12 | 240 | 3.3 | 50.7 | 3.4"
   expect stages[5] == "Wed 10:00 | 090° E | 20.0 | 24 | 480 | 4.5 | 104.7 | 49.0"
 
   tab.click("Take back")
   expect_no_plan_for_plot(tab)
   tab.click("Discard")
-  expect heading(tab) == "Route 1" and plan(tab) == at_the_point and at_the_point.size == 5
+  expect plan_title(tab) == "Route 1" and plan(tab) == at_the_point and at_the_point.size == 5
 }
 
 test "a route that's opened over a plot has the plan until it closes" {
   set_time_limit(120s)
   tab = open_planner()
-  go_all_for(tab, "time")
-  tab.click("Save this route")
-  plot_to_port(tab)
+  save_corner(tab, "time")
+  plot_at_full(tab, long_plot)
   plotted = plan(tab)
   tab.click("Open A")
-  expect heading(tab) == "Saved route A"
+  expect plan_title(tab) == "Saved route A"
   expect plan(tab)[3] == "Tue 07:00 | 090° E | 20.0 | 21 | 420 | 5.8 | 122.7 | 145.4"
 
   tab.click("Close")
-  expect heading(tab) == "Your plot" and plan(tab) == plotted and plotted.size == 6
+  expect plan_title(tab) == "Your plot" and plan(tab) == plotted and plotted.size == 6
   tab.type("Wave limit", "3 m")
   expect_no_plan_for_plot(tab)
 }
@@ -68,17 +61,14 @@ fn store_finished_plot(tab: BrowserTab) {
 // Returns the kind of thing that's showing, and whether it has stages.
 fn expect_plan_of_what_is_drawn(tab: BrowserTab) -> (Text, Bool) {
   is_plot = tab.count(css(".main-chart .plot")) == 1
-  expect heading(tab) == (if is_plot { "Your plot" } else { tab.texts(css(".choice h2")).join("") })
+  expect plan_title(tab)
+    == (if is_plot { "Your plot" } else { tab.texts(css(".choice h2")).join("") })
 
   track = ".main-chart :is(.plot, .chosen) .track"
   is_in_port = tab.count(css(track)) == 1 and attribute(tab, track, "points").ends_with(" 1100,300")
   expect plan(tab).is_empty() != is_in_port
-  if is_in_port {
-    hours = total(column(tab, 4)).replace(".0", "")
-    expect figures(tab) == ["{total(column(tab, 7))} t", "{hours} h", "{total(column(tab, 8))} pts"]
-  }
-
-  (heading(tab).cut(' ').0, is_in_port)
+  if is_in_port { expect figures(tab) == plan_totals(tab) }
+  (plan_title(tab).cut(' ').0, is_in_port)
 }
 
 const controls = [

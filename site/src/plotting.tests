@@ -1,6 +1,9 @@
 import random
 import test_tabs { BrowserTab, css, open_tab, wait }
-import ./page_steps { attribute, figures, open_planner, point_at_cell, steer_for, steer_through }
+import ./page_steps {
+  advice, attribute, figures, open_planner, plot_hours, plot_line, point_at_cell, steer_for,
+  steer_through,
+}
 import ./world/voyages { Voyage }
 
 with test_tabs
@@ -13,28 +16,24 @@ fn start_plotting() -> BrowserTab {
   tab
 }
 
-fn line(tab: BrowserTab) -> Text { attribute(tab, ".plot .track", "points") }
-
-fn advice(tab: BrowserTab) -> Text { tab.texts(css(".advice")).join("") }
-
 test "pointing at a place shows the weather for when the ship would be there" {
   tab = start_plotting()
   point_at_cell(tab, 5, 10)
   expect advice(tab) == "Clear. The ship would be there on Mon 12:00."
-  expect tab.value("Hour") == "12" and line(tab) == ""
+  expect tab.value("Hour") == "12" and plot_line(tab) == ""
   tab.click("Slow")
   expect advice(tab) == "It's Mon 00:00. Where to?"
   steer_for(tab, 5, 10)
   expect tab.value("Hour") == "18" and figures(tab)[1] == "18 h"
-  expect line(tab) == "100,420 140,420 180,420 220,420"
+  expect plot_line(tab) == "100,420 140,420 180,420 220,420"
 }
 
 test "a line over land or into the storm is refused whole, with the reason" {
   tab = start_plotting()
   steer_for(tab, 0, 10)
-  expect advice(tab) == "It would come too close to land." and line(tab) == ""
+  expect advice(tab) == "It would come too close to land." and plot_line(tab) == ""
   steer_for(tab, 20, 10)
-  expect advice(tab).contains(" m waves on Tue ") and line(tab) == ""
+  expect advice(tab).contains(" m waves on Tue ") and plot_line(tab) == ""
   expect tab.is_disabled("Take back") and tab.is_disabled("Save and compare")
 }
 
@@ -44,9 +43,9 @@ test "a finished plot is saved, and is marked if the search has beaten it" {
   tab.click("Full")
   for (x, y) in [(12, 15), (17, 15), (19, 7), (27, 7)] { steer_for(tab, x, y) }
   expect advice(tab).starts_with("In Saltholm on ") and tab.is_disabled("Wait 3 hours")
-  (plotted, drawn) = (figures(tab), line(tab))
+  (plotted, drawn) = (figures(tab), plot_line(tab))
   steer_for(tab, 25, 7)
-  expect line(tab) == drawn
+  expect plot_line(tab) == drawn
 
   tab.click("Save and compare")
   wait(1s)
@@ -59,27 +58,27 @@ test "a finished plot is saved, and is marked if the search has beaten it" {
 test "the keys plot too, and each step can be taken back" {
   tab = start_plotting()
   for key in ["right", "right", "up", "enter", "enter"] { tab.press(key) }
-  expect line(tab) == "100,420 180,380" and figures(tab)[1] == "9 h"
+  expect plot_line(tab) == "100,420 180,380" and figures(tab)[1] == "9 h"
   tab.click("Wait 3 hours")
   expect figures(tab)[1] == "12 h"
   tab.click("Take back")
   expect figures(tab)[1] == "9 h" and tab.value("Hour") == "9"
   tab.click("Take back")
-  expect line(tab) == "" and tab.is_disabled("Take back")
+  expect plot_line(tab) == "" and tab.is_disabled("Take back")
 }
 
 test "a lower limit cuts the plot short, and it goes on from there" {
   tab = start_plotting()
   steer_for(tab, 10, 10)
-  whole = line(tab)
+  whole = plot_line(tab)
   tab.hover("Wave limit")
   tab.type("Wave limit", "3 m")
   expect advice(tab)
     .starts_with("The plot was cut short, and its last step can't be sailed. It would meet 3.")
-  kept = line(tab)
+  kept = plot_line(tab)
   expect kept != whole and whole.starts_with(kept)
   steer_for(tab, 3, 9)
-  expect line(tab).starts_with(kept) and line(tab).ends_with(" 140,380")
+  expect plot_line(tab).starts_with(kept) and plot_line(tab).ends_with(" 140,380")
 }
 
 test "a plot waits while another voyage is shown, and is gone once it's discarded" {
@@ -88,11 +87,11 @@ test "a plot waits while another voyage is shown, and is gone once it's discarde
   tab.type("Voyage", "Two Sisters")
   expect tab.count(css(chart)) == 0
   tab.type("Voyage", "The Long Crossing")
-  expect line(tab) == "100,420 140,420"
+  expect plot_line(tab) == "100,420 140,420"
   tab.click("Discard")
   expect tab.is_focused("Plot your own")
   tab.click("Plot your own")
-  expect line(tab) == ""
+  expect plot_line(tab) == ""
 }
 
 test "beginning a plot on another voyage leaves the first one as it was" {
@@ -101,18 +100,18 @@ test "beginning a plot on another voyage leaves the first one as it was" {
   for key in ["right", "enter"] { tab.press(key) }
   tab.type("Voyage", "Two Sisters")
   tab.click("Plot your own")
-  expect line(tab) == ""
+  expect plot_line(tab) == ""
   tab.type("Voyage", "The Long Crossing")
-  expect tab.count(css(chart)) == 1 and line(tab) == "100,420 140,420"
+  expect tab.count(css(chart)) == 1 and plot_line(tab) == "100,420 140,420"
 }
 
 test "a plot outlasts a reload, and its steps can still be taken back" {
   tab = start_plotting()
   for key in ["right", "enter", "up", "enter"] { tab.press(key) }
   tab.reload()
-  expect tab.count(css(chart)) == 1 and line(tab) == "100,420 140,420 140,380"
+  expect tab.count(css(chart)) == 1 and plot_line(tab) == "100,420 140,420 140,380"
   tab.click("Take back")
-  expect line(tab) == "100,420 140,420"
+  expect plot_line(tab) == "100,420 140,420"
 }
 
 test "a line that ends in port doesn't say that the ship would get to the land beyond" {
@@ -176,8 +175,7 @@ test "each voyage's plot changes only by what's done to it, in any tab" {
       :change_tabs => in_use = 1 - in_use
     }
 
-    shown = tabs[in_use].texts(css(".plotting dd")).get(1)
-    expect shown == plots.get(voyage).map(hours => "{hours.sum()} h")
+    expect plot_hours(tabs[in_use]) == plots.get(voyage).map(hours => "{hours.sum()} h")
   }
 }
 

@@ -1,5 +1,7 @@
-import test_tabs { becomes_true, css, role, wait }
-import ./page_steps { column, figures, go_all_for, open_planner, total, wait_for_search }
+import test_tabs { css, role, wait }
+import ./page_steps {
+  chart_the_rest, column, figures, go_all_for, open_planner, plan_totals, wait_for_search,
+}
 
 with test_tabs
 
@@ -13,7 +15,7 @@ test "the passage plan gives each run of legs, and adds up to the route's figure
   expect column(tab, 4) == ["21", "3", "7", "21", "7", "21"]
   expect column(tab, 5) == ["402", "60", "134", "420", "134", "420"]
   expect column(tab, 6).max() == "5.8"
-  expect ["{total(column(tab, 7))} t", "80 h", "{total(column(tab, 8))} pts"] == figures(tab)
+  expect plan_totals(tab) == figures(tab) and figures(tab)[1] == "80 h"
 }
 
 test "a route's waits are noted on the chart, as the plan has them" {
@@ -49,8 +51,7 @@ test "a route can be shown even if another ties with it wherever it's best" {
   tab = open_planner()
   tab.store(:local, "conditions", `{"voyage":"sisters","limit":3,"timing":"late","margin":6}`)
   wait_for_search(tab)
-  tab.click("Chart the rest")
-  expect becomes_true(40s, () => tab.has_text(css(".progress"), "100% charted"))
+  chart_the_rest(tab)
   tab.click(role(:tab, "Routes found"))
   while not column(tab, 2).has("216.6") { tab.click("Next page") }
   for (fuel, roughness) in [("216.6", "11.3"), ("216.4", "11.9")] {

@@ -2,7 +2,8 @@ import json
 import random
 import test_tabs { BrowserTab, becomes_true, css, open_tab, wait }
 import ./page_steps {
-  attribute, figures, go_all_for, letters, off_center, open_planner, wait_for_search,
+  attribute, figures, go_all_for, letters, numbers, off_center, open_planner, place_of, save_corner,
+  wait_for_search,
 }
 import ./rules/logbook { Entry, Letter, Logbook }
 import ./rules/network { Network }
@@ -36,9 +37,8 @@ fn open_with(entries: [Text]) -> BrowserTab {
   tab
 }
 
-fn numbers(tab: BrowserTab, letter: Str) -> List<F64> {
-  texts = tab.texts(css("[aria-label='Route {letter}'] dd"))
-  texts.map(text => text.cut(' ').0.to_float() else panic("not a number"))
+fn measures(tab: BrowserTab, letter: Str) -> List<F64> {
+  numbers(tab.texts(css("[aria-label='Route {letter}'] dd")))
 }
 
 test "a saved route keeps its figures and its line, once, and after a reload" {
@@ -59,18 +59,11 @@ test "a saved route keeps its figures and its line, once, and after a reload" {
 
 test "saved routes play side by side, each at its own speed" {
   tab = open_planner()
-  for measure in ["time", "fuel"] {
-    go_all_for(tab, measure)
-    tab.click("Save this route")
-  }
-
+  for measure in ["time", "fuel"] { save_corner(tab, measure) }
   tab.type("Hour for the saved routes", "7")
   expect attribute(tab, "[aria-label='Route A'] .ship", "transform")
     .starts_with("translate(180,380)")
-  expect tab.texts(css(".saved .report"))
-      .map(text => text.cut(' ').0.to_float() else 0.0)
-      .map(knots => knots > 15.0)
-    == [true, false]
+  expect numbers(tab.texts(css(".saved .report"))).map(knots => knots > 15.0) == [true, false]
   tab.set_frame_rate(5)
   tab.click("Play side by side")
   wait(7s)
@@ -83,7 +76,7 @@ test "saved routes play side by side, each at its own speed" {
 
 test "a route that another beats is marked, with what the other saves" {
   tab = open_with([entry("a", "{most_of_the_way} ne se"), entry("b", "{most_of_the_way} e e")])
-  (detour, direct) = (numbers(tab, "A"), numbers(tab, "B"))
+  (detour, direct) = (measures(tab, "A"), measures(tab, "B"))
   (fuel, roughness) = ((detour[0] - direct[0]).to_fixed(1), (detour[2] - direct[2]).to_fixed(1))
   go_all_for(tab, "time")
   expect tab.texts(css(".standing")) == [
@@ -168,8 +161,8 @@ test "a route from the triangle can beat a saved one, and can be shown" {
   go_all_for(tab, "calm")
   expect tab.has_text(css(".standing"), "Beaten by route")
   tab.click(css(".standing button"))
-  rival = figures(tab).map(text => text.cut(' ').0.to_float() else panic("not a number"))
-  for i, own in numbers(tab, "A") { expect rival[i] < own }
+  rival = numbers(figures(tab))
+  for i, own in measures(tab, "A") { expect rival[i] < own }
 }
 
 test "a saved route that a lower limit rules out isn't sailed until the limit is raised" {
@@ -184,9 +177,9 @@ test "a saved route that a lower limit rules out isn't sailed until the limit is
 
 test "a saved route is judged again when the storm's timing changes" {
   tab = open_with([entry("a", "{most_of_the_way} e e")])
-  on_time = numbers(tab, "A")
+  on_time = measures(tab, "A")
   tab.type("Storm", "18 hours late")
-  expect numbers(tab, "A")[1] == on_time[1] and numbers(tab, "A")[2] < on_time[2]
+  expect measures(tab, "A")[1] == on_time[1] and measures(tab, "A")[2] < on_time[2]
 }
 
 test "stored orders that cross land, or stop short, are never sailed" {
@@ -233,11 +226,7 @@ test "every route that Undo was pressed for is on the shelf, or still on offer" 
   (count, removed, added) = (each(7, 8), each(1, 2), each(0..3))
   tab = open_with_many(count)
   for letter in Letter.all[..removed] { tab.click("Remove {letter.text}") }
-  for measure in ["time", "fuel"][..added] {
-    go_all_for(tab, measure)
-    tab.click("Save this route")
-  }
-
+  for measure in ["time", "fuel"][..added] { save_corner(tab, measure) }
   wanted = letters(tab).size + removed
   for _ in 0..removed { tab.click(css(".toast:last-of-type button", text: "Undo")) }
   expect letters(tab).size == min(wanted, 8)
@@ -262,7 +251,7 @@ test "a route that ties on time is beaten on the other two measures" {
   // This takes the same legs as the fastest route in another order, and so as many hours.
   tab = open_with([entry("a", "ene ene ene e ene e e e e e e e e e e e e e e ese")])
   go_all_for(tab, "time")
-  expect numbers(tab, "A")[1] == 80.0 and tab.texts(css(".beaten .letter")) == ["A"]
+  expect measures(tab, "A")[1] == 80.0 and tab.texts(css(".beaten .letter")) == ["A"]
 }
 
 test "for a route that's neither beaten nor the best at some balance, the page looks further" {
@@ -272,7 +261,7 @@ test "for a route that's neither beaten nor the best at some balance, the page l
   eased = entry("a", "{most_of_the_way} e e").replace(`"full"]}]`, `"cruise"]}]`)
   tab = open_with([eased])
   go_all_for(tab, "time")
-  expect numbers(tab, "A")[1] == 81.0 and tab.count(css(".beaten, .pin")) == 0
+  expect measures(tab, "A")[1] == 81.0 and tab.count(css(".beaten, .pin")) == 0
   expect tab.texts(css(".standing")) == ["No route found so far beats it. Looking…"]
   wait(30s)
   expect tab.texts(css(".standing")) == ["No route in the triangle beats it."]
@@ -284,8 +273,8 @@ test "a saved route's letter is in the region that gives that route" {
   wait(1s)
   tab.click("Save this route")
   go_all_for(tab, "fuel")
-  (x, y) = attribute(tab, ".pin", "transform").replace("translate(", "").replace(")", "").cut(',')
-  tab.point_at(css(".balances"), x.to_float() else panic("no x"), y?.to_float() else panic("no y"))
+  pin = place_of(tab, ".pin")
+  tab.point_at(css(".balances"), pin.x, pin.y)
   tab.pointer_down()
   expect tab.is_visible("Saved as A")
 }

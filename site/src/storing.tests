@@ -2,7 +2,9 @@
 import json
 import random
 import test_tabs { BrowserTab, css, role, wait }
-import ./page_steps { figures, go_all_for, letters, open_planner, steer_through }
+import ./page_steps {
+  figures, letters, open_planner, plot_at_full, plot_hours, plot_waits, save_corner, steer_through,
+}
 import ./rules/logbook { Entry, Logbook }
 import ./rules/order { Order }
 import ./rules/score { only_calm, only_fuel, only_time }
@@ -22,11 +24,6 @@ fn dismiss_any_notice(tab: BrowserTab) {
   }
 
   if tab.count("Dismiss") > 0 { tab.click("Dismiss") }
-}
-
-fn save_corner(tab: BrowserTab, measure: Str) {
-  go_all_for(tab, measure)
-  tab.click("Save this route")
 }
 
 // Each card's letter and figures.
@@ -65,8 +62,7 @@ test "a plot that isn't stored says so until it is" {
   set_time_limit(120s)
   tab = open_planner()
   tab.set_storage_full(true)
-  tab.click("Plot your own")
-  steer_through(tab, "Full", [(8, 7)])
+  plot_at_full(tab, [(8, 7)])
   dismiss_any_notice(tab)
   expect figures(tab) == ["72.3 t", "21 h", "0.0 pts"] and says_plot_is_unstored(tab)
 
@@ -125,7 +121,7 @@ fn expect_work(tab: BrowserTab, work: Work) {
       expect marked(tab) == unstored.filter_map(measure => letter_for(tab, measure)).sorted()
       expect says_plot_is_unstored(tab) == is_plot_unstored
       if tab.count("Close") == 0 {
-        expect tab.texts(css(".plotting dd")).get(1) == work.plots.get(voyage).map(n => "{n * 3} h")
+        expect plot_hours(tab) == work.plots.get(voyage).map(n => "{n * 3} h")
       }
     } else {
       alert = alerts.first_where(it => it.starts_with("{voyage.label} has work that isn't stored"))
@@ -252,7 +248,7 @@ test "a plot that isn't stored gives way to another tab's, and can be put back" 
   set_time_limit(120s)
   (first, second) = (open_planner(), open_planner())
   set_full([first, second], true)
-  for control in ["Plot your own", "Wait 3 hours", "Wait 3 hours"] { first.click(control) }
+  plot_waits(first, 2)
   set_full([first, second], false)
   second.click("Plot your own")
   expect figures(first)[1] == "6 h" and says_plot_is_unstored(first)

@@ -1,17 +1,15 @@
 // "Take back", on a plot that the conditions have cut short.
 import random
 import test_tabs { BrowserTab, css }
-import ./page_steps { attribute, figures, open_planner, steer_through }
+import ./known_plots { long_plot }
+import ./page_steps { advice, figures, open_planner, plot_at_full, plot_line }
 
 with test_tabs
-
-fn advice(tab: BrowserTab) -> Text { tab.texts(css(".advice")).join("") }
 
 test "the advice counts the steps that can't be sailed, as each is taken back" {
   set_time_limit(120s)
   tab = open_planner()
-  tab.click("Plot your own")
-  steer_through(tab, "Full", [(8, 7), (12, 7), (16, 5), (17, 5), (19, 7)])
+  plot_at_full(tab, long_plot[..5])
   expect figures(tab) == ["275.4 t", "58 h", "187.3 pts"]
   tab.hover("Wave limit")
   tab.type("Wave limit", "3 m")
@@ -26,9 +24,7 @@ test "the advice counts the steps that can't be sailed, as each is taken back" {
     and advice(tab) == "It's Mon 21:00. Where to?"
 }
 
-fn shown(tab: BrowserTab) -> List<Text> {
-  figures(tab) + [advice(tab), attribute(tab, ".plot .track", "points")]
-}
+fn shown(tab: BrowserTab) -> List<Text> { figures(tab) + [advice(tab), plot_line(tab)] }
 
 // How many steps the advice says can't be sailed.
 fn steps_said(tab: BrowserTab) -> Int {

@@ -1,14 +1,9 @@
 // Saved routes that tie with another on some of the three measures, or on all of them.
-import test_tabs { BrowserTab, becomes_true, css }
-import ./page_steps { card, figures, go_all_for, open_planner, save_plot }
+import test_tabs { becomes_true, css }
+import ./known_plots { twin_plots }
+import ./page_steps { card, chart_the_rest, figures, numbers, open_planner, save_corner, save_plot }
 
 with test_tabs
-
-// No found route is ever dropped, so one that has no mark by then never had one.
-fn chart_the_rest(tab: BrowserTab) {
-  tab.click("Chart the rest")
-  expect becomes_true(40s, () => tab.has_text(css(".progress"), "100% charted"))
-}
 
 test "a route is marked by one that arrives at the same hour, on less fuel and in calmer seas" {
   set_time_limit(120s)
@@ -24,15 +19,14 @@ test "a route is marked by one that arrives at the same hour, on less fuel and i
 test "a route with no rough seas is marked, and its card gives no points" {
   set_time_limit(120s)
   tab = open_planner()
-  go_all_for(tab, "calm")
-  tab.click("Save this route")
+  save_corner(tab, "calm")
   expect card(tab, "A", "dd") == "166.7 t / 154 h / 0.0 pts"
   tab.type("Storm", "18 hours early")
   expect card(tab, "A", "dd") == "168.2 t / 154 h / 0.0 pts"
   expect becomes_true(30s, () => tab.texts(css(".beaten .letter")) == ["A"])
 
   tab.click(css(".standing button"))
-  winner = figures(tab).map(text => text.cut(' ').0.to_float() else panic("not a number"))
+  winner = numbers(figures(tab))
   (fuel, hours) = ((168.2 - winner[0]).to_fixed(1), (154.0 - winner[1]).to_fixed(0))
   expect winner[2] == 0.0
   expect card(tab, "A", ".standing").contains(" which saves {fuel} t and {hours} h. Show route ")
@@ -41,10 +35,11 @@ test "a route with no rough seas is marked, and its card gives no points" {
 test "of three routes that take as long, only the one that's worse on both the rest is marked" {
   set_time_limit(120s)
   tab = open_planner()
-  go_all_for(tab, "time")
-  tab.click("Save this route")
+  save_corner(tab, "time")
   save_plot(tab, [("Full", [(8, 7), (9, 7), (11, 6), (25, 6), (27, 7)])])
   save_plot(tab, [("Full", [(8, 7), (9, 7), (11, 6), (17, 6), (19, 7), (27, 7)])])
+
+  // No found route is ever dropped, so one that has no mark after this never had one.
   chart_the_rest(tab)
   expect card(tab, "A", "dd") == "358.9 t / 80 h / 230.3 pts"
   expect card(tab, "B", "dd") == "360.6 t / 80 h / 231.7 pts"
@@ -56,9 +51,7 @@ test "of three routes that take as long, only the one that's worse on both the r
 test "two routes with the same three figures don't beat each other" {
   set_time_limit(120s)
   tab = open_planner()
-  rest: List<(Int, Int)> = [(14, 13), (16, 12), (17, 11), (21, 9), (23, 9), (27, 7)]
-  save_plot(tab, [("Slow", [(3, 10), (9, 13)]), ("Cruise", rest)])
-  save_plot(tab, [("Slow", [(4, 11), (5, 11), (9, 13)]), ("Cruise", rest)])
+  for plot in twin_plots { save_plot(tab, plot) }
   for letter in ["A", "B"] {
     expect card(tab, letter, "dd") == "177.1 t / 124 h / 77.6 pts"
   }
