@@ -2,6 +2,7 @@
 import random
 import test_tabs { BrowserTab, TabStorageArea, css, open_blank_tab, open_tab, role }
 import ./page_steps { attribute, letters, open_planner, plot_hours, save_corner, wait_for_search }
+import ./storage_steps { filler_routes, store_plot, store_routes }
 
 with test_tabs
 
@@ -38,11 +39,13 @@ test "whatever has been pressed, a crash changes nothing on the shelf or in the 
 
 test "when steps that a crash took come back, the chart has the weather where they end" {
   tab = open_tab("/")
-  store_plot(tab, :unsent, 1)
-  store_plot(tab, :unsent, 3)
+  store_plot(tab, [[:wait]])
+  store_plot(tab, [[:wait], [:wait, :wait], [:wait, :wait, :wait]])
   expect work(tab).1 == "9 h" and tab.value("Hour") == "9"
 }
 
+// An older page's text is written by hand, since today's types can't say what it stored.
+//
 // Each route is as many legs due east as its letter is far into the alphabet.
 fn shelf_text(voyage: Str, shelf: Str) -> Text {
   entries = shelf.bytes.map(letter => {
@@ -53,22 +56,29 @@ fn shelf_text(voyage: Str, shelf: Str) -> Text {
   `["` + voyage + `",{"entries":[` + entries.join(",") + "]}]"
 }
 
-fn store_routes(tab: BrowserTab, area: TabStorageArea, crossing: Str, sisters: Str = "") {
-  shelves = [shelf_text("crossing", crossing), shelf_text("sisters", sisters)]
-  tab.store(area, "logbooks", `{"by_voyage":[` + shelves.join(",") + "]}")
+fn routes_text(shelves: [(Str, Str)]) -> Text {
+  `{"by_voyage":[` + shelves.map(((voyage, shelf)) => shelf_text(voyage, shelf)).join(",") + "]}"
 }
 
 // Each step is a wait of three hours.
-fn store_plot(tab: BrowserTab, area: TabStorageArea, waits: Int) {
+fn plot_text(voyage: Str, waits: Int) -> Text {
   steps = List.filled_by(waits, i => "[" + List.filled(i + 1, `"wait"`).join(",") + "]")
-  tab.store(area, "plots", `{"by_voyage":[["crossing",[` + steps.join(",") + "]]]}")
+  `{"by_voyage":[["` + voyage + `",[` + steps.join(",") + "]]]}"
 }
 
-// An older page kept its routes and plots in `:local`.
+// The oldest pages kept their routes and plots in `:local`.
+fn store_older_routes(tab: BrowserTab, crossing: Str, sisters: Str = "") {
+  tab.store(:local, "logbooks", routes_text([("crossing", crossing), ("sisters", sisters)]))
+}
+
+fn store_older_plot(tab: BrowserTab, waits: Int) {
+  tab.store(:local, "plots", plot_text("crossing", waits))
+}
+
 fn open_after_older_page(shelf: Str, waits: Int) -> BrowserTab {
   tab = open_blank_tab()
-  store_routes(tab, :local, shelf, sisters: "d")
-  store_plot(tab, :local, waits)
+  store_older_routes(tab, shelf, sisters: "d")
+  store_older_plot(tab, waits)
   tab.visit("/")
   tab
 }
@@ -91,7 +101,7 @@ test "an older page's routes and plot never come back once they're removed" {
   expect work(tab) == ([], none)
 
   // A crash can leave the older page's plot as it was a minute before.
-  store_plot(tab, :local, 1)
+  store_older_plot(tab, 1)
   tab.reload()
   expect work(tab) == ([], none)
 }
@@ -111,18 +121,18 @@ test "nor do they come back when the new page's storage is damaged" {
 test "what an older page saves in a tab that's still open is taken in too" {
   tab = open_after_older_page("ab", 2)
   tab.click("Remove A")
-  store_routes(tab, :local, "abc")
-  store_plot(tab, :local, 3)
+  store_older_routes(tab, "abc")
+  store_older_plot(tab, 3)
   expect work(tab) == (["B", "C"], "9 h")
 }
 
 test "an older page's route or plot waits for room, and takes nothing's place" {
   tab = open_tab("/")
-  store_routes(tab, :unsent, "abcdefgh")
+  store_routes(tab, filler_routes(8))
   tab.click("Plot your own")
   for key in ["right", "enter"] { tab.press(key) }
   tab.store(:local, "logbooks", `{"by_voyage":[["crossing",{"entries":[{"orders":["wait"]}]}]]}`)
-  store_plot(tab, :local, 2)
+  store_older_plot(tab, 2)
   tab.reload()
   expect work(tab) == (["A", "B", "C", "D", "E", "F", "G", "H"], "4 h")
 
@@ -133,8 +143,8 @@ test "an older page's route or plot waits for room, and takes nothing's place" {
 
 test "what couldn't be taken in while storage was full is taken in later" {
   tab = open_blank_tab()
-  store_routes(tab, :local, "ab")
-  store_plot(tab, :local, 2)
+  store_older_routes(tab, "ab")
+  store_older_plot(tab, 2)
   tab.set_storage_full(true)
   tab.visit("/")
   tab.set_storage_full(false)
@@ -144,10 +154,29 @@ test "what couldn't be taken in while storage was full is taken in later" {
 
 test "two tabs that are both open take an older page's work in just once" {
   (first, second) = (open_planner(), open_planner())
-  store_routes(first, :local, "ab")
-  store_plot(first, :local, 2)
+  store_older_routes(first, "ab")
+  store_older_plot(first, 2)
   for control in ["Remove A", "Take back"] { second.click(control) }
   expect work(first) == (["B"], "3 h") and work(second) == work(first)
+}
+
+test "what a page with no margin stored opens with None, and a margin is kept in every tab" {
+  set_time_limit(120s)
+  tab = open_tab("/")
+  tab.store(:local, "conditions", `{"voyage":"sisters","limit":5,"timing":"late"}`)
+  tab.store(:unsent, "logbooks", routes_text([("sisters", "a")]))
+  tab.store(:unsent, "plots", plot_text("sisters", 1))
+  tab.reload()
+  fields = ["Voyage", "Storm", "Wave limit", "Storm margin"]
+  expect fields.map(it => tab.value(it)) == ["sisters", "late", "5", "0"]
+  expect letters(tab) == ["A"] and plot_hours(tab) == "3 h"
+
+  second = open_tab("/")
+  tab.type("Storm margin", "12 hours")
+  tab.reload()
+  for shown in [tab, second] {
+    expect fields.map(it => shown.value(it)) == ["sisters", "late", "5", "12"]
+  }
 }
 
 const routes_notice = "The stored routes couldn't be read"

@@ -1,10 +1,7 @@
 // Planning for a storm that may come early or late.
 import test_tabs { BrowserTab, becomes_true, css, open_tab, role }
 import ./known_plots { long_plot }
-import ./page_steps {
-  advice, attribute, card, figures, go_all_for, letters, open_planner, plot_at_full, plot_hours,
-  plot_line, save_corner, save_plot, steer_for, wait_for_search,
-}
+import ./page_steps { advice, attribute, card, figures, go_all_for, open_planner, plot_at_full, plot_line, save_corner, save_plot, steer_for, wait_for_search }
 
 with test_tabs
 
@@ -220,28 +217,5 @@ test "with a margin, nothing spills out of a phone's screen" {
   for width in [320, 390, 620] {
     tab.resize(width, 800)
     expect not tab.overflows_horizontally(css("html"))
-  }
-}
-
-test "what a page with no margin stored opens with None, and a margin is kept in every tab" {
-  set_time_limit(120s)
-  tab = open_tab("/")
-  tab.store(:local, "conditions", `{"voyage":"sisters","limit":5,"timing":"late"}`)
-  tab.store(
-    :unsent,
-    "logbooks",
-    `{"by_voyage":[["sisters",{"entries":[{"letter":"a","orders":["wait"]}]}]]}`,
-  )
-  tab.store(:unsent, "plots", `{"by_voyage":[["sisters",[["wait"]]]]}`)
-  tab.reload()
-  controls = ["Voyage", "Storm", "Wave limit", "Storm margin"]
-  expect controls.map(it => tab.value(it)) == ["sisters", "late", "5", "0"]
-  expect letters(tab) == ["A"] and plot_hours(tab) == "3 h"
-
-  second = open_tab("/")
-  tab.type("Storm margin", "12 hours")
-  tab.reload()
-  for shown in [tab, second] {
-    expect controls.map(it => shown.value(it)) == ["sisters", "late", "5", "12"]
   }
 }

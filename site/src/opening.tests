@@ -1,5 +1,4 @@
 // Opening a saved route on the main chart.
-import json
 import random
 import test_tabs { BrowserTab, becomes_true, css, open_tab, role, wait }
 import ./known_plots { fastest_plot, long_plot, twin_plots }
@@ -7,12 +6,12 @@ import ./page_steps {
   attribute, card, column, figures, go_all_for, letters, open_planner, percents, plan, plan_title,
   plan_totals, plot_line, save_corner, save_plot, steer_through, wait_for_search,
 }
-import ./rules/logbook { Entry, Logbook }
+import ./rules/logbook { Entry }
 import ./rules/order { Order, Pace }
 import ./rules/plot { orders_toward }
 import ./rules/score { only_time }
 import ./rules/sea { Cell }
-import ./state/saved { Logbooks }
+import ./storage_steps { open_with_routes }
 
 with test_tabs
 
@@ -30,26 +29,14 @@ fn orders_through(pace: Pace, marks: [(Int, Int)]) -> List<Order> {
   orders
 }
 
-fn planner_with(entries: [Entry]) -> BrowserTab {
-  var stored = Logbooks {}
-  for entry in entries {
-    _ = stored.by_voyage.get_or_insert(:crossing, Logbook()).add(entry)
-  }
-
-  tab = open_tab("/")
-  tab.store(:unsent, "logbooks", json.encode(stored))
-  tab.reload()
-  wait_for_search(tab)
-  tab
-}
-
-// Storing the three routes is much quicker than plotting them.
 fn planner_with_three() -> BrowserTab {
-  planner_with([
+  tab = open_with_routes([
     Entry { orders: orders_through(:full, fastest_plot), balance: only_time },
     Entry { orders: orders_through(:full, long_plot) },
     Entry { orders: [Order.wait, :wait] + orders_through(:cruise, southern_plot) },
   ])
+  wait_for_search(tab)
+  tab
 }
 
 fn panel(tab: BrowserTab, part: Str) -> Text { tab.texts(css(".choice {part}")).join(" / ") }
@@ -242,7 +229,8 @@ test "a plan of many stages lists them all, and they add up to the card's figure
     orders += if i % 2 == 0 { [order, :wait] } else { [Order.steam(heading, :cruise)] }
   }
 
-  tab = planner_with([Entry { orders }])
+  tab = open_with_routes([Entry { orders }])
+  wait_for_search(tab)
   tab.click("Open A")
   expect orders.size == 42 and plan(tab).size == 42
   expect_open(tab, "A")

@@ -1,5 +1,4 @@
 // Whose passage plan is showing.
-import json
 import random
 import test_tabs { BrowserTab, css, wait }
 import ./known_plots { long_plot }
@@ -7,7 +6,7 @@ import ./page_steps {
   attribute, figures, open_planner, plan, plan_title, plan_totals, plot_at_full, save_corner,
 }
 import ./rules/order { Order }
-import ./state/plots { Plots }
+import ./storage_steps { store_plot }
 
 with test_tabs
 
@@ -53,9 +52,7 @@ test "a route that's opened over a plot has the plan until it closes" {
 fn store_finished_plot(tab: BrowserTab) {
   outward = List.filled(3, Order.steam(:ene, :full))
   onward = [Order.steam(:e, :full), :steam(:ene, :full)] + List.filled(14, Order.steam(:e, :full))
-  var plots = Plots {}
-  plots.by_voyage[:crossing] = [outward, outward + onward + [Order.steam(:ese, :full)]]
-  tab.store(:unsent, "plots", json.encode(plots))
+  store_plot(tab, [outward, outward + onward + [Order.steam(:ese, :full)]])
 }
 
 // Returns the kind of thing that's showing, and whether it has stages.

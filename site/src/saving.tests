@@ -1,14 +1,15 @@
-import json
 import random
-import test_tabs { BrowserTab, becomes_true, css, open_tab, wait }
+import test_tabs { BrowserTab, becomes_true, css, wait }
 import ./page_steps {
   attribute, figures, go_all_for, letters, numbers, off_center, open_planner, place_of, save_corner,
   wait_for_search,
 }
 import ./rules/logbook { Entry, Letter, Logbook }
 import ./rules/network { Network }
+import ./rules/order { Heading, Order }
 import ./rules/score { Balance }
 import ./rules/search { best_route }
+import ./storage_steps { filler_routes, open_with_routes }
 import ./world/conditions { Conditions }
 
 with test_tabs
@@ -16,25 +17,17 @@ with test_tabs
 // The fastest route on the first voyage, but for its last two legs, which are both due east.
 const most_of_the_way = "ene ene ene e ene e e e e e e e ese e e e e e"
 
-fn entry(letter: Str, headings: Str) -> Text {
-  orders = headings.words().map(heading => `{"steam":["` + heading + `","full"]}`).list()
-  `{"letter":"` + letter + `","orders":[` + orders.join(",") + "]}"
+fn entry(letter: Letter, headings: Str) -> Entry {
+  orders = headings.words().list().map(name => {
+    Order.steam(Heading.from_name(name) else panic("{name} isn't a heading"), :full)
+  })
+
+  Entry { letter, orders }
 }
 
-fn entry_found_at(balance: Balance) -> Text {
+fn entry_found_at(balance: Balance) -> Entry {
   best = best_route(Network(Conditions {}.sea()), balance) else panic("the ocean can be crossed")
-  json.encode(Entry { orders: best.orders(), balance })
-}
-
-fn open_with(entries: [Text]) -> BrowserTab {
-  tab = open_tab("/")
-  tab.store(
-    :unsent,
-    "logbooks",
-    `{"by_voyage":[["crossing",{"entries":[` + entries.join(",") + "]}]]}",
-  )
-  tab.reload()
-  tab
+  Entry { orders: best.orders(), balance }
 }
 
 fn measures(tab: BrowserTab, letter: Str) -> List<F64> {
@@ -75,7 +68,7 @@ test "saved routes play side by side, each at its own speed" {
 }
 
 test "a route that another beats is marked, with what the other saves" {
-  tab = open_with([entry("a", "{most_of_the_way} ne se"), entry("b", "{most_of_the_way} e e")])
+  tab = open_with_routes([entry(:a, "{most_of_the_way} ne se"), entry(:b, "{most_of_the_way} e e")])
   (detour, direct) = (measures(tab, "A"), measures(tab, "B"))
   (fuel, roughness) = ((detour[0] - direct[0]).to_fixed(1), (detour[2] - direct[2]).to_fixed(1))
   go_all_for(tab, "time")
@@ -88,10 +81,10 @@ test "a route that another beats is marked, with what the other saves" {
 }
 
 test "the winner is named by its own letter, whatever order the routes were saved in" {
-  tab = open_with([
-    entry("f", "{most_of_the_way} e e"),
-    entry("a", "w"),
-    entry("c", "{most_of_the_way} ne se"),
+  tab = open_with_routes([
+    entry(:f, "{most_of_the_way} e e"),
+    entry(:a, "w"),
+    entry(:c, "{most_of_the_way} ne se"),
   ])
   expect letters(tab) == ["A", "C", "F"] and tab.texts(css(".beaten .letter")) == ["C"]
   expect tab.texts(css(".beaten .badge")) == ["Beaten by F"]
@@ -104,7 +97,7 @@ test "a saved route is marked once a later search finds a route that beats it" {
   best = best_route(Network(Conditions {}.sea()), off_center) else panic("the ocean can be crossed")
   var dawdling = best.orders()
   dawdling.insert(dawdling.size - 1, :wait)
-  tab = open_with([json.encode(Entry { orders: dawdling })])
+  tab = open_with_routes([Entry { orders: dawdling }])
   expect letters(tab) == ["A"] and tab.count(css(".beaten")) == 0
   expect becomes_true(4s, () => tab.texts(css(".beaten .letter")) == ["A"])
 
@@ -116,7 +109,7 @@ test "a saved route is marked once a later search finds a route that beats it" {
 
 test "a route that was marked as beaten is marked again after a reload" {
   set_time_limit(120s)
-  tab = open_with([entry_found_at(Balance { fuel: 2, time: 1, calm: 7 })])
+  tab = open_with_routes([entry_found_at(Balance { fuel: 2, time: 1, calm: 7 })])
   tab.type("Storm", "18 hours late")
   wait_for_search(tab)
   tab.click("Chart the rest")
@@ -130,21 +123,21 @@ test "a route that's saved after the searches have stopped sets them off again" 
   tab = open_planner()
   tab.type("Storm", "18 hours late")
   wait(10s)
-  _ = open_with([entry_found_at(Balance { fuel: 2, time: 1, calm: 7 })])
+  _ = open_with_routes([entry_found_at(Balance { fuel: 2, time: 1, calm: 7 })])
   expect becomes_true(20s, () => tab.texts(css(".beaten .letter")) == ["A"])
 }
 
 test "left alone, the page marks and pins the same saved routes as charting everything does" {
   set_time_limit(120s)
   network = Network(Conditions { limit: 3 }.sea())
-  var book = Logbook(), rng = random.new(1)
-  while book.entries.size < 8 {
+  var logbook = Logbook(), rng = random.new(1)
+  while logbook.entries.size < 8 {
     balance = Balance { fuel: rng.below(100), time: rng.below(100), calm: 1 + rng.below(100) }
     best = best_route(network, balance) else panic("the ocean can be crossed")
-    _ = book.add(Entry { orders: best.orders(), balance })
+    _ = logbook.add(Entry { orders: best.orders(), balance })
   }
 
-  tab = open_with(book.entries.map(it => json.encode(it)))
+  tab = open_with_routes(logbook.entries)
   tab.type("Wave limit", "4 m")
   tab.type("Storm", each("18 hours early", "As forecast", "18 hours late"))
   wait(30s)
@@ -156,7 +149,7 @@ test "left alone, the page marks and pins the same saved routes as charting ever
 }
 
 test "a route from the triangle can beat a saved one, and can be shown" {
-  tab = open_with([entry("a", "{most_of_the_way} ne se")])
+  tab = open_with_routes([entry(:a, "{most_of_the_way} ne se")])
   go_all_for(tab, "time")
   go_all_for(tab, "calm")
   expect tab.has_text(css(".standing"), "Beaten by route")
@@ -167,7 +160,7 @@ test "a route from the triangle can beat a saved one, and can be shown" {
 
 test "a saved route that a lower limit rules out isn't sailed until the limit is raised" {
   set_time_limit(120s)
-  tab = open_with([entry("a", "{most_of_the_way} e e")])
+  tab = open_with_routes([entry(:a, "{most_of_the_way} e e")])
   tab.type("Wave limit", "5 m")
   expect tab.has_text(css(".standing"), "Can't be sailed It would meet 5.")
   expect tab.count(css(".saved .track, .saved .ship, .saved dd, .saved-line, .token")) == 0
@@ -176,14 +169,14 @@ test "a saved route that a lower limit rules out isn't sailed until the limit is
 }
 
 test "a saved route is judged again when the storm's timing changes" {
-  tab = open_with([entry("a", "{most_of_the_way} e e")])
+  tab = open_with_routes([entry(:a, "{most_of_the_way} e e")])
   on_time = measures(tab, "A")
   tab.type("Storm", "18 hours late")
   expect measures(tab, "A")[1] == on_time[1] and measures(tab, "A")[2] < on_time[2]
 }
 
 test "stored orders that cross land, or stop short, are never sailed" {
-  tab = open_with([entry("a", "w w"), entry("b", "e"), entry("c", "")])
+  tab = open_with_routes([entry(:a, "w w"), entry(:b, "e"), entry(:c, "")])
   expect tab.texts(css(".standing")) == [
     "Can't be sailed It would come too close to land.",
     "Can't be sailed It doesn't end in port.",
@@ -193,7 +186,7 @@ test "stored orders that cross land, or stop short, are never sailed" {
 
 test "Undo puts a route back in its own voyage, under its own letter" {
   set_time_limit(120s)
-  tab = open_with([entry("c", "{most_of_the_way} e e")])
+  tab = open_with_routes([entry(:c, "{most_of_the_way} e e")])
   tab.click("Remove C")
   expect letters(tab).is_empty()
   tab.type("Voyage", "Two Sisters")
@@ -204,7 +197,7 @@ test "Undo puts a route back in its own voyage, under its own letter" {
 }
 
 fn open_with_many(count: Int) -> BrowserTab {
-  tab = open_with(List.filled_by(count, i => entry(Letter.all[i].name, "e ".repeat(i + 1))))
+  tab = open_with_routes(filler_routes(count))
   wait_for_search(tab)
   tab
 }
@@ -249,7 +242,7 @@ test "two tabs save into the same list" {
 
 test "a route that ties on time is beaten on the other two measures" {
   // This takes the same legs as the fastest route in another order, and so as many hours.
-  tab = open_with([entry("a", "ene ene ene e ene e e e e e e e e e e e e e e ese")])
+  tab = open_with_routes([entry(:a, "ene ene ene e ene e e e e e e e e e e e e e e ese")])
   go_all_for(tab, "time")
   expect measures(tab, "A")[1] == 80.0 and tab.texts(css(".beaten .letter")) == ["A"]
 }
@@ -258,8 +251,9 @@ test "for a route that's neither beaten nor the best at some balance, the page l
   set_time_limit(120s)
 
   // This is the fastest route, but with its last leg at Cruise.
-  eased = entry("a", "{most_of_the_way} e e").replace(`"full"]}]`, `"cruise"]}]`)
-  tab = open_with([eased])
+  var eased = entry(:a, "{most_of_the_way} e")
+  eased.orders.push(:steam(:e, :cruise))
+  tab = open_with_routes([eased])
   go_all_for(tab, "time")
   expect measures(tab, "A")[1] == 81.0 and tab.count(css(".beaten, .pin")) == 0
   expect tab.texts(css(".standing")) == ["No route found so far beats it. Looking…"]

@@ -5,11 +5,11 @@ import test_tabs { BrowserTab, css, role, wait }
 import ./page_steps {
   figures, letters, open_planner, plot_at_full, plot_hours, plot_waits, save_corner, steer_through,
 }
-import ./rules/logbook { Entry, Logbook }
-import ./rules/order { Order }
+import ./rules/logbook
 import ./rules/score { only_calm, only_fuel, only_time }
 import ./state/plots { Plots }
 import ./state/saved { Logbooks }
+import ./storage_steps { filler_routes, store_routes }
 import ./world/voyages { Voyage }
 
 with test_tabs
@@ -217,21 +217,10 @@ test "only a route whose letter has been taken gets another, and its button can 
   expect first.is_visible("Saved as B") and shelf(second) == shelf(first)
 }
 
-// Another tab saves this many routes, each of which only waits.
-fn store_routes(tab: BrowserTab, count: Int, is_heard: Bool) {
-  var logbooks = Logbooks {}
-  edit logbook = logbooks.by_voyage.get_or_insert(:crossing, Logbook())
-  for waits in 1..=count {
-    _ = logbook.add(Entry { orders: List.filled(waits, Order.wait) })
-  }
-
-  tab.store(:unsent, "logbooks", json.encode(logbooks), is_heard: is_heard)
-}
-
 test "a route that isn't stored stays on offer if the shelf fills, even unheard" {
   set_time_limit(120s)
   (tab, _) = two_tabs_after_failing(["time"])
-  store_routes(tab, 8, each(true, false))
+  store_routes(tab, filler_routes(8), is_heard: each(true, false))
   save_corner(tab, "calm")
   wait(1m)
   tab.click("Put it back")
