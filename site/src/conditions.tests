@@ -1,5 +1,8 @@
 import test_tabs { BrowserTab, becomes_true, css, wait }
-import ./page_steps { attribute, figures, figures_for, go_all_for, go_off_center, off_center, open_planner, place_of, wait_for_search }
+import ./page_steps {
+  attribute, figures, figures_for, go_all_for, go_off_center, off_center, open_planner, place_of,
+  wait_for_search,
+}
 import ./rules/network { Network }
 import ./rules/search { best_route }
 import ./world/conditions { Conditions }

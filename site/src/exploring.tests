@@ -1,5 +1,8 @@
 import test_tabs { becomes_true, css, open_tab, wait }
-import ./page_steps { attribute, figures, figures_for, go_all_for, go_off_center, numbers, off_center, open_planner, percents, point_in, wait_for_search }
+import ./page_steps {
+  attribute, figures, figures_for, go_all_for, go_off_center, numbers, off_center, open_planner,
+  percents, point_in, wait_for_search,
+}
 import ./rules/sea { Cell }
 import ./rules/network { Network }
 import ./rules/search { best_route }

@@ -1,7 +1,10 @@
 // Planning for a storm that may come early or late.
 import test_tabs { BrowserTab, becomes_true, css, open_tab, role }
 import ./known_plots { long_plot }
-import ./page_steps { advice, attribute, card, figures, go_all_for, open_planner, plot_at_full, plot_line, save_corner, save_plot, steer_for, wait_for_search }
+import ./page_steps {
+  advice, attribute, card, figures, go_all_for, open_planner, plot_at_full, plot_line, save_corner,
+  save_plot, steer_for, wait_for_search,
+}
 
 with test_tabs
 

@@ -1,6 +1,9 @@
 import random
 import test_tabs { BrowserTab, css, open_tab, wait }
-import ./page_steps { advice, attribute, figures, open_planner, plot_hours, plot_line, point_at_cell, steer_for, steer_through }
+import ./page_steps {
+  advice, attribute, figures, open_planner, plot_hours, plot_line, point_at_cell, steer_for,
+  steer_through,
+}
 import ./world/voyages { Voyage }
 
 with test_tabs

@@ -1,5 +1,7 @@
 import test_tabs { css, role, wait }
-import ./page_steps { chart_the_rest, column, figures, go_all_for, open_planner, plan_totals, wait_for_search }
+import ./page_steps {
+  chart_the_rest, column, figures, go_all_for, open_planner, plan_totals, wait_for_search,
+}
 
 with test_tabs
 

@@ -1,10 +1,11 @@
-// Puts work on The Long Crossing into storage, as another tab would. That's much quicker than making
-// it on the page.
+// Steps that work on the browser's storage. Routes and plots go to The Long Crossing, as if another
+// tab had stored them, which is much quicker than making them on the page.
 //
-// These use the page's own types, so they'd follow a change to the stored form. stored_form.tests
-// and keeping.tests write the text by hand, which pins it.
+// They're stored by the page's own types, so they'd follow a change to the stored form.
+// stored_form.tests and older_pages.tests write the text by hand, which pins it.
 import json
 import test_tabs { BrowserTab, open_tab }
+import ./page_steps { letters, plot_hours }
 import ./rules/logbook { Entry, Logbook }
 import ./rules/order { Order }
 import ./state/plots { Plots, Steps }
@@ -35,4 +36,13 @@ pub fn open_with_routes(entries: [Entry]) -> BrowserTab {
 // Routes to fill a shelf with. The first is one leg due east, the second is two, and so on.
 pub fn filler_routes(count: Int) -> List<Entry> {
   List.filled_by(count, i => Entry { orders: List.filled(i + 1, Order.steam(:e, :full)) })
+}
+
+// The shelf's letters, and the hours of the plot if there is one.
+pub fn work(tab: BrowserTab) -> (List<Text>, Text?) { (letters(tab), plot_hours(tab)) }
+
+// The worst that a killed browser can do is to lose every area but `:unsent`.
+pub fn crash(tab: BrowserTab) {
+  for key in tab.stored_keys(:local) { tab.store(:local, key, none, is_heard: false) }
+  tab.reload()
 }

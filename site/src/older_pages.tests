@@ -1,51 +1,10 @@
-// An adviser's routes and plots, through crashes, damage and an update of the page.
-import random
-import test_tabs { BrowserTab, TabStorageArea, css, open_blank_tab, open_tab, role }
-import ./page_steps { attribute, letters, open_planner, plot_hours, save_corner, wait_for_search }
-import ./storage_steps { filler_routes, store_plot, store_routes }
+// What an older page stored. Its text is written by hand, so that it can't follow today's types.
+import test_tabs { BrowserTab, open_blank_tab, open_tab }
+import ./page_steps { attribute, letters, open_planner, plot_hours, wait_for_search }
+import ./storage_steps { crash, filler_routes, store_routes, work }
 
 with test_tabs
 
-// The shelf's letters, and the hours of the plot if there is one.
-fn work(tab: BrowserTab) -> (List<Text>, Text?) { (letters(tab), plot_hours(tab)) }
-
-// The worst that a killed browser can do is to lose every area but `:unsent`.
-fn crash(tab: BrowserTab) {
-  for key in tab.stored_keys(:local) { tab.store(:local, key, none, is_heard: false) }
-  tab.reload()
-}
-
-const controls = [
-  "All for time", "All for fuel", "Save this route", "Remove A", "Remove B", "Undo",
-  "Plot your own", "Wait 3 hours", "Take back", "Discard",
-]
-
-test "whatever has been pressed, a crash changes nothing on the shelf or in the plot" {
-  set_time_limit(120s)
-  tab = open_planner()
-  var rng = random.new(each(0..2))
-  for _ in 0..10 {
-    for _ in 0..1 + rng.below(4) {
-      offered = controls.filter(it => tab.count(it) == 1 and tab.is_enabled(it))
-      tab.click(offered[rng.below(offered.size)])
-    }
-
-    before = work(tab)
-    crash(tab)
-    expect work(tab) == before
-    if before.1 is none { wait_for_search(tab) }
-  }
-}
-
-test "when steps that a crash took come back, the chart has the weather where they end" {
-  tab = open_tab("/")
-  store_plot(tab, [[:wait]])
-  store_plot(tab, [[:wait], [:wait, :wait], [:wait, :wait, :wait]])
-  expect work(tab).1 == "9 h" and tab.value("Hour") == "9"
-}
-
-// An older page's text is written by hand, since today's types can't say what it stored.
-//
 // Each route is as many legs due east as its letter is far into the alphabet.
 fn shelf_text(voyage: Str, shelf: Str) -> Text {
   entries = shelf.bytes.map(letter => {
@@ -177,41 +136,4 @@ test "what a page with no margin stored opens with None, and a margin is kept in
   for shown in [tab, second] {
     expect fields.map(it => shown.value(it)) == ["sisters", "late", "5", "12"]
   }
-}
-
-const routes_notice = "The stored routes couldn't be read"
-
-test "stored routes that can't be read are reported, and saving still works" {
-  tab = open_planner()
-  tab.click("Save this route")
-  expect not tab.screen().contains(routes_notice)
-  text = tab.stored(:unsent, "logbooks") else panic("the route was saved")
-  (before, after) = text.cut_text(`"full"`)
-  tab.store(:unsent, "logbooks", before + `"brisk"` + (after else panic("it has a leg at Full")))
-  tab.reload()
-  expect tab.screen().contains(routes_notice) and not tab.screen().contains("Save a few routes")
-
-  save_corner(tab, "fuel")
-  tab.reload()
-  expect tab.texts(css(".saved .origin")) == ["100% fuel, 0% time, 0% calm"]
-  expect not tab.screen().contains(routes_notice)
-}
-
-test "any damage to the routes or the plots is reported, whichever page stored them" {
-  (area, key) = (each(TabStorageArea.local, :unsent), each("logbooks", "plots"))
-  tab = open_tab("/")
-  (part, notice) = if key == "plots" {
-    (`["crossing",[["wait"]]]`, "The stored plots couldn't be read")
-  } else {
-    (shelf_text("crossing", "ab"), routes_notice)
-  }
-
-  whole = `{"by_voyage":[` + part + "]}"
-  for damaged in ["", "null", whole[..whole.size / 2], whole.replace("crossing", "atlantis")] {
-    tab.store(area, key, damaged)
-    expect tab.texts(role(:alert)).map(text => text.starts_with(notice)) == [true]
-  }
-
-  tab.store(area, key, whole)
-  expect tab.texts(role(:alert)).is_empty() and work(tab) != ([], none)
 }

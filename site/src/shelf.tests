@@ -1,3 +1,4 @@
+// Saved routes on the shelf: playing them, what beats them, and removing them.
 import random
 import test_tabs { BrowserTab, becomes_true, css, wait }
 import ./page_steps {
