@@ -74,6 +74,16 @@ def click(tab, label):
     }}"""), f"There's no button for {label}."
 
 
+def save_corner(tab, measure, answer):
+    """Saves the route at a corner of the triangle, and waits for the page to show the answer."""
+    tab.call("Page.bringToFront")
+    tab.wait_for("Best at this balance")
+    click(tab, f"All for {measure}")
+    tab.wait_for("Best at this balance", "Save this route")
+    click(tab, "Save this route")
+    tab.wait_for(answer)
+
+
 def begin():
     """Serves the site, and returns its address. The script is skipped if there's no Chromium."""
     if not CHROMIUM:

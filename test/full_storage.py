@@ -5,7 +5,7 @@ A page test's storage only pretends to be full, and its tabs hear of each other 
 """
 import time
 
-from browser import Tab, begin, click, new_profile, open_until_killed
+from browser import Tab, begin, click, new_profile, open_until_killed, save_corner
 
 FILL = """{
   let text = '';
@@ -16,15 +16,6 @@ FILL = """{
     } catch {}
   }
 }"""
-
-
-def save_corner(tab, measure, answer):
-    tab.call("Page.bringToFront")
-    tab.wait_for("Best at this balance")
-    click(tab, f"All for {measure}")
-    tab.wait_for("Best at this balance", "Save this route")
-    click(tab, "Save this route")
-    tab.wait_for(answer)
 
 
 def expect_shelf(tab, cards):

@@ -6,17 +6,9 @@ A page test's storage never goes to a disk, so it can't see what a real crash ta
 import json
 import time
 
-from browser import begin, click, new_profile, open_until_killed
+from browser import begin, click, new_profile, open_until_killed, save_corner
 
 PLOT = ["111.4 t", "63 h", "56.2 pts"]
-
-
-def save_corner(tab, measure, letter):
-    tab.wait_for("Best at this balance")
-    click(tab, f"All for {measure}")
-    tab.wait_for("Best at this balance", "Save this route")
-    click(tab, "Save this route")
-    tab.wait_for(f"Saved as {letter}")
 
 
 def plot(tab):
@@ -50,12 +42,12 @@ def expect_work(tab, letters, figures):
 
 def check_changes(profile):
     with open_until_killed(profile, url) as tab:
-        save_corner(tab, "time", "A")
+        save_corner(tab, "time", "Saved as A")
 
         # Chromium writes its first change within seconds, and then puts off the next for a minute.
         time.sleep(7)
-        save_corner(tab, "fuel", "B")
-        save_corner(tab, "calm", "C")
+        save_corner(tab, "fuel", "Saved as B")
+        save_corner(tab, "calm", "Saved as C")
         click(tab, "Remove B")
         plot(tab)
         time.sleep(2)
