@@ -1,5 +1,5 @@
 // What an older page stored. Its text is written by hand, so that it can't follow today's types.
-import test_tabs { BrowserTab, open_blank_tab, open_tab }
+import test_tabs { BrowserTab, TabStorageArea, css, open_blank_tab, open_tab, wait }
 import ./page_steps { attribute, letters, open_planner, plot_hours, wait_for_search }
 import ./storage_steps { crash, filler_routes, store_routes, work }
 
@@ -51,6 +51,21 @@ test "an older page's routes and plot are all there, and outlast a crash from th
   expect work(tab).1 == "3 h"
   tab.type("Voyage", "Two Sisters")
   expect work(tab) == (["D"], none)
+}
+
+test "an older page's route is taken in before the first search, so its patch is looked for too" {
+  set_time_limit(120s)
+  text = `{"by_voyage":[["crossing",{"entries":[{"orders":[],"balance":{"fuel":2,"time":1,"calm":7}}]}]]}`
+  var found = List<List<Text>>()
+  for area in [TabStorageArea.local, :unsent] {
+    tab = open_tab("/", browser: area.name)
+    tab.store(area, "logbooks", text, is_heard: false)
+    tab.reload()
+    wait(20s)
+    found.push(tab.texts(css(".progress span")))
+  }
+
+  expect found[0] == found[1]
 }
 
 test "an older page's routes and plot never come back once they're removed" {
