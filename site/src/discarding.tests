@@ -1,6 +1,8 @@
 import random
 import test_tabs { css, wait }
-import ./page_steps { figures, open_planner, plot_hours, plot_line, plot_waits, steer_through }
+import ./page_steps {
+  figures, notices, open_planner, plot_hours, plot_line, plot_waits, steer_through,
+}
 import ./world/voyages { Voyage }
 
 with test_tabs
@@ -26,6 +28,21 @@ test "Undo puts a discarded plot back with its steps, but never over another plo
   tab.click("Put it back")
   expect figures(tab) == at_first_mark and "{tab.value("Hour")} h" == plot_hours(tab)
   expect tab.count(css(".toast")) == 0
+}
+
+test "each notice counts the steps of its own plot" {
+  tab = open_planner()
+  plot_waits(tab, 2)
+  tab.click("Discard")
+  expect notices(tab) == ["Discarded a plot of 2 steps."]
+  plot_waits(tab, 1)
+  tab.click("Undo")
+  offer = "The Long Crossing has another plot. Save or discard it to make room for the old plot of 2 steps."
+  expect notices(tab) == [offer]
+  tab.click("Discard")
+  expect notices(tab) == ["Discarded a plot of 1 step.", offer]
+  tab.click("Put it back")
+  expect figures(tab) == ["2.2 t", "6 h", "0.0 pts"]
 }
 
 test "Undo puts a plot back in its own voyage" {

@@ -3,7 +3,8 @@ import json
 import random
 import test_tabs { BrowserTab, css, role, wait }
 import ./page_steps {
-  figures, letters, open_planner, plot_at_full, plot_hours, plot_waits, save_corner, steer_through,
+  dismiss_any_notice, figures, letters, open_planner, plot_at_full, plot_hours, plot_waits,
+  save_corner, steer_through,
 }
 import ./rules/logbook
 import ./rules/score { only_calm, only_fuel, only_time }
@@ -17,14 +18,6 @@ with test_tabs
 const time = "358.9 t / 80 h / 230.3 pts"
 const fuel = "123.7 t / 159 h / 128.8 pts"
 const calm = "166.7 t / 154 h / 0.0 pts"
-
-fn dismiss_any_notice(tab: BrowserTab) {
-  while tab.count(css(".toast")) > 0 {
-    tab.click(css(".toast:last-of-type [aria-label='Dismiss']"))
-  }
-
-  if tab.count("Dismiss") > 0 { tab.click("Dismiss") }
-}
 
 // Each card's letter and figures.
 fn shelf(tab: BrowserTab) -> List<Text> {
@@ -71,6 +64,19 @@ test "a plot that isn't stored says so until it is" {
   expect not says_plot_is_unstored(tab)
   tab.reload()
   expect figures(tab) == ["123.0 t", "33 h", "3.4 pts"]
+}
+
+test "the top of the page names another voyage's work that isn't stored" {
+  set_time_limit(120s)
+  tab = open_planner()
+  tab.set_storage_full(true)
+  for measure in ["time", "fuel"] { save_corner(tab, measure) }
+  plot_waits(tab, 1)
+  tab.type("Voyage", "Two Sisters")
+  dismiss_any_notice(tab)
+  expect tab.texts(css("main > .alert")) == [
+    "The Long Crossing has work that isn't stored, which a reload would lose: route A, route B, the plot.",
+  ]
 }
 
 // Each route is a corner's, and each plot is a number of waits.

@@ -28,6 +28,17 @@ pub fn chart_the_rest(tab: BrowserTab) {
   expect becomes_true(40s, () => tab.has_text(css(".progress"), "100% charted"))
 }
 
+pub fn dismiss_any_notice(tab: BrowserTab) {
+  while tab.count(css(".toast")) > 0 {
+    tab.click(css(".toast:last-of-type [aria-label='Dismiss']"))
+  }
+
+  if tab.count("Dismiss") > 0 { tab.click("Dismiss") }
+}
+
+// The words of each toast, without its buttons.
+pub fn notices(tab: BrowserTab) -> List<Text> { tab.texts(css(".toast > span")) }
+
 pub fn figures(tab: BrowserTab) -> List<Text> { tab.texts(css(".choice dd")) }
 
 // The number that each text begins with, such as the 358.9 of "358.9 t".

@@ -1,6 +1,6 @@
 // Whose passage plan is showing.
 import random
-import test_tabs { BrowserTab, css, wait }
+import test_tabs { BrowserTab, becomes_true, css, wait }
 import ./known_plots { long_plot }
 import ./page_steps {
   attribute, figures, open_planner, plan, plan_title, plan_totals, plot_at_full, save_corner,
@@ -46,6 +46,16 @@ test "a route that's opened over a plot has the plan until it closes" {
   expect plan_title(tab) == "Your plot" and plan(tab) == plotted and plotted.size == 6
   tab.type("Wave limit", "3 m")
   expect_no_plan_for_plot(tab)
+}
+
+test "where there's no route, the plan has no heading and no stages" {
+  tab = open_planner()
+  tab.type("Voyage", "Two Sisters")
+  tab.type("Wave limit", "2 m")
+  no_route = "No route gets there this week within the ship's wave limit. Try a higher one."
+  expect becomes_true(2s, () => tab.texts(css(".choice")) == [no_route])
+  expect tab.count(css(".plan-title")) == 0 and plan(tab).is_empty()
+  expect tab.has_text(css(".reference"), "There's no route to show yet.")
 }
 
 // Another tab plots north of the storm to port, in two steps.

@@ -1,9 +1,11 @@
 import random
 import test_tabs { BrowserTab, css, open_tab, wait }
+import ./known_plots { fastest_plot, long_plot }
 import ./page_steps {
-  advice, attribute, figures, open_planner, plot_hours, plot_line, point_at_cell, steer_for,
-  steer_through,
+  advice, attribute, card, figures, letters, notices, open_planner, plot_at_full, plot_hours,
+  plot_line, plot_waits, point_at_cell, save_corner, steer_for, steer_through,
 }
+import ./storage_steps { filler_routes, open_with_routes }
 import ./world/voyages { Voyage }
 
 with test_tabs
@@ -15,6 +17,8 @@ fn start_plotting() -> BrowserTab {
   tab.click("Plot your own")
   tab
 }
+
+fn graph(tab: BrowserTab) -> Text { attribute(tab, ".chart-panel .profile", "aria-label") }
 
 test "pointing at a place shows the weather for when the ship would be there" {
   tab = start_plotting()
@@ -130,6 +134,66 @@ test "a place that the keys chose doesn't hide that the plot was cut short" {
   tab.type("Wave limit", "3 m")
   expect advice(tab).starts_with("The plot was cut short, and its last step can't be sailed.")
   expect advice(tab).ends_with("{tab.texts(css(".now"))[0]}.")
+}
+
+test "a plot can wait until the forecast ends, and no longer" {
+  set_time_limit(120s)
+  tab = open_planner()
+  plot_waits(tab, 56)
+  expect figures(tab) == ["61.6 t", "168 h", "1.4 pts"]
+    and advice(tab) == "It's Sun 24:00. Where to?"
+  tab.click("Wait 3 hours")
+  expect figures(tab) == ["61.6 t", "168 h", "1.4 pts"]
+  expect advice(tab) == "It would still be at sea when the forecast ends."
+  tab.click("Take back")
+  expect figures(tab) == ["60.5 t", "165 h", "1.3 pts"]
+    and advice(tab) == "It's Sun 21:00. Where to?"
+}
+
+test "saving a plot whose route is on the shelf ends the plot, and leaves that card as it was" {
+  set_time_limit(120s)
+  tab = open_planner()
+  save_corner(tab, "time")
+  plot_at_full(tab, fastest_plot)
+  expect figures(tab) == ["358.9 t", "80 h", "230.3 pts"]
+  tab.click("Save and compare")
+  expect tab.count(css(chart)) == 0 and notices(tab).is_empty()
+  expect letters(tab) == ["A"] and card(tab, "A", ".origin") == "0% fuel, 100% time, 0% calm"
+}
+
+test "a finished plot waits for room on the shelf, and can take a removed route's place" {
+  set_time_limit(120s)
+  tab = open_with_routes(filler_routes(8))
+  plot_at_full(tab, long_plot)
+  tab.click("Save and compare")
+  expect notices(tab) == ["Eight routes are saved already. Remove one to make room."]
+  expect tab.count(css(chart)) == 1 and figures(tab) == ["380.1 t", "82 h", "236.3 pts"]
+
+  tab.click("Remove C")
+  expect notices(tab).has("Removed route C.")
+  tab.click("Save and compare")
+  expect tab.count(css(chart)) == 0 and card(tab, "C", "dd") == "380.1 t / 82 h / 236.3 pts"
+  tab.click("Undo")
+  expect notices(tab).has("The Long Crossing has no room for the old route C. Remove one first.")
+}
+
+test "the graph is of a plot as far as it goes, and only a route has a report under the time" {
+  set_time_limit(120s)
+  tab = open_planner()
+  save_corner(tab, "time")
+  tab.click("Plot your own")
+  for (cells, meters) in [(long_plot[..2], "3.3"), (long_plot[2..], "5.9")] {
+    steer_through(tab, "Full", cells)
+    expect graph(tab) == "The waves that the ship meets, up to {meters} meters"
+    expect tab.count(css(".moment .report")) == 0
+    tab.type("Hour", "22")
+    expect tab.texts(css(".moment span")) == ["Mon 22:00"]
+  }
+
+  tab.click("Open A")
+  tab.type("Hour", "22")
+  expect graph(tab) == "The waves that the ship meets, up to 5.8 meters"
+  expect tab.texts(css(".moment .report")) == ["20.0 kn in 1.4 m waves"]
 }
 
 type PlotStep = steer | pause | take_back | discard | reload | choose(Voyage) | change_tabs

@@ -35,6 +35,13 @@ fn measures(tab: BrowserTab, letter: Str) -> List<F64> {
   numbers(tab.texts(css("[aria-label='Route {letter}'] dd")))
 }
 
+fn expect_clocks(tab: BrowserTab, hour: Text, time: Text) {
+  expect tab.texts(css(".now, .shelf-time")) == [time, time]
+  for slider in ["Hour", "Hour for the saved routes"] {
+    expect tab.value(slider) == hour and tab.attribute(slider, "aria-valuetext") == time
+  }
+}
+
 test "a saved route keeps its figures and its line, once, and after a reload" {
   tab = open_planner()
   expect tab.count(css(".empty-shelf")) == 1
@@ -66,6 +73,19 @@ test "saved routes play side by side, each at its own speed" {
     .starts_with("translate(1100,300)")
   expect tab.texts(css(".saved .report")).map(text => text == "In port") == [true, false]
   expect tab.attribute(css(".token", text: "A"), "transform") == "translate(1100,300)"
+}
+
+test "the shelf's slider and button work the same clock as the main chart's" {
+  tab = open_planner()
+  save_corner(tab, "time")
+  tab.type("Hour for the saved routes", "57")
+  expect_clocks(tab, "57", "Wed 09:00")
+  tab.set_frame_rate(5)
+  tab.click("Play side by side")
+  expect tab.is_visible("Pause") and tab.is_visible("Pause them")
+  tab.type("Hour", "10")
+  expect_clocks(tab, "10", "Mon 10:00")
+  expect tab.is_visible("Play") and tab.is_visible("Play side by side")
 }
 
 test "a route that another beats is marked, with what the other saves" {
