@@ -6,11 +6,10 @@ import ./page_steps {
   dismiss_any_notice, figures, letters, open_planner, plot_at_full, plot_hours, plot_waits,
   save_corner, steer_through,
 }
-import ./rules/logbook
 import ./rules/score { only_calm, only_fuel, only_time }
-import ./state/plots { Plots }
-import ./state/saved { Logbooks }
 import ./storage_steps { filler_routes, store_routes }
+import ./stored/logbook { Logbooks }
+import ./stored/unfinished_plots { Plots }
 import ./world/voyages { Voyage }
 
 with test_tabs

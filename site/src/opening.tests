@@ -6,12 +6,12 @@ import ./page_steps {
   attribute, card, column, figures, go_all_for, letters, open_planner, percents, plan, plan_title,
   plan_totals, plot_line, save_corner, save_plot, steer_through, wait_for_search,
 }
-import ./rules/logbook { Entry }
 import ./rules/order { Order, Pace }
 import ./rules/plot { orders_toward }
 import ./rules/score { only_time }
 import ./rules/sea { Cell }
 import ./storage_steps { open_with_routes }
+import ./stored/logbook { Entry }
 
 with test_tabs
 

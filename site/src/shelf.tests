@@ -5,12 +5,12 @@ import ./page_steps {
   attribute, figures, go_all_for, letters, numbers, off_center, open_planner, place_of, save_corner,
   wait_for_search,
 }
-import ./rules/logbook { Entry, Letter, Logbook }
 import ./rules/network { Network }
 import ./rules/order { Heading, Order }
 import ./rules/score { Balance }
 import ./rules/search { best_route }
 import ./storage_steps { filler_routes, open_with_routes }
+import ./stored/logbook { Entry, Letter, Logbook }
 import ./world/conditions { Conditions }
 
 with test_tabs

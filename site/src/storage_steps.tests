@@ -6,10 +6,9 @@
 import json
 import test_tabs { BrowserTab, open_tab }
 import ./page_steps { letters, plot_hours }
-import ./rules/logbook { Entry, Logbook }
 import ./rules/order { Order }
-import ./state/plots { Plots, Steps }
-import ./state/saved { Logbooks }
+import ./stored/logbook { Entry, Logbook, Logbooks }
+import ./stored/unfinished_plots { Plots, Steps }
 
 // An entry whose letter has been taken gets the first free one.
 pub fn store_routes(tab: BrowserTab, entries: [Entry], is_heard: Bool = true) {

@@ -3,8 +3,8 @@
 import json
 import test_tabs { open_tab }
 import ./page_steps { card, figures, letters, open_planner, plot_line }
-import ./rules/logbook { Letter }
 import ./rules/order { Heading, Pace }
+import ./stored/logbook { Letter }
 
 with test_tabs
 

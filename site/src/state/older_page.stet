@@ -3,11 +3,12 @@
 import json { Json }
 import storage
 import ../rules/order { Order }
+import ../stored/logbook { Logbooks }
+import ../stored/unfinished_plots { Plots }
 import ../world/voyages { Voyage }
 import ./keeper { keeper }
-import ./plots { Plots }
 import ./plotter
-import ./saved { Logbooks }
+import ./saved
 
 live logbooks = storage.slot("logbooks", Logbooks {})
 live plots = storage.slot("plots", Plots {})

@@ -1,6 +1,6 @@
 // The saved route that's open on the main chart. It isn't stored, so each tab has its own.
-import ../rules/logbook { Entry }
 import ../rules/order { Order }
+import ../stored/logbook { Entry }
 import ../world/voyages { Voyage }
 import ./saved
 import ./voyage

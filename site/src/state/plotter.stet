@@ -2,16 +2,16 @@
 // until it's saved or discarded.
 import storage
 import widgets/toasts
-import ../rules/logbook { Entry }
 import ../rules/order { Order, Pace }
 import ../rules/plot { Attempt, attempt, orders_toward, steps_cut_short }
 import ../rules/route { position_after, sail }
 import ../rules/sea { Cell, columns, rows }
+import ../stored/logbook { Entry }
+import ../stored/unfinished_plots { Plots, Steps }
 import ../world/voyages { Voyage }
 import ./clock
 import ./keeper { Draft, keeper }
 import ./opened
-import ./plots { Plots, Steps }
 import ./saved
 import ./voyage
 

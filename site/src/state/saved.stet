@@ -1,18 +1,12 @@
 // The saved routes, which stay in this browser. Each voyage has its own.
-import json { Json }
 import storage
 import widgets/toasts
-import ../rules/logbook { Entry, Letter, Logbook }
 import ../rules/order { Order }
 import ../rules/route { sail }
+import ../stored/logbook { Entry, Letter, Logbook, Logbooks }
 import ../world/voyages { Voyage }
 import ./keeper { Draft, keeper }
 import ./voyage
-
-pub data Logbooks { by_voyage: Map<Voyage, Logbook> = Map() }
-pub Logbooks is Json
-
-fn Logbooks.of_voyage(self, book: Voyage) -> Logbook { @by_voyage.get(book) else Logbook() }
 
 // Only `:unsent` outlasts a crash.
 live slot = storage.slot("logbooks", Logbooks {}, area: :unsent)

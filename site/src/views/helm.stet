@@ -1,7 +1,6 @@
 // The panel beside the chart: the triangle, and the route that's chosen or open.
 import icons { Icon }
 import ../drawing/track { tint }
-import ../rules/logbook { Entry }
 import ../rules/plot { attempt }
 import ../rules/route { Route, waves_met }
 import ../state/explorer
@@ -9,6 +8,7 @@ import ../state/opened
 import ../state/plotter
 import ../state/saved
 import ../state/voyage
+import ../stored/logbook { Entry }
 import ../wording { day_and_time, tenths }
 import ./figures { Figures }
 import ./leeway { AtWorst, SafeRange }

@@ -3,7 +3,6 @@ import icons { Icon }
 import ../drawing/chart
 import ../drawing/track { tint }
 import ../drawing/triangle { percents }
-import ../rules/logbook { Entry }
 import ../rules/plot { attempt }
 import ../rules/route { Route }
 import ../rules/sea { forecast_hours }
@@ -14,6 +13,7 @@ import ../state/opened
 import ../state/plotter
 import ../state/saved
 import ../state/voyage
+import ../stored/logbook { Entry }
 import ../wording { day_and_time, savings }
 import ./damage
 import ./figures { Figures }

@@ -1,8 +1,9 @@
-// The saved routes. Only their orders are kept, so each is judged afresh on whatever sea is
-// showing.
+// Every voyage's saved routes, as they're stored. Only their orders are kept, so each is judged
+// afresh on whatever sea is showing.
 import json { Json }
-import ./order { Order }
-import ./score { Balance }
+import ../rules/order { Order }
+import ../rules/score { Balance }
+import ../world/voyages { Voyage }
 
 pub table Letter | text: Str {
   a              | "A"
@@ -30,9 +31,14 @@ pub type Logbook { pub readonly entries: List<Entry> = [] }
     }
   }
 
+pub data Logbooks { by_voyage: Map<Voyage, Logbook> = Map() }
+
 pub Letter is Json
 pub Entry is Json
 pub Logbook is Json
+pub Logbooks is Json
+
+pub fn Logbooks.of_voyage(self, voyage: Voyage) -> Logbook { @by_voyage.get(voyage) else Logbook() }
 
 pub fn Logbook.new() -> Logbook { Logbook {} }
 
