@@ -9,7 +9,7 @@ import ../world/conditions { Conditions }
 import ./opened
 import ./plotter
 import ./saved
-import ./voyage
+import ./settings
 
 pub var balance = Balance { fuel: 20, time: 55, calm: 25 }
 pub var is_charting_all = false
@@ -27,7 +27,7 @@ var asked_for: Score? = none
 
 const blank_atlas = Atlas()
 
-pub live atlas = @atlases.get(voyage.conditions) else blank_atlas
+pub live atlas = @atlases.get(settings.conditions) else blank_atlas
 pub live index_here = @atlas.choice_at(@balance, @asked_for)
 pub live route_here = @index_here.map(index => @atlas.findings[index].route)
 pub live is_sure = @atlas.is_sure_at(@balance)
@@ -72,9 +72,9 @@ fn next_question() -> Balance? {
 }
 
 task explore {
-  restart on voyage.conditions
+  restart on settings.conditions
 
-  (conditions, sea) = (voyage.conditions, voyage.sea)
+  (conditions, sea) = (settings.conditions, settings.sea)
   @trail = saved.entries.filter_map(entry => entry.balance) + [only_calm, only_fuel, only_time]
   @is_charting_all = false
   @has_failed = false

@@ -3,12 +3,12 @@ import ../rules/order { Order }
 import ../stored/logbook { Entry }
 import ../world/voyages { Voyage }
 import ./saved
-import ./voyage
+import ./settings
 
 // A route is known by its orders. Another can have the same figures, or be given its letter.
 var wanted: (Voyage, List<Order>)? = none
 
-live place = saved.entries.find_where(it => @wanted == (voyage.conditions.voyage, it.orders))
+live place = saved.entries.find_where(it => @wanted == (settings.voyage, it.orders))
 
 pub live is_open = @place is not none
 pub live entry = @place.map(at => saved.entries[at])
@@ -17,7 +17,7 @@ pub live entry = @place.map(at => saved.entries[at])
 pub live route = if @place is some(at) { saved.routes[at] } else { none }
 
 pub fn open(chosen: Entry) {
-  @wanted = (voyage.conditions.voyage, chosen.orders)
+  @wanted = (settings.voyage, chosen.orders)
   Window.focus("choice")
   Window.scroll_to("bridge")
 }

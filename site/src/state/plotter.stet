@@ -13,7 +13,7 @@ import ./clock
 import ./keeper { Draft, keeper }
 import ./opened
 import ./saved
-import ./voyage
+import ./settings
 
 // Only `:unsent` outlasts a crash.
 live slot = storage.slot("plots", Plots {}, area: :unsent)
@@ -22,7 +22,7 @@ live kept = keeper(@slot, "plots", Plots {}, :unsent, on.overtaken: redo(value))
 pub live is_unreadable = @kept.is_unreadable
 pub live has_stored_any = @kept.has_stored_any
 pub live plots = @kept.value
-live versions = @plots.steps_of(voyage.conditions.voyage)
+live versions = @plots.steps_of(settings.voyage)
 
 // The step that would come next: a line to the cell under the pointer, or a wait that was refused.
 type Intent = go(Cell) | wait
@@ -30,21 +30,21 @@ var intent: Intent? = none
 
 pub var pace = Pace.cruise
 
-pub live has_plot = @plots.by_voyage.has(voyage.conditions.voyage)
+pub live has_plot = @plots.by_voyage.has(settings.voyage)
 
 // A plot waits, just as it is, for as long as a saved route is open.
 pub live is_plotting = @has_plot and not opened.is_open
 pub live can_undo = not @versions.is_empty()
 
 // If the conditions change, the plot is cut back to the part that's still safe.
-pub live plot = attempt(voyage.sea, @versions.last() else [])
-pub live unsailable_steps = steps_cut_short(voyage.sea, @versions)
+pub live plot = attempt(settings.sea, @versions.last() else [])
+pub live unsailable_steps = steps_cut_short(settings.sea, @versions)
 live orders = @plot.legs.map(leg => leg.course.order)
-pub live position = position_after(voyage.sea, @plot.legs)
-pub live route = sail(voyage.sea, @orders)
+pub live position = position_after(settings.sea, @plot.legs)
+pub live route = sail(settings.sea, @orders)
 
 pub live aim: Cell? = if @intent is some(:go(cell)) { cell } else { none }
-pub live preview = @intent.map(it => attempt(voyage.sea, @orders + orders_for(it)))
+pub live preview = @intent.map(it => attempt(settings.sea, @orders + orders_for(it)))
 
 // Whether the voyage has a plot that wouldn't be just the same after a reload.
 pub fn is_unstored(owner: Voyage) -> Bool {
@@ -60,7 +60,7 @@ fn orders_for(wanted: Intent) -> List<Order> {
 
 pub fn begin() {
   opened.close()
-  shown = voyage.conditions.voyage
+  shown = settings.voyage
   @kept.change(it => if not it.by_voyage.has(shown) { it.by_voyage[shown] = [] })
 }
 
@@ -73,21 +73,21 @@ pub fn take_in(owner: Voyage, steps: Steps) -> Bool {
 // and the hour start afresh.
 task take_up_plot {
   run while @is_plotting
-  restart on voyage.conditions, @versions
+  restart on settings.conditions, @versions
 
   look_away()
 }
 
 // Returns the steps that the plot had.
 fn end() -> Steps {
-  shown = voyage.conditions.voyage
+  shown = settings.voyage
   @kept.change(it => it.by_voyage.swap_remove(shown)) else []
 }
 
 pub action discard() {
   overlap if running
 
-  (owner, steps) = (voyage.conditions.voyage, end())
+  (owner, steps) = (settings.voyage, end())
   Window.focus("plot")
   if steps.is_empty() { return }
   if not await toasts.show_with_button("Discarded a {name_of(steps)}.", "Undo") { return }
@@ -100,7 +100,7 @@ fn name_of(steps: Steps) -> Text { "plot of {steps.size.with_noun("step", "steps
 
 fn put_back(owner: Voyage, steps: Steps) -> Bool {
   is_back = @kept.change(it => it.put_back(owner, steps))
-  if is_back and owner == voyage.conditions.voyage { opened.close() }
+  if is_back and owner == settings.voyage { opened.close() }
   is_back
 }
 
@@ -158,7 +158,7 @@ pub fn wait() {
 pub fn commit() {
   next = @preview else return
   if next.obstacle is none and next.legs.size > @plot.legs.size {
-    (shown, version) = (voyage.conditions.voyage, next.legs.map(leg => leg.course.order))
+    (shown, version) = (settings.voyage, next.legs.map(leg => leg.course.order))
     @kept.change(it => it.by_voyage.get_or_insert(shown, []).push(version))
     @intent = none
   }
@@ -167,7 +167,7 @@ pub fn commit() {
 }
 
 pub fn undo() {
-  shown = voyage.conditions.voyage
+  shown = settings.voyage
   @kept.change(it => if edit it.by_voyage.get(shown) is some(steps) { _ = steps.pop() })
   look_away()
 }
@@ -186,7 +186,7 @@ fn show_weather() {
     if shown.obstacle is some(:waves(_, hour) | :waves_if(_, _, hour)) {
       hour
     } else {
-      position_after(voyage.sea, shown.legs).1
+      position_after(settings.sea, shown.legs).1
     }
   )
 }

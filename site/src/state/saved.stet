@@ -6,7 +6,7 @@ import ../rules/route { sail }
 import ../stored/logbook { Entry, Letter, Logbook, Logbooks }
 import ../world/voyages { Voyage }
 import ./keeper { Draft, keeper }
-import ./voyage
+import ./settings
 
 // Only `:unsent` outlasts a crash.
 live slot = storage.slot("logbooks", Logbooks {}, area: :unsent)
@@ -15,11 +15,11 @@ live kept = keeper(@slot, "logbooks", Logbooks {}, :unsent, on.overtaken: redo(v
 pub live is_unreadable = @kept.is_unreadable
 pub live has_stored_any = @kept.has_stored_any
 pub live logbooks = @kept.value
-pub live logbook = @logbooks.of_voyage(voyage.conditions.voyage)
+pub live logbook = @logbooks.of_voyage(settings.voyage)
 pub live entries = @logbook.entries.sorted_by(entry => Int(entry.letter))
 
 // Each entry's route on the sea that's showing, or none if it isn't safe there.
-pub live routes = @entries.map(entry => sail(voyage.sea, entry.orders))
+pub live routes = @entries.map(entry => sail(settings.sea, entry.orders))
 
 // Whether the route would be there after a reload.
 pub fn is_stored(book: Voyage, orders: [Order]) -> Bool { @kept.stored.of_voyage(book).has(orders) }
@@ -32,7 +32,7 @@ pub fn unstored_letters(book: Voyage) -> List<Letter> {
 
 // Returns false if there was no room, on the shelf or in the browser's storage.
 pub fn save(entry: Entry) -> Bool {
-  book = voyage.conditions.voyage
+  book = settings.voyage
   if add_to(book, entry) { return is_stored(book, entry.orders) }
   toasts.show("Eight routes are saved already. Remove one to make room.", kind: :warning)
   false
@@ -50,7 +50,7 @@ fn add_to(book: Voyage, entry: Entry) -> Bool {
 pub action remove(entry: Entry) {
   overlap if running
 
-  book = voyage.conditions.voyage
+  book = settings.voyage
   @kept.change(it => it.by_voyage.get_or_insert(book, Logbook()).remove(entry.orders))
   if not await toasts.show_with_button("Removed route {entry.letter.text}.", "Undo") { return }
   if not add_to(book, entry) { offer(book, entry, "the old route {entry.letter.text}") }

@@ -7,7 +7,7 @@ import ../state/explorer
 import ../state/opened
 import ../state/plotter
 import ../state/saved
-import ../state/voyage
+import ../state/settings
 import ../stored/logbook { Entry }
 import ../wording { day_and_time, tenths }
 import ./figures { Figures }
@@ -42,7 +42,7 @@ pub view Helm() {
 
 fn why_no_route() -> Text {
   if not explorer.atlas.has_no_route() { return "Reading the forecast…" }
-  if voyage.conditions.margin > 0 {
+  if settings.margin > 0 {
     return "No route gets there this week within the ship's wave limit in every timing. Try a smaller margin or a higher limit."
   }
 
@@ -87,7 +87,7 @@ view OpenRoute(entry: Entry, route: Route?) {
     <Particulars route={own}/>
   } else {
     <div>
-      <Refusal tried={attempt(voyage.sea, entry.orders)}/>
+      <Refusal tried={attempt(settings.sea, entry.orders)}/>
       <SafeRange orders={entry.orders}/>
     </div>
   }
@@ -114,7 +114,7 @@ fn verdict() -> Text {
 
 view SaveButton(route: Route) {
   live letter = saved.logbook.letter_of(route.orders())
-  live is_stored = saved.is_stored(voyage.conditions.voyage, route.orders())
+  live is_stored = saved.is_stored(settings.voyage, route.orders())
 
   // A route that isn't stored can be saved again.
   <button
@@ -132,6 +132,6 @@ view SaveButton(route: Route) {
 
 fn summary(route: Route) -> Text {
   miles = route.legs.sum(leg => leg.course.order.miles()).with_commas()
-  highest = tenths(waves_met(voyage.sea, route.legs).max() else 0)
+  highest = tenths(waves_met(settings.sea, route.legs).max() else 0)
   "{miles} miles · waves to {highest} m · arrives {day_and_time(route.score.hours)}"
 }

@@ -2,15 +2,15 @@
 import ../drawing/chart
 import ../drawing/shapes { point_list }
 import ../state/clock
-import ../state/voyage
+import ../state/settings
 import ../world/voyages { Port, Storm }
 
-live terrain = chart.terrain(voyage.ocean)
+live terrain = chart.terrain(settings.ocean)
 live forecast_hour = chart.whole_hour(clock.hour)
-live bands = chart.wave_bands(voyage.sea, clock.hour)
-live closed = chart.closed_cells(voyage.sea, @forecast_hour)
-live closed_by_margin = chart.margin_cells(voyage.sea, @forecast_hour)
-live wind = chart.wind_arrows(voyage.sea, @forecast_hour)
+live bands = chart.wave_bands(settings.sea, clock.hour)
+live closed = chart.closed_cells(settings.sea, @forecast_hour)
+live closed_by_margin = chart.margin_cells(settings.sea, @forecast_hour)
+live wind = chart.wind_arrows(settings.sea, @forecast_hour)
 
 // Draws the fills that the charts refer to by id.
 pub view Patterns() {
@@ -59,13 +59,13 @@ pub view Scenery() {
   <rect class="cells" width={chart.width} height={chart.height}/>
   <path class="wind" d={@wind}/>
   <Land/>
-  for storm in voyage.ocean.storms key storm.name { <StormTrack storm={storm}/> }
-  <Harbor port={voyage.ocean.start}/>
-  <Harbor port={voyage.ocean.goal}/>
+  for storm in settings.ocean.storms key storm.name { <StormTrack storm={storm}/> }
+  <Harbor port={settings.ocean.start}/>
+  <Harbor port={settings.ocean.goal}/>
 }
 
 view StormTrack(storm: Storm) {
-  live hours_late = F64(voyage.conditions.timing.hours_late)
+  live hours_late = F64(settings.timing.hours_late)
   live track = List.filled_by(29, i => chart.storm_place(storm, F64(i * 6) - @hours_late))
   live eye = chart.storm_place(storm, clock.hour - @hours_late)
 
@@ -99,11 +99,11 @@ pub view Legend() {
       for meters in chart.wave_levels { <span class="waves-{meters}">"{meters}"</span> }
       "m"
     </span>
-    <span><span class="closed-key"></span>"Over the {voyage.conditions.limit} m limit"</span>
-    if voyage.conditions.margin > 0 {
+    <span><span class="closed-key"></span>"Over the {settings.limit} m limit"</span>
+    if settings.margin > 0 {
       <span>
         <span class="margin-key"></span>
-        "Closed only by the {voyage.conditions.margin} h storm margin"
+        "Closed only by the {settings.margin} h storm margin"
       </span>
     }
     <span>"→ Strong wind"</span>

@@ -7,7 +7,7 @@ import ../rules/sea { forecast_hours }
 import ../state/explorer
 import ../state/opened
 import ../state/plotter
-import ../state/voyage
+import ../state/settings
 import ../wording { day_and_time, heading_text, knots, tenths }
 
 data Stage {
@@ -34,7 +34,7 @@ fn stage_of(legs: [Leg]) -> Stage {
     knots: knots(course.order),
     hours: score.hours,
     miles: legs.size * course.order.miles(),
-    waves: tenths(waves_met(voyage.sea, legs).max() else 0),
+    waves: tenths(waves_met(settings.sea, legs).max() else 0),
     fuel: tenths(score.fuel),
     roughness: tenths(score.roughness),
   }

@@ -7,7 +7,7 @@ import ../rules/order { Order, Pace, wait_hours }
 import ../rules/route { position_after, score_of }
 import ../rules/sea { cell_miles }
 import ../state/plotter
-import ../state/voyage
+import ../state/settings
 import ../wording { day_and_time, obstacle_text }
 import ./figures { Figures }
 import ./unstored { UnstoredPlot }
@@ -16,7 +16,7 @@ pub view PlotPanel() {
   <section class="panel helm plotting" aria-label="Plotting">
     <h2>"Plot your own route"</h2>
     <p class="hint">
-      "Can a captain's eye match the search? Click the chart to steer for a place, and end at {voyage.ocean.goal.name}. The weather moves to the hour when the ship would get there. The arrow keys and Enter work too."
+      "Can a captain's eye match the search? Click the chart to steer for a place, and end at {settings.ocean.goal.name}. The weather moves to the hour when the ship would get there. The arrow keys and Enter work too."
     </p>
     <div class="segmented paces" role="group" aria-label="Pace">
       for pace in Pace.all {
@@ -57,13 +57,13 @@ pub view PlotPanel() {
 
 fn advice() -> Text {
   if plotter.route is some(route) {
-    return "In {voyage.ocean.goal.name} on {day_and_time(route.score.hours)}."
+    return "In {settings.ocean.goal.name} on {day_and_time(route.score.hours)}."
   }
 
   if plotter.preview is some(preview) {
     if preview.obstacle is some(found) { return obstacle_text(found) }
-    (end, hour) = position_after(voyage.sea, preview.legs)
-    place = if end == voyage.sea.goal { "in {voyage.ocean.goal.name}" } else { "there" }
+    (end, hour) = position_after(settings.sea, preview.legs)
+    place = if end == settings.sea.goal { "in {settings.ocean.goal.name}" } else { "there" }
     return "Clear. The ship would be {place} on {day_and_time(hour)}."
   }
 
@@ -76,7 +76,7 @@ fn advice() -> Text {
 }
 
 pub view PlotLayer() {
-  live land = land_squares(voyage.sea)
+  live land = land_squares(settings.sea)
   live end = middle_of(plotter.position.0)
 
   <path class="land-squares" d={@land}/>

@@ -5,12 +5,12 @@ import ../rules/leg { Leg }
 import ../rules/route { waves_met }
 import ../rules/sea { forecast_hours }
 import ../state/clock
-import ../state/voyage
+import ../state/settings
 import ../wording { knots, tenths }
 
 pub view Profile(legs: [Leg]) {
-  live waves = waves_met(voyage.sea, legs)
-  live limit = height_of(voyage.sea.limit)
+  live waves = waves_met(settings.sea, legs)
+  live limit = height_of(settings.sea.limit)
 
   <svg
     class="profile"
@@ -26,7 +26,7 @@ pub view Profile(legs: [Leg]) {
 }
 
 pub view Report(legs: [Leg]) {
-  live waves = waves_met(voyage.sea, legs)
+  live waves = waves_met(settings.sea, legs)
 
   <span class="report">
     if leg_at(legs, F64(clock.whole_hour)) is some(leg) {

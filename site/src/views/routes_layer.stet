@@ -7,7 +7,7 @@ import ../state/clock
 import ../state/explorer
 import ../state/opened
 import ../state/saved
-import ../state/voyage
+import ../state/settings
 import ./tracks { DayMarks, Ship, StoppedTrack, Track, WaitMarks }
 
 pub view RoutesLayer() {
@@ -16,7 +16,7 @@ pub view RoutesLayer() {
   if explorer.chosen is some(route) {
     <Chosen route={route}/>
   } else if opened.entry is some(entry) {
-    <StoppedTrack legs={attempt(voyage.sea, entry.orders).legs}/>
+    <StoppedTrack legs={attempt(settings.sea, entry.orders).legs}/>
   }
   <SavedShips/>
 }

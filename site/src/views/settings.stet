@@ -1,6 +1,6 @@
 // The controls for the conditions.
 import ../rules/sea { most_hours_off }
-import ../state/voyage
+import ../state/settings
 import ../world/conditions { Timing, highest_limit, lowest_limit, margin_step }
 import ../world/voyages { Voyage }
 
@@ -8,19 +8,19 @@ pub view Settings() {
   <div class="settings">
     <label>
       "Voyage"
-      <select value={voyage.conditions.voyage} on.change={voyage.choose(value)}>
+      <select value={settings.voyage} on.change={settings.set_voyage(value)}>
         for choice in Voyage.all { <option value={choice.name}>{choice.label}</option> }
       </select>
     </label>
     <label>
       "Storm"
-      <select value={voyage.conditions.timing} on.change={voyage.set_timing(value)}>
+      <select value={settings.timing} on.change={settings.set_timing(value)}>
         for choice in Timing.all { <option value={choice.name}>{choice.label}</option> }
       </select>
     </label>
     <label>
       "Storm margin"
-      <select value={voyage.conditions.margin} on.change={voyage.set_margin(value)}>
+      <select value={settings.margin} on.change={settings.set_margin(value)}>
         for hours in 0..=most_hours_off by margin_step {
           <option value={hours}>
             if hours == 0 { "None" } else { "{hours} hours" }
@@ -30,7 +30,7 @@ pub view Settings() {
     </label>
     <label>
       "Wave limit"
-      <select value={voyage.conditions.limit} on.change={voyage.set_limit(value)}>
+      <select value={settings.limit} on.change={settings.set_limit(value)}>
         for meters in lowest_limit..=highest_limit { <option value={meters}>"{meters} m"</option> }
       </select>
     </label>

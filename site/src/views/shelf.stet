@@ -12,7 +12,7 @@ import ../state/explorer
 import ../state/opened
 import ../state/plotter
 import ../state/saved
-import ../state/voyage
+import ../state/settings
 import ../stored/logbook { Entry }
 import ../wording { day_and_time, savings }
 import ./damage
@@ -88,7 +88,7 @@ view Card(entry: Entry, route: Route?) {
       </button>
     </header>
     if @is_open { <p class="open-mark">"Open on the main chart"</p> }
-    if not saved.is_stored(voyage.conditions.voyage, entry.orders) {
+    if not saved.is_stored(settings.voyage, entry.orders) {
       <p class="unstored-mark">"Not stored"</p>
     }
     if route is some(own) {
@@ -159,7 +159,7 @@ view Unbeaten(route: Route) {
 
 // A route that isn't safe on this sea is drawn only as far as it's allowed to go.
 view Blocked(entry: Entry) {
-  live tried = attempt(voyage.sea, entry.orders)
+  live tried = attempt(settings.sea, entry.orders)
 
   <SmallChart><StoppedTrack legs={@tried.legs}/></SmallChart>
   <SafeRange orders={entry.orders}/>

@@ -5,7 +5,7 @@ import ../drawing/track { ship_angle, ship_place, wake, waypoints }
 import ../rules/leg { Leg }
 import ../rules/route { Route, position_after, score_of }
 import ../state/clock
-import ../state/voyage
+import ../state/settings
 import ../wording { days }
 
 pub view Track(route: Route) {
@@ -18,7 +18,7 @@ pub view Track(route: Route) {
 
 // The part of a route that may be sailed, with a cross where it has to stop.
 pub view StoppedTrack(legs: [Leg]) {
-  live stop = middle_of(position_after(voyage.sea, legs).0)
+  live stop = middle_of(position_after(settings.sea, legs).0)
 
   <polyline class="stopped" points={point_list(waypoints(legs))}/>
   <path class="stop" transform="translate({@stop.text()})" d="M-20,-20l40,40m0,-40l-40,40"/>

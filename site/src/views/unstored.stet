@@ -1,11 +1,11 @@
 // Says which work a reload would lose. None of this can be dismissed.
 import ../state/plotter
 import ../state/saved
-import ../state/voyage
+import ../state/settings
 import ../world/voyages { Voyage }
 
 pub view UnstoredPlot() {
-  if plotter.is_unstored(voyage.conditions.voyage) {
+  if plotter.is_unstored(settings.voyage) {
     <p class="unstored" role="alert">
       "The plot isn't stored, so a reload would lose the latest changes to it."
     </p>
@@ -16,7 +16,7 @@ pub view UnstoredPlot() {
 pub view UnstoredElsewhere() {
   for other in Voyage.all {
     work = unstored_work(other)
-    if other != voyage.conditions.voyage and not work.is_empty() {
+    if other != settings.voyage and not work.is_empty() {
       <p class="alert warning" role="alert">
         "{other.label} has work that isn't stored, which a reload would lose: {work.join(", ")}."
       </p>
