@@ -141,11 +141,11 @@ test "every plot that has steps is in its voyage, or on offer" {
       6 | 7 => if not offers.is_empty() {
         at = rng.below(offers.size)
         tab.click(css(".toast:nth-last-of-type({at + 1}) button:not([aria-label])"))
-        (owner, waits) = offers.remove(at)
-        if (plots.get(owner) else 0) == 0 {
-          plots[owner] = waits
+        (its_voyage, waits) = offers.remove(at)
+        if (plots.get(its_voyage) else 0) == 0 {
+          plots[its_voyage] = waits
         } else {
-          offers.push((owner, waits))
+          offers.push((its_voyage, waits))
         }
       }
       else => {

@@ -17,12 +17,12 @@ import ./settings
 
 // Only `:unsent` outlasts a crash.
 live slot = storage.slot("plots", Plots {}, area: :unsent)
-live kept = keeper(@slot, "plots", Plots {}, :unsent, on.overtaken: redo(value))
+live kept = keeper(@slot, "plots", Plots {}, :unsent, on.overtaken: merge(value))
 
 pub live is_unreadable = @kept.is_unreadable
 pub live has_stored_any = @kept.has_stored_any
 pub live plots = @kept.value
-live versions = @plots.steps_of(settings.voyage)
+live steps = @plots.steps_of(settings.voyage)
 
 // The step that would come next: a line to the cell under the pointer, or a wait that was refused.
 type Intent = go(Cell) | wait
@@ -34,11 +34,11 @@ pub live has_plot = @plots.by_voyage.has(settings.voyage)
 
 // A plot waits, just as it is, for as long as a saved route is open.
 pub live is_plotting = @has_plot and not opened.is_open
-pub live can_undo = not @versions.is_empty()
+pub live can_take_back = not @steps.is_empty()
 
 // If the conditions change, the plot is cut back to the part that's still safe.
-pub live plot = attempt(settings.sea, @versions.last() else [])
-pub live unsailable_steps = steps_cut_short(settings.sea, @versions)
+pub live plot = attempt(settings.sea, @steps.last() else [])
+pub live unsailable_steps = steps_cut_short(settings.sea, @steps)
 live orders = @plot.legs.map(leg => leg.course.order)
 pub live position = position_after(settings.sea, @plot.legs)
 pub live route = sail(settings.sea, @orders)
@@ -47,8 +47,8 @@ pub live aim: Cell? = if @intent is some(:go(cell)) { cell } else { none }
 pub live preview = @intent.map(it => attempt(settings.sea, @orders + orders_for(it)))
 
 // Whether the voyage has a plot that wouldn't be just the same after a reload.
-pub fn is_unstored(owner: Voyage) -> Bool {
-  @plots.by_voyage.get(owner) is some(steps) and @kept.stored.by_voyage.get(owner) != steps
+pub fn is_unstored(voyage: Voyage) -> Bool {
+  @plots.by_voyage.get(voyage) is some(steps) and @kept.stored.by_voyage.get(voyage) != steps
 }
 
 fn orders_for(wanted: Intent) -> List<Order> {
@@ -60,70 +60,69 @@ fn orders_for(wanted: Intent) -> List<Order> {
 
 pub fn begin() {
   opened.close()
-  shown = settings.voyage
-  @kept.change(it => if not it.by_voyage.has(shown) { it.by_voyage[shown] = [] })
+  voyage = settings.voyage
+  @kept.change(it => if not it.by_voyage.has(voyage) { it.by_voyage[voyage] = [] })
 }
 
 // Returns whether the voyage's stored plot now has these steps.
-pub fn take_in(owner: Voyage, steps: Steps) -> Bool {
-  @kept.change(it => it.take_in(owner, steps)) and not is_unstored(owner)
+pub fn take_in(voyage: Voyage, steps: Steps) -> Bool {
+  @kept.change(it => it.take_in(voyage, steps)) and not is_unstored(voyage)
 }
 
 // A plot may end somewhere else on another sea, or once steps have been put back in it, so the aim
 // and the hour start afresh.
 task take_up_plot {
   run while @is_plotting
-  restart on settings.conditions, @versions
+  restart on settings.conditions, @steps
 
   look_away()
 }
 
 // Returns the steps that the plot had.
 fn end() -> Steps {
-  shown = settings.voyage
-  @kept.change(it => it.by_voyage.swap_remove(shown)) else []
+  voyage = settings.voyage
+  @kept.change(it => it.by_voyage.swap_remove(voyage)) else []
 }
 
 pub action discard() {
   overlap if running
 
-  (owner, steps) = (settings.voyage, end())
+  (voyage, ended) = (settings.voyage, end())
   Window.focus("plot")
-  if steps.is_empty() { return }
-  if not await toasts.show_with_button("Discarded a {name_of(steps)}.", "Undo") { return }
+  if ended.is_empty() { return }
+  if not await toasts.show_with_button("Discarded a {name_of(ended)}.", "Undo") { return }
   notice =
-    "{owner.label} has another plot. Save or discard it to make room for the old {name_of(steps)}."
-  if not put_back(owner, steps) { offer(owner, steps, notice) }
+    "{voyage.label} has another plot. Save or discard it to make room for the old {name_of(ended)}."
+  if not put_back(voyage, ended) { offer(voyage, ended, notice) }
 }
 
 fn name_of(steps: Steps) -> Text { "plot of {steps.size.with_noun("step", "steps")}" }
 
-fn put_back(owner: Voyage, steps: Steps) -> Bool {
-  is_back = @kept.change(it => it.put_back(owner, steps))
-  if is_back and owner == settings.voyage { opened.close() }
+fn put_back(voyage: Voyage, steps: Steps) -> Bool {
+  is_back = @kept.change(it => it.put_back(voyage, steps))
+  if is_back and voyage == settings.voyage { opened.close() }
   is_back
 }
 
 // This is the plot's only copy, so the offer stays until it's taken or dismissed.
-action offer(owner: Voyage, steps: Steps, notice: Text) {
+action offer(voyage: Voyage, steps: Steps, notice: Text) {
   overlap if running
 
   while await toasts.show_with_button(notice, "Put it back", kind: :warning, duration: 0s) {
-    if put_back(owner, steps) { return }
+    if put_back(voyage, steps) { return }
   }
 }
 
-fn redo(draft: Draft<Plots>) {
+fn merge(draft: Draft<Plots>) {
   var merged = copy @kept.stored
-  for owner in Voyage.all {
-    if merged.redo(owner, draft.before.by_voyage.get(owner), draft.after.by_voyage.get(owner)) {
+  for voyage in Voyage.all {
+    if merged.merge(voyage, draft.before.by_voyage.get(voyage), draft.after.by_voyage.get(voyage)) {
       continue
     }
 
-    steps = draft.after.steps_of(owner)
-    notice =
-      "Another tab changed the plot in {owner.label}, and your {name_of(steps)} isn't stored."
-    offer(owner, steps, "{notice} To put it back, first save or discard any plot that's there.")
+    own = draft.after.steps_of(voyage)
+    notice = "Another tab changed the plot in {voyage.label}, and your {name_of(own)} isn't stored."
+    offer(voyage, own, "{notice} To put it back, first save or discard any plot that's there.")
   }
 
   @kept.hold(merged)
@@ -158,17 +157,17 @@ pub fn wait() {
 pub fn commit() {
   next = @preview else return
   if next.obstacle is none and next.legs.size > @plot.legs.size {
-    (shown, version) = (settings.voyage, next.legs.map(leg => leg.course.order))
-    @kept.change(it => it.by_voyage.get_or_insert(shown, []).push(version))
+    (voyage, step) = (settings.voyage, next.legs.map(leg => leg.course.order))
+    @kept.change(it => it.by_voyage.get_or_insert(voyage, []).push(step))
     @intent = none
   }
 
   show_weather()
 }
 
-pub fn undo() {
-  shown = settings.voyage
-  @kept.change(it => if edit it.by_voyage.get(shown) is some(steps) { _ = steps.pop() })
+pub fn take_back() {
+  voyage = settings.voyage
+  @kept.change(it => if edit it.by_voyage.get(voyage) is some(steps) { _ = steps.pop() })
   look_away()
 }
 
@@ -181,12 +180,12 @@ pub fn save() {
 
 // The chart shows the weather as it will be when the ship gets there, or when it would be stopped.
 fn show_weather() {
-  shown = @preview else @plot
+  tried = @preview else @plot
   clock.show(
-    if shown.obstacle is some(:waves(_, hour) | :waves_if(_, _, hour)) {
+    if tried.obstacle is some(:waves(_, hour) | :waves_if(_, _, hour)) {
       hour
     } else {
-      position_after(settings.sea, shown.legs).1
+      position_after(settings.sea, tried.legs).1
     }
   )
 }

@@ -10,7 +10,7 @@ import ./settings
 
 // Only `:unsent` outlasts a crash.
 live slot = storage.slot("logbooks", Logbooks {}, area: :unsent)
-live kept = keeper(@slot, "logbooks", Logbooks {}, :unsent, on.overtaken: redo(value))
+live kept = keeper(@slot, "logbooks", Logbooks {}, :unsent, on.overtaken: merge(value))
 
 pub live is_unreadable = @kept.is_unreadable
 pub live has_stored_any = @kept.has_stored_any
@@ -22,46 +22,48 @@ pub live entries = @logbook.entries.sorted_by(entry => Int(entry.letter))
 pub live routes = @entries.map(entry => sail(settings.sea, entry.orders))
 
 // Whether the route would be there after a reload.
-pub fn is_stored(book: Voyage, orders: [Order]) -> Bool { @kept.stored.of_voyage(book).has(orders) }
+pub fn is_stored(voyage: Voyage, orders: [Order]) -> Bool {
+  @kept.stored.of_voyage(voyage).has(orders)
+}
 
-pub fn unstored_letters(book: Voyage) -> List<Letter> {
-  @logbooks.of_voyage(book).entries
-    .filter(it => not is_stored(book, it.orders))
+pub fn unstored_letters(voyage: Voyage) -> List<Letter> {
+  @logbooks.of_voyage(voyage).entries
+    .filter(it => not is_stored(voyage, it.orders))
     .map(it => it.letter)
 }
 
 // Returns false if there was no room, on the shelf or in the browser's storage.
 pub fn save(entry: Entry) -> Bool {
-  book = settings.voyage
-  if add_to(book, entry) { return is_stored(book, entry.orders) }
+  voyage = settings.voyage
+  if add_to(voyage, entry) { return is_stored(voyage, entry.orders) }
   toasts.show("Eight routes are saved already. Remove one to make room.", kind: :warning)
   false
 }
 
 // Returns whether the route is now stored.
-pub fn take_in(book: Voyage, entry: Entry) -> Bool {
-  add_to(book, entry) and is_stored(book, entry.orders)
+pub fn take_in(voyage: Voyage, entry: Entry) -> Bool {
+  add_to(voyage, entry) and is_stored(voyage, entry.orders)
 }
 
-fn add_to(book: Voyage, entry: Entry) -> Bool {
-  @kept.change(it => it.by_voyage.get_or_insert(book, Logbook()).add(entry)) is not :full
+fn add_to(voyage: Voyage, entry: Entry) -> Bool {
+  @kept.change(it => it.by_voyage.get_or_insert(voyage, Logbook()).add(entry)) is not :full
 }
 
 pub action remove(entry: Entry) {
   overlap if running
 
-  book = settings.voyage
-  @kept.change(it => it.by_voyage.get_or_insert(book, Logbook()).remove(entry.orders))
+  voyage = settings.voyage
+  @kept.change(it => it.by_voyage.get_or_insert(voyage, Logbook()).remove(entry.orders))
   if not await toasts.show_with_button("Removed route {entry.letter.text}.", "Undo") { return }
-  if not add_to(book, entry) { offer(book, entry, "the old route {entry.letter.text}") }
+  if not add_to(voyage, entry) { offer(voyage, entry, "the old route {entry.letter.text}") }
 }
 
-fn redo(draft: Draft<Logbooks>) {
+fn merge(draft: Draft<Logbooks>) {
   var merged = copy @kept.stored
-  for book, own in draft.after.by_voyage {
-    edit newest = merged.by_voyage.get_or_insert(book, Logbook())
-    for entry in newest.redo(draft.before.of_voyage(book), own) {
-      offer(book, entry, "the old route {entry.letter.text}, which isn't stored")
+  for voyage, own in draft.after.by_voyage {
+    edit newest = merged.by_voyage.get_or_insert(voyage, Logbook())
+    for entry in newest.merge(draft.before.of_voyage(voyage), own) {
+      offer(voyage, entry, "the old route {entry.letter.text}, which isn't stored")
     }
   }
 
@@ -69,11 +71,11 @@ fn redo(draft: Draft<Logbooks>) {
 }
 
 // This is the route's only copy, so the offer stays until it's taken or dismissed.
-action offer(book: Voyage, entry: Entry, route_name: Text) {
+action offer(voyage: Voyage, entry: Entry, route_name: Text) {
   overlap if running
 
-  notice = "{book.label} has no room for {route_name}. Remove one first."
+  notice = "{voyage.label} has no room for {route_name}. Remove one first."
   while await toasts.show_with_button(notice, "Put it back", kind: :warning, duration: 0s) {
-    if add_to(book, entry) { return }
+    if add_to(voyage, entry) { return }
   }
 }

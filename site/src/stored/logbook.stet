@@ -87,7 +87,7 @@ pub fn Logbook.remove(edit self, orders: [Order]) {
 
 // Makes the changes that turned `before` into `after`, though another tab has changed this logbook
 // since. Returns the routes that there's no longer room for.
-pub fn Logbook.redo(edit self, before: Logbook, after: Logbook) -> List<Entry> {
+pub fn Logbook.merge(edit self, before: Logbook, after: Logbook) -> List<Entry> {
   // What the other tab saved stays under its letter, and what it removed doesn't come back.
   claim every entry in old @entries {
     if after.has(entry.orders) or not before.has(entry.orders) { @entries.has(entry) }

@@ -42,7 +42,7 @@ pub fn Plots.put_back(edit self, voyage: Voyage, steps: Steps) -> Bool {
 
 // Changes the voyage's plot from `before` to `after`, unless another tab has changed its steps
 // since. Returns false if that leaves out steps that this tab has plotted.
-pub fn Plots.redo(edit self, voyage: Voyage, before: read Steps?, after: read Steps?) -> Bool {
+pub fn Plots.merge(edit self, voyage: Voyage, before: read Steps?, after: read Steps?) -> Bool {
   claim result == (before == after or @steps_of(voyage).starts_with(after else []))
   claim if before != after and (old self).steps_of(voyage) == (before else []) {
     @by_voyage.get(voyage) == after

@@ -33,7 +33,7 @@ pub view PlotPanel() {
       <button disabled={plotter.route is not none} on.click={plotter.wait()}>
         <Icon name={icons.anchor}/>"Wait {wait_hours} hours"
       </button>
-      <button disabled={not plotter.can_undo} on.click={plotter.undo()}>
+      <button disabled={not plotter.can_take_back} on.click={plotter.take_back()}>
         <Icon name={icons.undo_2}/>"Take back"
       </button>
     </div>

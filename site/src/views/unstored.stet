@@ -24,8 +24,8 @@ pub view UnstoredElsewhere() {
   }
 }
 
-fn unstored_work(owner: Voyage) -> List<Text> {
-  var work = saved.unstored_letters(owner).map(letter => "route {letter.text}").sorted()
-  if plotter.is_unstored(owner) { work.push("the plot") }
+fn unstored_work(voyage: Voyage) -> List<Text> {
+  var work = saved.unstored_letters(voyage).map(letter => "route {letter.text}").sorted()
+  if plotter.is_unstored(voyage) { work.push("the plot") }
   work
 }
