@@ -1,9 +1,8 @@
 // The routes that are being plotted by hand. Each voyage has its own, which stays in this browser
 // until it's saved or discarded.
 import storage
-import widgets/toasts
 import ../rules/order { Order, Pace }
-import ../rules/plot { Attempt, attempt, orders_toward, steps_cut_short }
+import ../rules/plot { attempt, orders_toward, steps_cut_short }
 import ../rules/route { position_after, sail }
 import ../rules/sea { Cell, columns, rows }
 import ../stored/logbook { Entry }
@@ -11,6 +10,7 @@ import ../stored/unfinished_plots { Plots, Steps }
 import ../world/voyages { Voyage }
 import ./clock
 import ./keeper { Draft, keeper }
+import ./offers
 import ./opened
 import ./saved
 import ./settings
@@ -84,16 +84,13 @@ fn end() -> Steps {
   @kept.change(it => it.by_voyage.swap_remove(voyage)) else []
 }
 
-pub action discard() {
-  overlap if running
-
+pub fn discard() {
   (voyage, ended) = (settings.voyage, end())
   Window.focus("plot")
   if ended.is_empty() { return }
-  if not await toasts.show_with_button("Discarded a {name_of(ended)}.", "Undo") { return }
   notice =
     "{voyage.label} has another plot. Save or discard it to make room for the old {name_of(ended)}."
-  if not put_back(voyage, ended) { offer(voyage, ended, notice) }
+  offers.with_undo("Discarded a {name_of(ended)}.", notice, () => put_back(voyage, ended))
 }
 
 fn name_of(steps: Steps) -> Text { "plot of {steps.size.with_noun("step", "steps")}" }
@@ -102,15 +99,6 @@ fn put_back(voyage: Voyage, steps: Steps) -> Bool {
   is_back = @kept.change(it => it.put_back(voyage, steps))
   if is_back and voyage == settings.voyage { opened.close() }
   is_back
-}
-
-// This is the plot's only copy, so the offer stays until it's taken or dismissed.
-action offer(voyage: Voyage, steps: Steps, notice: Text) {
-  overlap if running
-
-  while await toasts.show_with_button(notice, "Put it back", kind: :warning, duration: 0s) {
-    if put_back(voyage, steps) { return }
-  }
 }
 
 fn merge(draft: Draft<Plots>) {
@@ -122,7 +110,8 @@ fn merge(draft: Draft<Plots>) {
 
     own = draft.after.steps_of(voyage)
     notice = "Another tab changed the plot in {voyage.label}, and your {name_of(own)} isn't stored."
-    offer(voyage, own, "{notice} To put it back, first save or discard any plot that's there.")
+    advice = "To put it back, first save or discard any plot that's there."
+    offers.until_taken("{notice} {advice}", () => put_back(voyage, own))
   }
 
   @kept.hold(merged)

@@ -6,6 +6,7 @@ import ../rules/route { sail }
 import ../stored/logbook { Entry, Letter, Logbook, Logbooks }
 import ../world/voyages { Voyage }
 import ./keeper { Draft, keeper }
+import ./offers
 import ./settings
 
 // Only `:unsent` outlasts a crash.
@@ -49,13 +50,11 @@ fn add_to(voyage: Voyage, entry: Entry) -> Bool {
   @kept.change(it => it.by_voyage.get_or_insert(voyage, Logbook()).add(entry)) is not :full
 }
 
-pub action remove(entry: Entry) {
-  overlap if running
-
-  voyage = settings.voyage
+pub fn remove(entry: Entry) {
+  (voyage, letter) = (settings.voyage, entry.letter.text)
   @kept.change(it => it.by_voyage.get_or_insert(voyage, Logbook()).remove(entry.orders))
-  if not await toasts.show_with_button("Removed route {entry.letter.text}.", "Undo") { return }
-  if not add_to(voyage, entry) { offer(voyage, entry, "the old route {entry.letter.text}") }
+  notice = no_room(voyage, "the old route {letter}")
+  offers.with_undo("Removed route {letter}.", notice, () => add_to(voyage, entry))
 }
 
 fn merge(draft: Draft<Logbooks>) {
@@ -63,19 +62,14 @@ fn merge(draft: Draft<Logbooks>) {
   for voyage, own in draft.after.by_voyage {
     edit newest = merged.by_voyage.get_or_insert(voyage, Logbook())
     for entry in newest.merge(draft.before.of_voyage(voyage), own) {
-      offer(voyage, entry, "the old route {entry.letter.text}, which isn't stored")
+      notice = no_room(voyage, "the old route {entry.letter.text}, which isn't stored")
+      offers.until_taken(notice, () => add_to(voyage, entry))
     }
   }
 
   @kept.hold(merged)
 }
 
-// This is the route's only copy, so the offer stays until it's taken or dismissed.
-action offer(voyage: Voyage, entry: Entry, route_name: Text) {
-  overlap if running
-
-  notice = "{voyage.label} has no room for {route_name}. Remove one first."
-  while await toasts.show_with_button(notice, "Put it back", kind: :warning, duration: 0s) {
-    if add_to(voyage, entry) { return }
-  }
+fn no_room(voyage: Voyage, route_name: Str) -> Text {
+  "{voyage.label} has no room for {route_name}. Remove one first."
 }
