@@ -31,6 +31,12 @@ pub fn attempt(sea: Sea, orders: [Order]) -> Attempt {
   Attempt { legs, obstacle: stopped_by }
 }
 
+// The hour at which waves would stop the ship, or else the one at which its legs end.
+pub fn last_hour(sea: Sea, tried: Attempt) -> Int {
+  if tried.obstacle is some(:waves(_, hour) | :waves_if(_, _, hour)) { return hour }
+  position_after(sea, tried.legs).1
+}
+
 // How many steps have to be taken back, to leave a plot that isn't cut short. Each step is given as
 // all of the plot's orders up to its end.
 pub fn steps_cut_short(sea: Sea, steps: [List<Order>]) -> Size {

@@ -7,7 +7,7 @@ import ../stored/logbook { Logbooks }
 import ../stored/unfinished_plots { Plots }
 import ../world/voyages { Voyage }
 import ./keeper { keeper }
-import ./plotter
+import ./kept_plots
 import ./saved
 
 live logbooks = storage.slot("logbooks", Logbooks {})
@@ -15,7 +15,7 @@ live plots = storage.slot("plots", Plots {})
 
 // The older page's damage is never mended, so it's only news until this page has stored its own.
 pub live has_unreadable_routes = @logbooks.is_unreadable and not saved.has_stored_any
-pub live has_unreadable_plots = @plots.is_unreadable and not plotter.has_stored_any
+pub live has_unreadable_plots = @plots.is_unreadable and not kept_plots.has_stored_any
 
 // What has been taken in is never taken again, or it would come back after a removal. This has its
 // own slot, so that it outlasts damage to the others.
@@ -44,8 +44,8 @@ task take_in_routes {
 
 // A plot waits for as long as its voyage has a different one.
 task take_in_plots {
-  run while not @taken.is_unreadable and not plotter.is_unreadable
-  restart on @plots.value, plotter.plots
+  run while not @taken.is_unreadable and not kept_plots.is_unreadable
+  restart on @plots.value, kept_plots.plots
 
   @taken.read_again()
   for voyage, steps in @plots.value.by_voyage {
@@ -56,6 +56,6 @@ task take_in_plots {
       continue
     }
 
-    if plotter.take_in(voyage, steps) { @taken.change(it => it.plots.push(plot)) }
+    if kept_plots.take_in(voyage, steps) { @taken.change(it => it.plots.push(plot)) }
   }
 }

@@ -1,28 +1,15 @@
-// The routes that are being plotted by hand. Each voyage has its own, which stays in this browser
-// until it's saved or discarded.
-import storage
+// Steering the plot of the voyage that's showing: where it has got to, and the step that would come
+// next. kept_plots.stet keeps its steps.
 import ../rules/order { Order, Pace }
-import ../rules/plot { attempt, orders_toward, steps_cut_short }
+import ../rules/plot { attempt, last_hour, orders_toward, steps_cut_short }
 import ../rules/route { position_after, sail }
 import ../rules/sea { Cell, columns, rows }
 import ../stored/logbook { Entry }
-import ../stored/unfinished_plots { Plots, Steps }
-import ../world/voyages { Voyage }
 import ./clock
-import ./keeper { Draft, keeper }
-import ./offers
+import ./kept_plots
 import ./opened
 import ./saved
 import ./settings
-
-// Only `:unsent` outlasts a crash.
-live slot = storage.slot("plots", Plots {}, area: :unsent)
-live kept = keeper(@slot, "plots", Plots {}, :unsent, on.overtaken: merge(value))
-
-pub live is_unreadable = @kept.is_unreadable
-pub live has_stored_any = @kept.has_stored_any
-pub live plots = @kept.value
-live steps = @plots.steps_of(settings.voyage)
 
 // The step that would come next: a line to the cell under the pointer, or a wait that was refused.
 type Intent = go(Cell) | wait
@@ -30,26 +17,19 @@ var intent: Intent? = none
 
 pub var pace = Pace.cruise
 
-pub live has_plot = @plots.by_voyage.has(settings.voyage)
-
 // A plot waits, just as it is, for as long as a saved route is open.
-pub live is_plotting = @has_plot and not opened.is_open
-pub live can_take_back = not @steps.is_empty()
+pub live is_plotting = kept_plots.has_plot and not opened.is_open
+pub live can_take_back = not kept_plots.steps.is_empty()
 
 // If the conditions change, the plot is cut back to the part that's still safe.
-pub live plot = attempt(settings.sea, @steps.last() else [])
-pub live unsailable_steps = steps_cut_short(settings.sea, @steps)
+pub live plot = attempt(settings.sea, kept_plots.steps.last() else [])
+pub live unsailable_steps = steps_cut_short(settings.sea, kept_plots.steps)
 live orders = @plot.legs.map(leg => leg.course.order)
 pub live position = position_after(settings.sea, @plot.legs)
 pub live route = sail(settings.sea, @orders)
 
 pub live aim: Cell? = if @intent is some(:go(cell)) { cell } else { none }
 pub live preview = @intent.map(it => attempt(settings.sea, @orders + orders_for(it)))
-
-// Whether the voyage has a plot that wouldn't be just the same after a reload.
-pub fn is_unstored(voyage: Voyage) -> Bool {
-  @plots.by_voyage.get(voyage) is some(steps) and @kept.stored.by_voyage.get(voyage) != steps
-}
 
 fn orders_for(wanted: Intent) -> List<Order> {
   match wanted {
@@ -58,63 +38,13 @@ fn orders_for(wanted: Intent) -> List<Order> {
   }
 }
 
-pub fn begin() {
-  opened.close()
-  voyage = settings.voyage
-  @kept.change(it => if not it.by_voyage.has(voyage) { it.by_voyage[voyage] = [] })
-}
-
-// Returns whether the voyage's stored plot now has these steps.
-pub fn take_in(voyage: Voyage, steps: Steps) -> Bool {
-  @kept.change(it => it.take_in(voyage, steps)) and not is_unstored(voyage)
-}
-
 // A plot may end somewhere else on another sea, or once steps have been put back in it, so the aim
 // and the hour start afresh.
 task take_up_plot {
   run while @is_plotting
-  restart on settings.conditions, @steps
+  restart on settings.conditions, kept_plots.steps
 
   look_away()
-}
-
-// Returns the steps that the plot had.
-fn end() -> Steps {
-  voyage = settings.voyage
-  @kept.change(it => it.by_voyage.swap_remove(voyage)) else []
-}
-
-pub fn discard() {
-  (voyage, ended) = (settings.voyage, end())
-  Window.focus("plot")
-  if ended.is_empty() { return }
-  notice =
-    "{voyage.label} has another plot. Save or discard it to make room for the old {name_of(ended)}."
-  offers.with_undo("Discarded a {name_of(ended)}.", notice, () => put_back(voyage, ended))
-}
-
-fn name_of(steps: Steps) -> Text { "plot of {steps.size.with_noun("step", "steps")}" }
-
-fn put_back(voyage: Voyage, steps: Steps) -> Bool {
-  is_back = @kept.change(it => it.put_back(voyage, steps))
-  if is_back and voyage == settings.voyage { opened.close() }
-  is_back
-}
-
-fn merge(draft: Draft<Plots>) {
-  var merged = copy @kept.stored
-  for voyage in Voyage.all {
-    if merged.merge(voyage, draft.before.by_voyage.get(voyage), draft.after.by_voyage.get(voyage)) {
-      continue
-    }
-
-    own = draft.after.steps_of(voyage)
-    notice = "Another tab changed the plot in {voyage.label}, and your {name_of(own)} isn't stored."
-    advice = "To put it back, first save or discard any plot that's there."
-    offers.until_taken("{notice} {advice}", () => put_back(voyage, own))
-  }
-
-  @kept.hold(merged)
 }
 
 pub fn set_pace(chosen: Pace) {
@@ -146,8 +76,7 @@ pub fn wait() {
 pub fn commit() {
   next = @preview else return
   if next.obstacle is none and next.legs.size > @plot.legs.size {
-    (voyage, step) = (settings.voyage, next.legs.map(leg => leg.course.order))
-    @kept.change(it => it.by_voyage.get_or_insert(voyage, []).push(step))
+    kept_plots.add_step(next.legs.map(leg => leg.course.order))
     @intent = none
   }
 
@@ -155,26 +84,16 @@ pub fn commit() {
 }
 
 pub fn take_back() {
-  voyage = settings.voyage
-  @kept.change(it => if edit it.by_voyage.get(voyage) is some(steps) { _ = steps.pop() })
+  kept_plots.drop_step()
   look_away()
 }
 
 pub fn save() {
   if @route is none or not saved.save(Entry { orders: @orders }) { return }
-  _ = end()
+  _ = kept_plots.end()
   clock.show(0)
   Window.focus("shelf")
 }
 
 // The chart shows the weather as it will be when the ship gets there, or when it would be stopped.
-fn show_weather() {
-  tried = @preview else @plot
-  clock.show(
-    if tried.obstacle is some(:waves(_, hour) | :waves_if(_, _, hour)) {
-      hour
-    } else {
-      position_after(settings.sea, tried.legs).1
-    }
-  )
-}
+fn show_weather() { clock.show(last_hour(settings.sea, @preview else @plot)) }

@@ -1,10 +1,10 @@
 // Says when stored work couldn't be read. It's at the top, since the next save ends it.
+import ../state/kept_plots
 import ../state/older_page
-import ../state/plotter
 import ../state/saved
 
 pub live are_routes_unreadable = saved.is_unreadable or older_page.has_unreadable_routes
-live are_plots_unreadable = plotter.is_unreadable or older_page.has_unreadable_plots
+live are_plots_unreadable = kept_plots.is_unreadable or older_page.has_unreadable_plots
 
 pub view DamageNotices() {
   if @are_routes_unreadable {

@@ -3,7 +3,7 @@ import fields
 import extra/data_table { column }
 import ../drawing/track { tint }
 import ../state/explorer
-import ../state/plotter
+import ../state/kept_plots
 import ../wording { tenths }
 
 data Found { number: Int, fuel: Int, hours: Int, roughness: Int }
@@ -44,7 +44,7 @@ pub view FoundRoutes() {
 view ShowButton(index: Size) {
   finding = explorer.atlas.findings.get(index) else return
 
-  <button class="ghost small" disabled={plotter.has_plot} on.click={explorer.show(index)}>
+  <button class="ghost small" disabled={kept_plots.has_plot} on.click={explorer.show(index)}>
     <span class="swatch" style.background-color="{tint(finding.route)}"></span>
     "Show {index + 1}"
   </button>

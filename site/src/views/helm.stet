@@ -4,8 +4,8 @@ import ../drawing/track { tint }
 import ../rules/plot { attempt }
 import ../rules/route { Route, waves_met }
 import ../state/explorer
+import ../state/kept_plots
 import ../state/opened
-import ../state/plotter
 import ../state/saved
 import ../state/settings
 import ../stored/logbook { Entry }
@@ -92,7 +92,7 @@ view OpenRoute(entry: Entry, route: Route?) {
     </div>
   }
   <button on.click={opened.close()}>"Close"</button>
-  if plotter.has_plot {
+  if kept_plots.has_plot {
     <p class="hint">"Your plot is kept, and comes back when this closes."</p>
     <UnstoredPlot/>
   }

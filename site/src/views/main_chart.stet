@@ -3,6 +3,7 @@ import icons { Icon }
 import ../drawing/chart { cell_at, height, width }
 import ../drawing/shapes { Point }
 import ../state/explorer
+import ../state/kept_plots
 import ../state/plotter
 import ./ocean { Legend, Scenery }
 import ./plotting { PlotLayer }
@@ -35,7 +36,7 @@ view ChartOfRoutes() {
     <Scenery/>
     <RoutesLayer/>
   </svg>
-  <button class="small plot-button" id="plot" on.click={plotter.begin()}>
+  <button class="small plot-button" id="plot" on.click={kept_plots.begin()}>
     <Icon name={icons.pencil_line}/>"Plot your own"
   </button>
 }

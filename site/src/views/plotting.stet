@@ -6,6 +6,7 @@ import ../drawing/track { waypoints }
 import ../rules/order { Order, Pace, wait_hours }
 import ../rules/route { position_after, score_of }
 import ../rules/sea { cell_miles }
+import ../state/kept_plots
 import ../state/plotter
 import ../state/settings
 import ../wording { day_and_time, obstacle_text }
@@ -50,7 +51,7 @@ pub view PlotPanel() {
       <button class="primary" disabled={plotter.route is none} on.click={plotter.save()}>
         "Save and compare"
       </button>
-      <button class="ghost" on.click={plotter.discard()}>"Discard"</button>
+      <button class="ghost" on.click={kept_plots.discard()}>"Discard"</button>
     </div>
   </section>
 }

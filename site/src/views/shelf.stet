@@ -9,8 +9,8 @@ import ../rules/sea { forecast_hours }
 import ../rules/standing { Rival }
 import ../state/clock
 import ../state/explorer
+import ../state/kept_plots
 import ../state/opened
-import ../state/plotter
 import ../state/saved
 import ../state/settings
 import ../stored/logbook { Entry }
@@ -135,7 +135,7 @@ view Standing(route: Route, rival: Rival?) {
       some(:found(at)) => {
         finding = explorer.atlas.findings[at]
         " which saves {savings(finding.route.score, route.score)}. "
-        <button class="link" disabled={plotter.has_plot} on.click={explorer.show(at)}>
+        <button class="link" disabled={kept_plots.has_plot} on.click={explorer.show(at)}>
           "Show route {at + 1}"
         </button>
       }

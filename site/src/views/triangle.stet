@@ -8,7 +8,7 @@ import ../drawing/triangle {
 import ../rules/atlas { Finding }
 import ../rules/score { only_calm, only_fuel, only_time }
 import ../state/explorer
-import ../state/plotter
+import ../state/kept_plots
 import ../state/saved
 
 const key_step = 6.0
@@ -71,12 +71,12 @@ view Picture() {
 
       // A move brings back a waiting plot, whose buttons a tap's click would then land on. So the
       // triangle stays long enough to cancel that click.
-      if not plotter.has_plot { follow(event) }
+      if not kept_plots.has_plot { follow(event) }
     }
-    on.touchstart={if plotter.has_plot { event.prevent_default() }}
+    on.touchstart={if kept_plots.has_plot { event.prevent_default() }}
     on.pointermove={if @held_by == event.id { follow(event) }}
     on.pointerup={
-      if plotter.has_plot and @held_by == event.id { follow(event) }
+      if kept_plots.has_plot and @held_by == event.id { follow(event) }
       let_go(event)
     }
     on.pointercancel={let_go(event)}

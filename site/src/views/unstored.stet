@@ -1,11 +1,11 @@
 // Says which work a reload would lose. None of this can be dismissed.
-import ../state/plotter
+import ../state/kept_plots
 import ../state/saved
 import ../state/settings
 import ../world/voyages { Voyage }
 
 pub view UnstoredPlot() {
-  if plotter.is_unstored(settings.voyage) {
+  if kept_plots.is_unstored(settings.voyage) {
     <p class="unstored" role="alert">
       "The plot isn't stored, so a reload would lose the latest changes to it."
     </p>
@@ -26,6 +26,6 @@ pub view UnstoredElsewhere() {
 
 fn unstored_work(voyage: Voyage) -> List<Text> {
   var work = saved.unstored_letters(voyage).map(letter => "route {letter.text}").sorted()
-  if plotter.is_unstored(voyage) { work.push("the plot") }
+  if kept_plots.is_unstored(voyage) { work.push("the plot") }
   work
 }
