@@ -1,7 +1,12 @@
 // Fuel, Time or Calm Seas: the page's frame.
 import site
 import widgets/toasts
+
+// Tasks start in the order of these imports. The search comes last, with on_chart, so that it knows
+// of the routes that an older page stored.
 import ./state/plotter
+import ./state/older_page
+import ./state/on_chart
 import ./views/damage { DamageNotices }
 import ./views/helm { Helm }
 import ./views/main_chart { MainChart }
@@ -25,7 +30,7 @@ view Page() {
     <UnstoredElsewhere/>
     <div class="bridge" id="bridge">
       <MainChart/>
-      if plotter.is_plotting { <PlotPanel/> } else { <Helm/> }
+      if on_chart.is_plot { <PlotPanel/> } else { <Helm/> }
     </div>
     <Shelf/>
     <Reference/>

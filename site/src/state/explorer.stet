@@ -1,13 +1,12 @@
 // The point in the triangle, and the searches that it sets off.
 import worker
-import ../rules/atlas { Atlas, Finding }
-import ../rules/route { Route, sail }
+import ../rules/atlas { Atlas }
+import ../rules/route { sail }
 import ../rules/score { Balance, Score, only_calm, only_fuel, only_time }
 import ../rules/standing { question_about }
 import ../solver
 import ../world/conditions { Conditions }
 import ./opened
-import ./plotter
 import ./saved
 import ./settings
 
@@ -34,15 +33,6 @@ pub live is_sure = @atlas.is_sure_at(@balance)
 pub live is_searching_here = not @is_sure and not @has_failed
 pub live is_all_charted = @atlas.is_all_charted()
 live question_for_saved = question_about(saved.routes, @atlas)
-
-// The route that the main chart and the passage plan show. A plot is none until it's in port.
-pub live chosen = if plotter.is_plotting {
-  plotter.route
-} else if opened.is_open {
-  opened.route
-} else {
-  @route_here
-}
 
 pub fn move_to(wanted: Balance) {
   opened.close()

@@ -17,7 +17,7 @@ var intent: Intent? = none
 
 pub var pace = Pace.cruise
 
-// A plot waits, just as it is, for as long as a saved route is open.
+// A plot waits, just as it is, for as long as a saved route is open. Views ask on_chart.stet.
 pub live is_plotting = kept_plots.has_plot and not opened.is_open
 pub live can_take_back = not kept_plots.steps.is_empty()
 

@@ -5,6 +5,7 @@ import ../rules/plot { attempt }
 import ../rules/route { Route, waves_met }
 import ../state/explorer
 import ../state/kept_plots
+import ../state/on_chart
 import ../state/opened
 import ../state/saved
 import ../state/settings
@@ -29,9 +30,9 @@ pub view Helm() {
           "The search couldn't be loaded. Reload the page to try again."
         </p>
       }
-      if opened.entry is some(entry) {
-        <OpenRoute entry={entry} route={opened.route}/>
-      } else if explorer.route_here is some(route) {
+      if on_chart.subject is :open_route(entry) {
+        <OpenRoute entry={entry} route={on_chart.route}/>
+      } else if on_chart.route is some(route) {
         <Choice route={route} number={(explorer.index_here else 0) + 1}/>
       } else if not explorer.has_failed {
         <p class="waiting" role="status">{why_no_route()}</p>

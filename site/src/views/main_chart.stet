@@ -2,8 +2,8 @@
 import icons { Icon }
 import ../drawing/chart { cell_at, height, width }
 import ../drawing/shapes { Point }
-import ../state/explorer
 import ../state/kept_plots
+import ../state/on_chart
 import ../state/plotter
 import ./ocean { Legend, Scenery }
 import ./plotting { PlotLayer }
@@ -13,19 +13,17 @@ import ./timeline { Timeline }
 
 pub view MainChart() {
   <section class="panel chart-panel" aria-label="Chart">
-    if plotter.is_plotting { <ChartToPlotOn/> } else { <ChartOfRoutes/> }
+    if on_chart.is_plot { <ChartToPlotOn/> } else { <ChartOfRoutes/> }
     <Legend/>
     <Timeline>
       view report() {
-        if not plotter.is_plotting and explorer.chosen is some(route) {
+        if not on_chart.is_plot and on_chart.route is some(route) {
           <Report legs={route.legs}/>
         }
       }
       view graph() {
         <span class="graph-title">"Waves that the ship meets, under its limit"</span>
-        <Profile
-          legs={if plotter.is_plotting { plotter.plot.legs } else { explorer.chosen?.legs else [] }}
-        />
+        <Profile legs={on_chart.legs}/>
       }
     </Timeline>
   </section>

@@ -5,8 +5,7 @@ import ../rules/leg { Leg }
 import ../rules/route { score_of, waves_met }
 import ../rules/sea { forecast_hours }
 import ../state/explorer
-import ../state/opened
-import ../state/plotter
+import ../state/on_chart
 import ../state/settings
 import ../wording { day_and_time, heading_text, knots, tenths }
 
@@ -41,22 +40,23 @@ fn stage_of(legs: [Leg]) -> Stage {
 }
 
 fn title() -> Text? {
-  if plotter.is_plotting { return "Your plot" }
-  if opened.entry is some(entry) { return "Saved route {entry.letter.text}" }
-  explorer.index_here.map(index => "Route {index + 1}")
+  match on_chart.subject {
+    :plot => "Your plot"
+    :open_route(entry) => "Saved route {entry.letter.text}"
+    :point_route => explorer.index_here.map(index => "Route {index + 1}")
+  }
 }
 
 fn why_no_plan() -> Text {
-  if plotter.is_plotting { return "The plot isn't in port, so it has no plan." }
-  if opened.is_open {
-    return "It can't be sailed in these conditions, so it has no plan."
+  match on_chart.subject {
+    :plot => "The plot isn't in port, so it has no plan."
+    :open_route(_) => "It can't be sailed in these conditions, so it has no plan."
+    :point_route => "There's no route to show yet."
   }
-
-  "There's no route to show yet."
 }
 
 pub view PassagePlan() {
-  live stages = (explorer.chosen?.stages() else []).map(legs => stage_of(legs))
+  live stages = (on_chart.route?.stages() else []).map(legs => stage_of(legs))
   live columns = [
     column("begins", "From", sortable: false),
     column("steer", "Steer", sortable: false),

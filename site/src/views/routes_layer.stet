@@ -5,7 +5,7 @@ import ../rules/plot { attempt }
 import ../rules/route { Route }
 import ../state/clock
 import ../state/explorer
-import ../state/opened
+import ../state/on_chart
 import ../state/saved
 import ../state/settings
 import ./tracks { DayMarks, Ship, StoppedTrack, Track, WaitMarks }
@@ -13,9 +13,9 @@ import ./tracks { DayMarks, Ship, StoppedTrack, Track, WaitMarks }
 pub view RoutesLayer() {
   <g class="threads"><Threads/></g>
   <SavedLines/>
-  if explorer.chosen is some(route) {
+  if on_chart.route is some(route) {
     <Chosen route={route}/>
-  } else if opened.entry is some(entry) {
+  } else if on_chart.subject is :open_route(entry) {
     <StoppedTrack legs={attempt(settings.sea, entry.orders).legs}/>
   }
   <SavedShips/>
