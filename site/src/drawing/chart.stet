@@ -34,7 +34,9 @@ pub fn storm_place(storm: Storm, hour: F64) -> Point {
 }
 
 // The forecast's hour that a moment falls in. The very end of the week counts as its last hour.
-pub fn whole_hour(hour: F64) -> Int { hour.floor().to_int_clamped(0, forecast_hours - 1) }
+pub fn forecast_hour(hour: F64) -> Int { hour.floor().to_int_clamped(0, forecast_hours - 1) }
+
+expect forecast_hour(167.9) == 167 and forecast_hour(168.0) == 167
 
 pub data Terrain { shallows: Text, coast: Text, hills: Text }
 
@@ -55,8 +57,8 @@ pub fn terrain(ocean: Ocean) -> Terrain {
 
 // A path for each of `wave_levels`. They ease from one hour to the next, so that storms glide.
 pub fn wave_bands(sea: Sea, hour: F64) -> List<Text> {
-  now = whole_hour(hour)
-  (next, part) = (whole_hour(hour + 1.0), hour - F64(now))
+  now = forecast_hour(hour)
+  (next, part) = (forecast_hour(hour + 1.0), hour - F64(now))
   values = List.filled_by(cell_count, index => {
     cell = Cell.from_index(index)
     (before, after) = (F64(sea.weather(cell, now).waves), F64(sea.weather(cell, next).waves))

@@ -6,7 +6,7 @@ import ../state/settings
 import ../world/voyages { Port, Storm }
 
 live terrain = chart.terrain(settings.ocean)
-live forecast_hour = chart.whole_hour(clock.hour)
+live forecast_hour = chart.forecast_hour(clock.hour)
 live bands = chart.wave_bands(settings.sea, clock.hour)
 live closed = chart.closed_cells(settings.sea, @forecast_hour)
 live closed_by_margin = chart.margin_cells(settings.sea, @forecast_hour)

@@ -5,7 +5,6 @@ import ../drawing/track { tint }
 import ../drawing/triangle { percents }
 import ../rules/plot { attempt }
 import ../rules/route { Route }
-import ../rules/sea { forecast_hours }
 import ../rules/standing { Rival }
 import ../state/clock
 import ../state/explorer
@@ -20,6 +19,7 @@ import ./figures { Figures }
 import ./leeway { AtWorst, SafeRange }
 import ./ocean { Land, Waters }
 import ./profile { Profile, Report }
+import ./timeline { HourSlider, PlayButton }
 import ./tracks { Ship, StoppedTrack, Track }
 import ./verdicts { Beaten, Refusal, rival_of }
 
@@ -47,19 +47,10 @@ pub view Shelf() {
 }
 
 view Controls() {
-  <button class="small" on.click={clock.play_or_pause()}>
-    <Icon name={if clock.is_playing { icons.pause } else { icons.play }}/>
+  <PlayButton class="small">
     if clock.is_playing { "Pause them" } else { "Play side by side" }
-  </button>
-  <input
-    type="range"
-    aria-label="Hour for the saved routes"
-    aria-valuetext={day_and_time(clock.whole_hour)}
-    min="0"
-    max={forecast_hours}
-    value={clock.whole_hour}
-    on.input={clock.show(value)}
-  />
+  </PlayButton>
+  <HourSlider label="Hour for the saved routes"/>
   <span class="shelf-time">{day_and_time(clock.whole_hour)}</span>
 }
 
