@@ -22,6 +22,12 @@ pub fn tenths(count: Int) -> Text { "{(count / 10).with_commas()}.{count % 10}" 
 expect tenths(7) == "0.7"
 expect tenths(12340) == "1,234.0"
 
+// The highest of the waves that a ship meets, in meters. A plot with no legs has met none.
+pub fn highest_waves(met: [Int]) -> Text { tenths(met.max() else 0) }
+
+expect highest_waves([14, 59, 33]) == "5.9"
+expect highest_waves([]) == "0.0"
+
 // A half rounds down. The only one is a diagonal at Full, whose 85 miles are already rounded up.
 pub fn knots(order: Order) -> Text {
   tenths((20 * order.miles() + order.hours() - 1) / (2 * order.hours()))

@@ -10,7 +10,7 @@ import ../state/opened
 import ../state/saved
 import ../state/settings
 import ../stored/logbook { Entry }
-import ../wording { day_and_time, tenths }
+import ../wording { day_and_time, highest_waves }
 import ./figures { Figures }
 import ./leeway { AtWorst, SafeRange }
 import ./triangle { Triangle }
@@ -133,6 +133,6 @@ view SaveButton(route: Route) {
 
 fn summary(route: Route) -> Text {
   miles = route.legs.sum(leg => leg.course.order.miles()).with_commas()
-  highest = tenths(waves_met(settings.sea, route.legs).max() else 0)
+  highest = highest_waves(waves_met(settings.sea, route.legs))
   "{miles} miles · waves to {highest} m · arrives {day_and_time(route.score.hours)}"
 }

@@ -7,7 +7,7 @@ import ../rules/sea { forecast_hours }
 import ../state/explorer
 import ../state/on_chart
 import ../state/settings
-import ../wording { day_and_time, heading_text, knots, tenths }
+import ../wording { day_and_time, heading_text, highest_waves, knots, tenths }
 
 data Stage {
   begins: Text,
@@ -33,7 +33,7 @@ fn stage_of(legs: [Leg]) -> Stage {
     knots: knots(course.order),
     hours: score.hours,
     miles: legs.size * course.order.miles(),
-    waves: tenths(waves_met(settings.sea, legs).max() else 0),
+    waves: highest_waves(waves_met(settings.sea, legs)),
     fuel: tenths(score.fuel),
     roughness: tenths(score.roughness),
   }

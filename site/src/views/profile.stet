@@ -6,7 +6,7 @@ import ../rules/route { waves_met }
 import ../rules/sea { forecast_hours }
 import ../state/clock
 import ../state/settings
-import ../wording { knots, tenths }
+import ../wording { highest_waves, knots, tenths }
 
 pub view Profile(legs: [Leg]) {
   live waves = waves_met(settings.sea, legs)
@@ -17,7 +17,7 @@ pub view Profile(legs: [Leg]) {
     viewBox="0 0 {forecast_hours} {height}"
     preserveAspectRatio="none"
     role="img"
-    aria-label="The waves that the ship meets, up to {tenths(@waves.max() else 0)} meters"
+    aria-label="The waves that the ship meets, up to {highest_waves(@waves)} meters"
   >
     <path class="waves" d={steps(@waves)}/>
     <line class="limit" x1="0" x2={forecast_hours} y1={@limit} y2={@limit}/>
