@@ -10,6 +10,7 @@ import ../rules/score { only_calm, only_fuel, only_time }
 import ../state/explorer
 import ../state/kept_plots
 import ../state/saved
+import ./dragging { drag }
 
 const key_step = 6.0
 
@@ -43,16 +44,14 @@ pub view Triangle() {
 }
 
 view Picture() {
-  var held_by: Int? = none
   live marker = point_of(explorer.balance)
 
-  fn follow(event: PointerEvent) {
+  // A move of the point brings back a waiting plot, whose buttons take the triangle's place.
+  live pointer = drag(waits_for_release: kept_plots.has_plot, on.move: move_under(value))
+
+  fn move_under(event: PointerEvent) {
     scale = width / event.width
     explorer.move_to(balance_at(Point { x: event.x * scale, y: event.y * scale }))
-  }
-
-  fn let_go(event: PointerEvent) {
-    if @held_by == event.id { @held_by = none }
   }
 
   fn nudge(east: F64, south: F64) {
@@ -65,21 +64,11 @@ view Picture() {
     role="application"
     aria-label="Balance triangle. The arrow keys move the point."
     tabindex="0"
-    on.pointerdown={
-      if event.button != 0 { return }
-      @held_by = event.id
-
-      // A move brings back a waiting plot, whose buttons a tap's click would then land on. So the
-      // triangle stays long enough to cancel that click.
-      if not kept_plots.has_plot { follow(event) }
-    }
-    on.touchstart={if kept_plots.has_plot { event.prevent_default() }}
-    on.pointermove={if @held_by == event.id { follow(event) }}
-    on.pointerup={
-      if kept_plots.has_plot and @held_by == event.id { follow(event) }
-      let_go(event)
-    }
-    on.pointercancel={let_go(event)}
+    on.pointerdown={@pointer.press(event)}
+    on.touchstart={@pointer.touch(event)}
+    on.pointermove={@pointer.follow(event)}
+    on.pointerup={@pointer.release(event)}
+    on.pointercancel={@pointer.let_go(event)}
     on.keydown.left.prevent={nudge(-key_step, 0.0)}
     on.keydown.right.prevent={nudge(key_step, 0.0)}
     on.keydown.up.prevent={nudge(0.0, -key_step)}
