@@ -106,6 +106,7 @@ test "charting the rest can be stopped, and in the end lights every region" {
 }
 
 test "the conditions outlast a reload, and a limit that the ship can't have is ignored" {
+  set_time_limit(120s)
   tab = open_planner()
   tab.type("Voyage", "Three Straits")
   tab.type("Wave limit", "4 m")

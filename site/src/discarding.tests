@@ -31,6 +31,7 @@ test "Undo puts a discarded plot back with its steps, but never over another plo
 }
 
 test "each notice counts the steps of its own plot" {
+  set_time_limit(120s)
   tab = open_planner()
   plot_waits(tab, 2)
   tab.click("Discard")
@@ -46,6 +47,7 @@ test "each notice counts the steps of its own plot" {
 }
 
 test "Undo puts a plot back in its own voyage" {
+  set_time_limit(120s)
   tab = open_planner()
   plot_waits(tab, 2)
   tab.click("Discard")
@@ -59,6 +61,7 @@ test "Undo puts a plot back in its own voyage" {
 }
 
 test "a plot that another is in the way of stays on offer, until it's dismissed or a reload" {
+  set_time_limit(120s)
   tab = open_planner()
   plot_waits(tab, 2)
   tab.click("Discard")

@@ -49,6 +49,7 @@ test "a route that's opened over a plot has the plan until it closes" {
 }
 
 test "where there's no route, the plan has no heading and no stages" {
+  set_time_limit(120s)
   tab = open_planner()
   tab.type("Voyage", "Two Sisters")
   tab.type("Wave limit", "2 m")

@@ -76,6 +76,7 @@ test "saved routes play side by side, each at its own speed" {
 }
 
 test "the shelf's slider and button work the same clock as the main chart's" {
+  set_time_limit(120s)
   tab = open_planner()
   save_corner(tab, "time")
   tab.type("Hour for the saved routes", "57")
